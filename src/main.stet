@@ -6,6 +6,7 @@ import io
 import screen_io { ScreenIo }
 import terminal
 import extra/term_ui as ui
+import ./app { App }
 import ./encoding
 import ./view
 
@@ -17,10 +18,10 @@ Options is cli.Cli { report as "REPORT" }
 // How long the program has to finish after a signal such as SIGTERM.
 const time_to_stop = 5s
 
-fn run_on_screen(edit chars: List<Char>) -> ui.Ending {
+fn run_on_screen(edit app: App) -> ui.Ending {
   (ending, received) = terminal.full_screen(time_to_stop, screen => with ScreenIo = screen.io() {
-    ui.run(edit chars, (edit draft, edit provider) => with ui.View = edit provider {
-      view.show(draft)
+    ui.run(edit app, (edit draft, edit provider) => with ui.View = edit provider {
+      view.show(edit draft)
     })
   })
 
@@ -32,8 +33,8 @@ fn run_on_screen(edit chars: List<Char>) -> ui.Ending {
 fn main() -> u8 {
   options = cli.read<Options>("harmonizer") catch e { return cli.report(e) }
   contents = io.read_text(options.report.path()) catch e { return io.report(1, "harmonizer: {e}") }
-  var chars = encoding.decode(contents).0
-  ending = run_on_screen(edit chars) catch e {
+  var app = App.new(encoding.decode(contents).0)
+  ending = run_on_screen(edit app) catch e {
     return io.report(1, "harmonizer: can't use the terminal: {e}")
   }
 

@@ -1,0 +1,48 @@
+// Runs the view with no terminal, for the tests of each screen.
+import extra/term_ui as ui
+import extra/tui { Frame }
+import ./app { App }
+import ./encoding { text_of }
+import ./view
+
+pub const up = "\x1b[A"
+pub const down = "\x1b[B"
+pub const right = "\x1b[C"
+pub const left = "\x1b[D"
+pub const home = "\x1b[H"
+pub const end = "\x1b[F"
+pub const page_down = "\x1b[6~"
+pub const to_start = "\x1b[1;5H"
+pub const to_end = "\x1b[1;5F"
+
+pub data Driver { app: App, session: ui.Session, frame: Frame }
+
+pub fn Driver.new(report: Str, size: (Int, Int) = (80, 24)) -> Driver {
+  var driver = Driver {
+    app: App.new(report.char_list()),
+    session: ui.Session.new(size),
+    frame: Frame.new(size),
+  }
+
+  driver.press("")
+  driver
+}
+
+pub fn Driver.press(edit self, keys: Str) {
+  @session.send_keys(keys, uses_alt: false)
+  @frame = @session.render((edit provider) => with ui.View = edit provider { view.show(edit @app) })
+}
+
+pub fn Driver.shows(self, text: Str) -> Bool { @frame.text().contains(text) }
+
+// The report, with a | at the cursor.
+pub fn Driver.report(self) -> Text {
+  document = @app.document
+  "{text_of(document.chars[..document.cursor])}|{text_of(document.chars[document.cursor..])}"
+}
+
+pub fn report_after(report: Str, keys: Str) -> Text {
+  var driver = Driver.new(report)
+  driver.press(keys)
+  driver.report()
+}

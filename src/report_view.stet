@@ -1,0 +1,65 @@
+// The report's text, and the keys that edit it.
+import extra/term_ui as ui
+import extra/tui { Frame, Key, Mods, Style }
+import ./app { App }
+import ./page { Motion }
+import ./wrapping
+
+table motion_for(key: Key, mods: Mods) -> Motion? {
+  :left      | :plain => :left
+  :right     | :plain => :right
+  :up        | :plain => :up
+  :down      | :plain => :down
+  :page_up   | :plain => :page_up
+  :page_down | :plain => :page_down
+  :home      | :plain => :row_start
+  :end       | :plain => :row_end
+  :home      | :ctrl  => :start
+  :end       | :ctrl  => :end
+  _          | _      => none
+}
+
+pub fn handle_keys(edit app: App) {
+  ui.on_event(event => {
+    match event {
+      :key(key, mods) if motion_for(key, mods) is some(motion) => app.move(motion)
+      else => return false
+    }
+
+    true
+  })
+}
+
+pub fn show(edit app: App) {
+  ui.with_size((columns, rows) => {
+    app.page.fit(app.document.chars, app.document.cursor, columns, rows)
+    ui.canvas((edit frame) => draw_rows(edit frame, app))
+  })
+}
+
+fn draw_rows(edit frame: Frame, app: App) {
+  chars = app.document.chars
+  cursor = app.document.cursor
+  var start = app.page.top
+  for row in 0..frame.rows {
+    next = wrapping.next_row(chars, start, app.page.columns)
+    frame.put(0, row, drawn(chars[start..(next else chars.size)]), Style {})
+    if start <= cursor and cursor <= wrapping.row_end(chars, start, app.page.columns) {
+      frame.cursor = (tui.display_width(drawn(chars[start..cursor])), row)
+    }
+
+    start = next else break
+  }
+}
+
+// A row's text as it's drawn, with tabs as spaces and without its line ending.
+fn drawn(row: [Char]) -> Text {
+  var text = "", column = 0
+  for char in row {
+    width = wrapping.width_at(char, column)
+    if char is '\t' | '\r' | '\n' { text.add(" ".repeat(width)) } else { text.push_char(char) }
+    column += width
+  }
+
+  text
+}
