@@ -10,3 +10,24 @@ pub fn Document.move_to(edit self, position: Size) {
 
   @cursor = position
 }
+
+// Replaces the characters from `start` up to `end`, and leaves the cursor after the new ones.
+pub fn Document.splice(edit self, start: Size, end: Size, inserted: [Char]) {
+  require start <= end <= @chars.size
+
+  claim @chars == (old @chars)[..start] + inserted + (old @chars)[end..]
+  claim @cursor == start + inserted.size
+
+  @chars.replace_range(start, end, copy inserted)
+  @cursor = start + inserted.size
+}
+
+pub fn Document.insert(edit self, inserted: [Char]) { @splice(@cursor, @cursor, inserted) }
+
+pub fn Document.delete_before_cursor(edit self) {
+  if @cursor > 0 { @splice(@cursor - 1, @cursor, []) }
+}
+
+pub fn Document.delete_after_cursor(edit self) {
+  if @cursor < @chars.size { @splice(@cursor, @cursor + 1, []) }
+}

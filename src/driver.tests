@@ -14,6 +14,10 @@ pub const end = "\x1b[F"
 pub const page_down = "\x1b[6~"
 pub const to_start = "\x1b[1;5H"
 pub const to_end = "\x1b[1;5F"
+pub const backspace = "\x7f"
+pub const delete = "\x1b[3~"
+
+pub fn pasted(text: Str) -> Text { "\x1b[200~{text}\x1b[201~" }
 
 pub data Driver { app: App, session: ui.Session, frame: Frame }
 

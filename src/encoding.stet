@@ -1,7 +1,7 @@
 // How a report's characters are stored in its file. The editor sees plain line feeds and no
 // byte-order mark, and saving puts back whichever the file had.
 
-const byte_order_mark = "\u{feff}"
+pub const byte_order_mark = "\u{feff}"
 
 pub data Encoding { has_byte_order_mark: Bool = false, uses_crlf: Bool = false }
 

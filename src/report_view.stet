@@ -23,6 +23,12 @@ pub fn handle_keys(edit app: App) {
   ui.on_event(event => {
     match event {
       :key(key, mods) if motion_for(key, mods) is some(motion) => app.move(motion)
+      :key(:char(key), :plain) => app.type_key(key)
+      :key(:enter, :plain) => app.type_key('\n')
+      :key(:tab, :plain) => app.type_key('\t')
+      :key(:backspace, :plain) => app.document.delete_before_cursor()
+      :key(:delete, :plain) => app.document.delete_after_cursor()
+      :paste(text) => app.paste(text)
       else => return false
     }
 

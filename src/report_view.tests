@@ -1,5 +1,6 @@
 import ./driver {
-  Driver, down, end, home, left, page_down, report_after, right, to_end, to_start, up,
+  Driver, backspace, delete, pasted, down, end, home, left, page_down, report_after, right, to_end,
+  to_start, up,
 }
 
 test "the cursor stops at both ends of the report" {
@@ -27,4 +28,17 @@ test "the page follows the cursor" {
   expect driver.shows("line 98.\nline 99.")
   driver.press(to_start)
   expect driver.shows("line 0.\nline 1.")
+}
+
+test "Backspace and Delete each remove one character, if there is one" {
+  expect report_after("ሀለ\nመ", end + backspace + delete) == "ሀ|መ"
+  expect report_after("ሀ", backspace + right + delete) == "ሀ|"
+}
+
+test "Enter, Tab and Ethiopic keys are typed as they are" {
+  expect report_after("", "ሀ\tለ\rመ") == "ሀ\tለ\nመ|"
+}
+
+test "a paste keeps its text, and its line breaks become the report's" {
+  expect report_after("።", pasted("\u{feff}HIV\r\nሐረር\rደሴ\n")) == "HIV\nሐረር\nደሴ\n|።"
 }
