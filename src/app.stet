@@ -1,17 +1,43 @@
 // The state of the editor, and what the officer can do to it.
 import ./document { Document }
 import ./encoding { byte_order_mark }
+import ./keyboard { Pending }
 import ./page { Motion, Page }
 
-pub data App { document: Document, page: Page = Page.new() }
+pub data App {
+  document: Document,
+  page: Page = Page.new(),
+  types_latin: Bool = false,
+  pending: Pending = :nothing,
+  notice: Notice? = none,  // shown until the next key
+}
+
+pub type Notice = info(Text) | warning(Text)
 
 pub fn App.new(take chars: List<Char>) -> App { App { document: Document.new(chars) } }
+
+// Call this before any key is handled. Only typing carries on a letter that's waiting for its
+// vowel.
+pub fn App.begin_key(edit self, is_typing: Bool) {
+  @notice = none
+  if not is_typing { @pending = :nothing }
+}
 
 pub fn App.move(edit self, motion: Motion) {
   @document.move_to(@page.move(@document.chars, @document.cursor, motion))
 }
 
-pub fn App.type_key(edit self, key: Char) { @document.insert([key]) }
+pub fn App.type_key(edit self, key: Char) {
+  if @types_latin { return @document.insert([key]) }
+  (stroke, pending) = keyboard.press(key, @document.char_before_cursor(), @pending)
+  @pending = pending
+  match stroke {
+    :insert(char) => @document.insert([char])
+    :replace(char) => @document.replace_before_cursor(char)
+    :end_letter => {}
+    :no_such_letter => @notice = :warning("This consonant has no letter with that vowel.")
+  }
+}
 
 // A terminal sends a pasted line break as CR, LF or both, and a copied file may bring its
 // byte-order mark.

@@ -5,6 +5,8 @@ pub type Document { pub readonly chars: List<Char>, pub readonly cursor: Size = 
 
 pub fn Document.new(take chars: List<Char>) -> Document { Document { chars } }
 
+pub fn Document.char_before_cursor(self) -> Char? { @chars.get(@cursor - 1) }
+
 pub fn Document.move_to(edit self, position: Size) {
   require position <= @chars.size
 
@@ -23,6 +25,12 @@ pub fn Document.splice(edit self, start: Size, end: Size, inserted: [Char]) {
 }
 
 pub fn Document.insert(edit self, inserted: [Char]) { @splice(@cursor, @cursor, inserted) }
+
+pub fn Document.replace_before_cursor(edit self, char: Char) {
+  require @cursor > 0
+
+  @splice(@cursor - 1, @cursor, [char])
+}
 
 pub fn Document.delete_before_cursor(edit self) {
   if @cursor > 0 { @splice(@cursor - 1, @cursor, []) }

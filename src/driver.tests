@@ -17,6 +17,8 @@ pub const to_end = "\x1b[1;5F"
 pub const backspace = "\x7f"
 pub const delete = "\x1b[3~"
 
+pub fn ctrl(key: Char) -> Text { "{Char(u8(Int(key) % 32))}" }
+
 pub fn pasted(text: Str) -> Text { "\x1b[200~{text}\x1b[201~" }
 
 pub data Driver { app: App, session: ui.Session, frame: Frame }

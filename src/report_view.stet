@@ -34,6 +34,10 @@ pub fn handle_keys(edit app: App) {
 
     true
   })
+
+  if ui.is_pressed(:char('t'), mods: :ctrl, help: "script") {
+    app.types_latin = not app.types_latin
+  }
 }
 
 pub fn show(edit app: App) {

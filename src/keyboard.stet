@@ -1,0 +1,125 @@
+// Turns Latin keystrokes into Ethiopic, much as the SERA transliteration does. A consonant's key
+// writes its sixth-order letter at once, and a vowel's key then changes that letter's vowel.
+import ./letters { Consonant, Letter, Vowel, letter_of, with_vowel }
+
+// Ends a letter, so that a vowel after it is a letter of its own.
+pub const separator_key = '\''
+
+// The rows that have no key are reached from another row that sounds the same.
+pub table consonant_key(consonant: Consonant) -> Char? {
+  :h                              => 'h'
+  :l                              => 'l'
+  :hh                             => 'H'
+  :m                              => 'm'
+  :r                              => 'r'
+  :s                              => 's'
+  :sh                             => 'x'
+  :q                              => 'q'
+  :b                              => 'b'
+  :v                              => 'v'
+  :t                              => 't'
+  :c                              => 'c'
+  :n                              => 'n'
+  :ny                             => 'N'
+  :glottal                        => '\''
+  :k                              => 'k'
+  :kx                             => 'K'
+  :w                              => 'w'
+  :z                              => 'z'
+  :zh                             => 'Z'
+  :y                              => 'y'
+  :d                              => 'd'
+  :j                              => 'j'
+  :g                              => 'g'
+  :th                             => 'T'
+  :ch                             => 'C'
+  :ph                             => 'P'
+  :ts                             => 'S'
+  :f                              => 'f'
+  :p                              => 'p'
+  :sz or :x or :pharyngeal or :tz => none
+}
+
+// A capital that has no meaning of its own counts as its small letter.
+pub fn consonant_for(key: Char) -> Consonant? {
+  if vowel_for(key) is not none { return none }
+  Consonant.all.first_where(row => consonant_key(row) == some(key))
+    else Consonant.all.first_where(row => consonant_key(row) == some(key.lower_ascii()))
+}
+
+pub table vowel_for(key: Char) -> Vowel? {
+  'e'        => :e
+  'u' or 'U' => :u
+  'i'        => :i
+  'a' or 'A' => :a
+  'E'        => :ie
+  'I'        => :silent
+  'o' or 'O' => :o
+  'W'        => :wa
+  else       => none
+}
+
+// The vowel for a key that follows W.
+table rounded_vowel_for(key: Char) -> Vowel? {
+  'e'               => :we
+  'i'               => :wi
+  'a' or 'A'        => :wa
+  'E'               => :wie
+  'I' or 'u' or 'U' => :w_silent
+  else              => none
+}
+
+// The letter for a vowel's key that follows no consonant. Words that begin with the sound of a are
+// usually written with አ and not ኣ, so that has the easier key.
+table lone_vowel(key: Char) -> Char? {
+  'a'        => 'አ'
+  'u' or 'U' => 'ኡ'
+  'i'        => 'ኢ'
+  'A'        => 'ኣ'
+  'E'        => 'ኤ'
+  'e' or 'I' => 'እ'
+  'o' or 'O' => 'ኦ'
+  'W'        => 'ኧ'
+  else       => none
+}
+
+// Whether the letter before the cursor was just typed, and is still waiting for its vowel.
+pub type Pending = nothing | consonant | rounded_consonant
+
+// What a key does at the cursor. `replace` is for the character before it.
+pub type Stroke = insert(Char) | replace(Char) | end_letter | no_such_letter
+
+// Returns what `key` does after the character `before`, and what's pending afterward.
+pub fn press(key: Char, before: Char?, pending: Pending) -> (Stroke, Pending) {
+  // Whatever is typed, a letter that's already in the report keeps its consonant.
+  claim if result.0 is :replace(changed) and before is some(char) and letter_of(char) is some(was) {
+    letter_of(changed) is some(now) and now.consonant == was.consonant
+  }
+
+  if before is some(char) and pending is not :nothing {
+    if key == separator_key { return (:end_letter, :nothing) }
+    vowel = if pending is :consonant { vowel_for(key) } else { rounded_vowel_for(key) }
+    if vowel is some(typed) {
+      changed = with_vowel(char, typed) else return (:no_such_letter, pending)
+      return (:replace(changed), if key == 'W' { :rounded_consonant } else { :nothing })
+    }
+  }
+
+  if lone_vowel(key) is some(char) { return (:insert(char), :nothing) }
+  if key != separator_key and consonant_for(key) is some(consonant) {
+    bare = Letter { consonant, vowel: :silent }.char() else panic("every row has a sixth order")
+    return (:insert(bare), :consonant)
+  }
+
+  (punctuation(key, before), :nothing)
+}
+
+// A mark that follows a digit stays Latin, as in 1,200 and 10:30.
+table punctuation(key: Char, before: Char?) -> Stroke {
+  ':' | some(':') or some('፡') => :replace('።')
+  _   | some('0'..='9')        => :insert(key)
+  ':' | _                      => :insert('፡')
+  ',' | _                      => :insert('፣')
+  ';' | _                      => :insert('፤')
+  _   | _                      => :insert(key)
+}

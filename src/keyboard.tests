@@ -1,0 +1,41 @@
+import ./driver { Driver, backspace, ctrl, left, report_after, right }
+
+fn typed(keys: Str) -> Text { report_after("", keys).trim_suffix("|") }
+
+test typed {
+  "selam"             => "ሰላም"
+  "adis abeba"        => "አዲስ አበባ"
+  "ityoPya"           => "ኢትዮጵያ"
+  "TEna Tabiya"       => "ጤና ጣቢያ"
+  "Herer, Gonder::"   => "ሐረር፣ ጎንደር።"
+  "bexta Cerqos"      => "በሽታ ጨርቆስ"
+  "mel'ak rIIs"       => "መልአክ ርእስ"
+  "qWanqWa lWa gWe"   => "ቋንቋ ሏ ጐ"
+  "kWekWikWakWEkWI"   => "ኰኲኳኴኵ"
+  "a u i A E e o"     => "አ ኡ ኢ ኣ ኤ እ ኦ"
+  "1,200 10:30 2.5::" => "1,200 10:30 2.5።"
+  "'sa'"              => "'ሳ'"
+}
+
+test "a vowel doesn't change a letter that was there before" {
+  expect report_after("ስ", right + "a") == "ስአ|"
+  expect report_after("", "s" + left + right + "a") == "ስአ|"
+  expect report_after("", "sl" + backspace + "a") == "ስአ|"
+}
+
+test "a letter that doesn't exist is refused, and another vowel can follow" {
+  var driver = Driver.new("")
+  driver.press("yW")
+  expect driver.report() == "ይ|" and driver.shows("no letter with that vowel")
+  driver.press("a")
+  expect driver.report() == "ያ|" and not driver.shows("no letter with that vowel")
+}
+
+test "Ctrl-T switches to Latin and back" {
+  expect typed("y" + ctrl('t') + "HIV, a" + ctrl('t') + "a") == "ይHIV, aአ"
+}
+
+test "no Latin letter is left in the report" {
+  key = Char(u8(each(65..=90) + each(0, 32)))
+  expect press(key, none, :nothing).0 is :insert(char) and letter_of(char) is not none
+}
