@@ -3,6 +3,7 @@ import ./document { Document }
 import ./encoding { byte_order_mark }
 import ./keyboard { Pending }
 import ./page { Motion, Page }
+import ./sounds
 
 pub data App {
   document: Document,
@@ -29,6 +30,7 @@ pub fn App.move(edit self, motion: Motion) {
 
 pub fn App.type_key(edit self, key: Char) {
   if @types_latin { return @document.insert([key]) }
+  if key == keyboard.next_row_key { return @next_same_sounding_row() }
   (stroke, pending) = keyboard.press(key, @document.char_before_cursor(), @pending)
   @pending = pending
   match stroke {
@@ -37,6 +39,19 @@ pub fn App.type_key(edit self, key: Char) {
     :end_letter => {}
     :no_such_letter => @notice = :warning("This consonant has no letter with that vowel.")
   }
+}
+
+// Respells the letter before the cursor.
+pub fn App.next_same_sounding_row(edit self) {
+  char = @document.char_before_cursor() else return
+  alike = sounds.same_sounding(char)
+  if alike.size == 1 {
+    @notice = :warning("No other letter sounds like this one.")
+    return
+  }
+
+  at = alike.find(char) else panic("a letter sounds like itself")
+  @document.replace_before_cursor(alike[(at + 1) % alike.size])
 }
 
 // A terminal sends a pasted line break as CR, LF or both, and a copied file may bring its

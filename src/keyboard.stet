@@ -2,10 +2,13 @@
 // writes its sixth-order letter at once, and a vowel's key then changes that letter's vowel.
 import ./letters { Consonant, Letter, Vowel, letter_of, with_vowel }
 
+// Steps a letter through the rows that sound the same.
+pub const next_row_key = '`'
+
 // Ends a letter, so that a vowel after it is a letter of its own.
 pub const separator_key = '\''
 
-// The rows that have no key are reached from another row that sounds the same.
+// The rows that have no key are reached by `next_row_key`.
 pub table consonant_key(consonant: Consonant) -> Char? {
   :h                              => 'h'
   :l                              => 'l'

@@ -14,6 +14,9 @@ test typed {
   "kWekWikWakWEkWI"   => "ኰኲኳኴኵ"
   "a u i A E e o"     => "አ ኡ ኢ ኣ ኤ እ ኦ"
   "1,200 10:30 2.5::" => "1,200 10:30 2.5።"
+  "s`Ila s`a sa`"     => "ሥላ ሣ ሣ"
+  "he` he`` he```"    => "ሐ ኀ ሀ"
+  "a` A` S`e h``Wa"   => "ዐ ዓ ፀ ኋ"
   "'sa'"              => "'ሳ'"
 }
 
@@ -38,4 +41,10 @@ test "Ctrl-T switches to Latin and back" {
 test "no Latin letter is left in the report" {
   key = Char(u8(each(65..=90) + each(0, 32)))
   expect press(key, none, :nothing).0 is :insert(char) and letter_of(char) is not none
+}
+
+test "the backtick leaves a letter alone if no other sounds like it" {
+  var driver = Driver.new("")
+  driver.press("`le`")
+  expect driver.report() == "ለ|" and driver.shows("No other letter sounds like this one")
 }

@@ -1,0 +1,48 @@
+// The consonant rows that sound the same in Amharic.
+import ./letters { Consonant, Letter, letter_of }
+
+// The row that stands for all that sound like it. It's the one with the most rounded letters, so
+// that it has a letter for each of theirs.
+table standard_row(consonant: Consonant) -> Consonant {
+  :h or :hh   => :x
+  :sz         => :s
+  :pharyngeal => :glottal
+  :tz         => :ts
+  else        => consonant
+}
+
+// Returns one character for all those that sound like `char`.
+pub fn sound_of(char: Char) -> Char {
+  letter = letter_of(char) else return char
+  Letter { ..letter, consonant: standard_row(letter.consonant) }.char()
+    else panic("a standard row has every vowel of the rows that it stands for")
+}
+
+// The letters that sound like `char`, including itself, in the order of the alphabet.
+pub fn same_sounding(char: Char) -> List<Char> {
+  letter = letter_of(char) else return [char]
+  Consonant.all
+    .filter(consonant => standard_row(consonant) == standard_row(letter.consonant))
+    .filter_map(consonant => Letter { ..letter, consonant }.char())
+}
+
+// The rule in the officer's words: two characters are the same, or are letters with the same vowel
+// from rows that sound the same. It shares nothing with `standard_row`.
+pub spec fn sound_alike(a: Char, b: Char) -> Bool {
+  a == b
+    or letter_of(a) is some(one)
+      and letter_of(b) is some(other)
+      and one.vowel == other.vowel
+      and rows_sound_alike(one.consonant.first, other.consonant.first)
+}
+
+spec fn rows_sound_alike(a: Char, b: Char) -> Bool {
+  (a is 'ሀ' | 'ሐ' | 'ኀ' and b is 'ሀ' | 'ሐ' | 'ኀ')
+    or (a is 'ሰ' | 'ሠ' and b is 'ሰ' | 'ሠ')
+    or (a is 'አ' | 'ዐ' and b is 'አ' | 'ዐ')
+    or (a is 'ጸ' | 'ፀ' and b is 'ጸ' | 'ፀ')
+}
+
+pub proof fn sound_of_matches_the_rule(a: Char, b: Char) {
+  claim (sound_of(a) == sound_of(b)) == sound_alike(a, b)
+}
