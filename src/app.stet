@@ -1,4 +1,5 @@
 // The state of the editor, and what the officer can do to it.
+import ./chart
 import ./document { Document }
 import ./encoding { byte_order_mark }
 import ./keyboard { Pending }
@@ -7,11 +8,16 @@ import ./sounds
 
 pub data App {
   document: Document,
+  screen: Screen = :report,
   page: Page = Page.new(),
   types_latin: Bool = false,
   pending: Pending = :nothing,
   notice: Notice? = none,  // shown until the next key
 }
+
+pub type Screen = report | chart
+
+const no_such_letter = "Amharic has no letter with that consonant and that vowel."
 
 pub type Notice = info(Text) | warning(Text)
 
@@ -37,7 +43,29 @@ pub fn App.type_key(edit self, key: Char) {
     :insert(char) => @document.insert([char])
     :replace(char) => @document.replace_before_cursor(char)
     :end_letter => {}
-    :no_such_letter => @notice = :warning("This consonant has no letter with that vowel.")
+    :no_such_letter => @notice = :warning(no_such_letter)
+  }
+}
+
+pub fn App.open_chart(edit self) {
+  if chart.current_letter(@document) is none {
+    @notice = :warning("Put the cursor just after an Amharic letter first.")
+  } else {
+    @screen = :chart
+  }
+}
+
+// In the chart, a key replaces the half of the letter that it stands for.
+pub fn App.type_half(edit self, key: Char) {
+  pending = replace(edit @pending, :nothing)
+  if keyboard.vowel_after(pending, key) is some((vowel, next)) {
+    if chart.set_vowel(edit @document, vowel) {
+      @pending = next
+    } else {
+      @notice = :warning(no_such_letter)
+    }
+  } else if keyboard.consonant_for(key) is some(consonant) {
+    if not chart.set_consonant(edit @document, consonant) { @notice = :warning(no_such_letter) }
   }
 }
 

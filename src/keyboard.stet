@@ -9,7 +9,7 @@ pub const next_row_key = '`'
 pub const separator_key = '\''
 
 // The rows that have no key are reached by `next_row_key`.
-pub table consonant_key(consonant: Consonant) -> Char? {
+table consonant_key(consonant: Consonant) -> Char? {
   :h                              => 'h'
   :l                              => 'l'
   :hh                             => 'H'
@@ -43,14 +43,41 @@ pub table consonant_key(consonant: Consonant) -> Char? {
   :sz or :x or :pharyngeal or :tz => none
 }
 
-// A capital that has no meaning of its own counts as its small letter.
+// The keys for a consonant, as the screen lists them. The rows of አ and ዐ are typed by their vowels
+// alone, so only the chart needs their keys.
+pub fn consonant_keys(consonant: Consonant) -> Text {
+  match consonant {
+    :sz => "s{next_row_key}"
+    :x => "H{next_row_key}"
+    :pharyngeal => "{separator_key}{next_row_key}"
+    :tz => "S{next_row_key}"
+    else => "{consonant_key(consonant) else panic("every other row has a key")}"
+  }
+}
+
+// The keys that give a consonant this vowel.
+pub table vowel_keys(vowel: Vowel) -> Str {
+  :e        => "e"
+  :u        => "u"
+  :i        => "i"
+  :a        => "a"
+  :ie       => "E"
+  :silent   => "I"
+  :o        => "o"
+  :wa       => "Wa"
+  :we       => "We"
+  :wi       => "Wi"
+  :wie      => "WE"
+  :w_silent => "WI"
+}
+
+// A capital that has no meaning of its own counts as its small letter. Try a key as a vowel first.
 pub fn consonant_for(key: Char) -> Consonant? {
-  if vowel_for(key) is not none { return none }
   Consonant.all.first_where(row => consonant_key(row) == some(key))
     else Consonant.all.first_where(row => consonant_key(row) == some(key.lower_ascii()))
 }
 
-pub table vowel_for(key: Char) -> Vowel? {
+table vowel_for(key: Char) -> Vowel? {
   'e'        => :e
   'u' or 'U' => :u
   'i'        => :i
@@ -58,7 +85,6 @@ pub table vowel_for(key: Char) -> Vowel? {
   'E'        => :ie
   'I'        => :silent
   'o' or 'O' => :o
-  'W'        => :wa
   else       => none
 }
 
@@ -89,6 +115,15 @@ table lone_vowel(key: Char) -> Char? {
 // Whether the letter before the cursor was just typed, and is still waiting for its vowel.
 pub type Pending = nothing | consonant | rounded_consonant
 
+// The vowel that `key` asks for, and what's pending once the letter has it.
+pub fn vowel_after(pending: Pending, key: Char) -> (Vowel, Pending)? {
+  if key == 'W' { return (:wa, :rounded_consonant) }
+  (
+    try if pending is :rounded_consonant { rounded_vowel_for(key) } else { vowel_for(key) },
+    :nothing,
+  )
+}
+
 // What a key does at the cursor. `replace` is for the character before it.
 pub type Stroke = insert(Char) | replace(Char) | end_letter | no_such_letter
 
@@ -101,10 +136,9 @@ pub fn press(key: Char, before: Char?, pending: Pending) -> (Stroke, Pending) {
 
   if before is some(char) and pending is not :nothing {
     if key == separator_key { return (:end_letter, :nothing) }
-    vowel = if pending is :consonant { vowel_for(key) } else { rounded_vowel_for(key) }
-    if vowel is some(typed) {
-      changed = with_vowel(char, typed) else return (:no_such_letter, pending)
-      return (:replace(changed), if key == 'W' { :rounded_consonant } else { :nothing })
+    if vowel_after(pending, key) is some((vowel, next)) {
+      changed = with_vowel(char, vowel) else return (:no_such_letter, pending)
+      return (:replace(changed), next)
     }
   }
 

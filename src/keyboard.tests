@@ -29,9 +29,9 @@ test "a vowel doesn't change a letter that was there before" {
 test "a letter that doesn't exist is refused, and another vowel can follow" {
   var driver = Driver.new("")
   driver.press("yW")
-  expect driver.report() == "ይ|" and driver.shows("no letter with that vowel")
+  expect driver.report() == "ይ|" and driver.shows("has no letter with")
   driver.press("a")
-  expect driver.report() == "ያ|" and not driver.shows("no letter with that vowel")
+  expect driver.report() == "ያ|" and not driver.shows("has no letter with")
 }
 
 test "Ctrl-T switches to Latin and back" {
@@ -47,4 +47,11 @@ test "the backtick leaves a letter alone if no other sounds like it" {
   var driver = Driver.new("")
   driver.press("`le`")
   expect driver.report() == "ለ|" and driver.shows("No other letter sounds like this one")
+}
+
+test "the keys that the screen lists type their letters" {
+  letter = Letter { consonant: each(Consonant.all), vowel: each(Vowel.all) }
+  if letter.char() is some(char) and letter.consonant is not :glottal | :pharyngeal {
+    expect typed(consonant_keys(letter.consonant) + vowel_keys(letter.vowel)) == "{char}"
+  }
 }

@@ -2,6 +2,7 @@
 import extra/term_ui as ui
 import extra/tui { Frame, Key, Mods, Style }
 import ./app { App }
+import ./chart
 import ./page { Motion }
 import ./wrapping
 
@@ -35,6 +36,7 @@ pub fn handle_keys(edit app: App) {
     true
   })
 
+  if ui.is_pressed(:char('e'), mods: :ctrl, help: "letter") { app.open_chart() }
   if ui.is_pressed(:char('t'), mods: :ctrl, help: "script") {
     app.types_latin = not app.types_latin
   }
@@ -58,8 +60,18 @@ fn draw_rows(edit frame: Frame, app: App) {
       frame.cursor = (tui.display_width(drawn(chars[start..cursor])), row)
     }
 
+    if start < cursor <= (next else chars.size) { mark_current_letter(edit frame, app, start, row) }
     start = next else break
   }
+}
+
+// Shows which letter the chart is about. It's in the row that begins at `start`.
+fn mark_current_letter(edit frame: Frame, app: App, start: Size, row: Int) {
+  if chart.current_letter(app.document) is none { return }
+  at = app.document.cursor - 1
+  style = if app.screen is :chart { Style { reverse: true } } else { Style { underline: true } }
+  column = tui.display_width(drawn(app.document.chars[start..at]))
+  frame.put(column, row, "{app.document.chars[at]}", style)
 }
 
 // A row's text as it's drawn, with tabs as spaces and without its line ending.

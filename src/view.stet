@@ -2,6 +2,7 @@
 import extra/term_ui as ui
 import extra/tui { Style }
 import ./app { App }
+import ./chart_view
 import ./report_view
 
 // This runs again after every key, so the state changes only inside a handler.
@@ -12,7 +13,14 @@ pub fn show(edit app: App) {
   })
 
   report_view.show(edit app)
-  report_view.handle_keys(edit app)
+  match app.screen {
+    :report => {
+      chart_view.show_line(app)
+      report_view.handle_keys(edit app)
+    }
+    :chart => chart_view.show(edit app)
+  }
+
   notice_line(app)
   if ui.is_pressed(:char('q'), mods: :ctrl, help: "quit") { ui.quit() }
   ui.key_help()

@@ -1,0 +1,73 @@
+// Moves the letter before the cursor around the chart of the alphabet, one half at a time.
+import ./document { Document }
+import ./letters { Consonant, Letter, Vowel, letter_of, with_consonant, with_vowel }
+
+pub fn current_letter(document: Document) -> Letter? {
+  letter_of(try document.char_before_cursor())
+}
+
+// Returns false if there's no such letter.
+pub fn set_vowel(edit document: Document, vowel: Vowel) -> Bool {
+  claim only_current_letter_differs(old document, document)
+  claim if not result { document.chars == old document.chars }
+  claim if result {
+    current_letter(old document) is some(was)
+      and current_letter(document) == some(Letter { consonant: was.consonant, vowel })
+  }
+
+  claim if current_letter(old document) is some(was) {
+    result == (Letter { consonant: was.consonant, vowel }.char() is not none)
+  }
+
+  char = document.char_before_cursor() else return false
+  document.replace_before_cursor(with_vowel(char, vowel) else return false)
+  true
+}
+
+// Returns false if there's no such letter.
+pub fn set_consonant(edit document: Document, consonant: Consonant) -> Bool {
+  claim only_current_letter_differs(old document, document)
+  claim if not result { document.chars == old document.chars }
+  claim if result {
+    current_letter(old document) is some(was)
+      and current_letter(document) == some(Letter { consonant, vowel: was.vowel })
+  }
+
+  claim if current_letter(old document) is some(was) {
+    result == (Letter { consonant, vowel: was.vowel }.char() is not none)
+  }
+
+  char = document.char_before_cursor() else return false
+  document.replace_before_cursor(with_consonant(char, consonant) else return false)
+  true
+}
+
+spec fn only_current_letter_differs(before: Document, after: Document) -> Bool {
+  after.cursor == before.cursor
+    and after.chars.size == before.chars.size
+    and every at in 0..before.chars.size {
+      at == before.cursor - 1 or after.chars[at] == before.chars[at]
+    }
+}
+
+// The steps go round the chart's edges, and pass over its gaps.
+pub type Direction = Int where it == -1 or it == 1
+
+pub fn step_vowel(edit document: Document, direction: Direction) {
+  letter = current_letter(document) else return
+  for distance in 1..Vowel.all.size {
+    vowel = Vowel.all[(Int(letter.vowel) + direction * distance).floor_mod(Vowel.all.size)]
+    if set_vowel(edit document, vowel) { return }
+  }
+}
+
+pub fn step_consonant(edit document: Document, direction: Direction) {
+  letter = current_letter(document) else return
+  for distance in 1..Consonant.all.size {
+    if set_consonant(edit document, row_from(letter.consonant, direction * distance)) { return }
+  }
+}
+
+pub fn row_from(consonant: Consonant, distance: Int) -> Consonant {
+  Consonant.all[(Int(consonant) + distance).floor_mod(Consonant.all.size)]
+}
