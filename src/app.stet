@@ -12,6 +12,7 @@ pub data App {
   page: Page = Page.new(),
   types_latin: Bool = false,
   pending: Pending = :nothing,
+  last_key: KeyKind = :other,
   notice: Notice? = none,  // shown until the next key
 }
 
@@ -23,11 +24,31 @@ pub type Notice = info(Text) | warning(Text)
 
 pub fn App.new(take chars: List<Char>) -> App { App { document: Document.new(chars) } }
 
+// What a key is about to do, as far as the keys before it are concerned.
+pub type KeyKind = typing | word_end | other
+
 // Call this before any key is handled. Only typing carries on a letter that's waiting for its
-// vowel.
-pub fn App.begin_key(edit self, is_typing: Bool) {
+// vowel, and typing is undone a word at a time.
+pub fn App.begin_key(edit self, kind: KeyKind) {
   @notice = none
-  if not is_typing { @pending = :nothing }
+  if kind is not :typing { @pending = :nothing }
+  if kind is not :typing or @last_key is :other { @document.end_step() }
+  @last_key = kind
+}
+
+pub fn App.undo(edit self) {
+  if not @document.undo() { @notice = :warning("There's nothing to undo.") }
+  @refresh_screen()
+}
+
+pub fn App.redo(edit self) {
+  if not @document.redo() { @notice = :warning("There's nothing to redo.") }
+  @refresh_screen()
+}
+
+// Brings the screen in line with a report that has changed under it.
+fn App.refresh_screen(edit self) {
+  if @screen is :chart and chart.current_letter(@document) is none { @screen = :report }
 }
 
 pub fn App.move(edit self, motion: Motion) {

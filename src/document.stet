@@ -1,7 +1,20 @@
-// The report's characters, and the cursor between them.
+// The report's characters, the cursor between them, and the changes that can be undone.
 
-pub type Document { pub readonly chars: List<Char>, pub readonly cursor: Size = 0 }
+pub type Document {
+  pub readonly chars: List<Char>,
+  pub readonly cursor: Size = 0,
+  // The steps are Frozen because the whole state is copied for each key.
+  done: List<Frozen<Step>> = [],
+  undone: List<Frozen<Step>> = [],
+  // Whether the next change is undone together with the last one.
+  is_step_open: Bool = false,
+}
   claim @cursor <= @chars.size
+
+// What one undo takes back, in the order that it was done.
+data Step { changes: List<Change>, cursor_before: Size }
+
+data Change { start: Size, removed: List<Char>, inserted: List<Char> }
 
 pub fn Document.new(take chars: List<Char>) -> Document { Document { chars } }
 
@@ -11,6 +24,7 @@ pub fn Document.move_to(edit self, position: Size) {
   require position <= @chars.size
 
   @cursor = position
+  @end_step()
 }
 
 // Replaces the characters from `start` up to `end`, and leaves the cursor after the new ones.
@@ -20,6 +34,7 @@ pub fn Document.splice(edit self, start: Size, end: Size, inserted: [Char]) {
   claim @chars == (old @chars)[..start] + inserted + (old @chars)[end..]
   claim @cursor == start + inserted.size
 
+  @record(Change { start, removed: copy @chars[start..end], inserted: copy inserted })
   @chars.replace_range(start, end, copy inserted)
   @cursor = start + inserted.size
 }
@@ -38,4 +53,43 @@ pub fn Document.delete_before_cursor(edit self) {
 
 pub fn Document.delete_after_cursor(edit self) {
   if @cursor < @chars.size { @splice(@cursor, @cursor + 1, []) }
+}
+
+// Changes are undone together until this is called, or the cursor is moved.
+pub fn Document.end_step(edit self) { @is_step_open = false }
+
+fn Document.record(edit self, take change: Change) {
+  if not @is_step_open {
+    @done.push(Frozen.of(Step { changes: [], cursor_before: @cursor }))
+  }
+
+  @done[@done.size - 1].edit_value(step => step.changes.push(change))
+  @is_step_open = true
+  @undone.clear()
+}
+
+// Returns false if there's nothing to undo.
+pub fn Document.undo(edit self) -> Bool {
+  step = @done.pop() else return false
+  for change in reverse step.changes {
+    @chars.replace_range(change.start, change.start + change.inserted.size, change.removed)
+  }
+
+  @cursor = step.cursor_before
+  if @cursor > @chars.size { panic("a step is undone on the text that it left") }
+  @undone.push(step)
+  @end_step()
+  true
+}
+
+// Returns false if there's nothing to redo.
+pub fn Document.redo(edit self) -> Bool {
+  step = @undone.pop() else return false
+  for change in step.changes {
+    @chars.replace_range(change.start, change.start + change.removed.size, change.inserted)
+    @cursor = change.start + change.inserted.size
+  }
+
+  @done.push(step)
+  true
 }

@@ -1,14 +1,14 @@
 // What the screen shows, and what each key does.
 import extra/term_ui as ui
-import extra/tui { Style }
-import ./app { App }
+import extra/tui { Event, Style }
+import ./app { App, KeyKind }
 import ./chart_view
 import ./report_view
 
 // This runs again after every key, so the state changes only inside a handler.
 pub fn show(edit app: App) {
   ui.intercept_keys(event => {
-    app.begin_key(is_typing: event is :key(:char(_), :plain))
+    app.begin_key(kind_of(event))
     false
   })
 
@@ -22,8 +22,16 @@ pub fn show(edit app: App) {
   }
 
   notice_line(app)
+  if ui.is_pressed(:char('z'), mods: :ctrl, help: "undo") { app.undo() }
+  if ui.is_pressed(:char('y'), mods: :ctrl) { app.redo() }
   if ui.is_pressed(:char('q'), mods: :ctrl, help: "quit") { ui.quit() }
   ui.key_help()
+}
+
+table kind_of(event: Event) -> KeyKind {
+  :key(:char(' '), :plain) => :word_end
+  :key(:char(_), :plain)   => :typing
+  else                     => :other
 }
 
 fn notice_line(app: App) {

@@ -1,0 +1,29 @@
+import ./driver { Driver, backspace, ctrl, end, pasted, report_after, right }
+
+const undo = ctrl('z')
+const redo = ctrl('y')
+
+test "typing is undone a word at a time" {
+  expect report_after("", "adis abeba" + undo) == "አዲስ|"
+  expect report_after("", "adis abeba" + undo + undo) == "|"
+  expect report_after("", "adis abeba" + undo + undo + redo) == "አዲስ|"
+}
+
+test "a paste, a deletion and a step in the chart are each undone alone" {
+  expect report_after("", "ha" + pasted("ረር") + "ge" + undo) == "ሃረር|"
+  expect report_after("", "ha" + pasted("ረር") + "ge" + undo + undo) == "ሃ|"
+  expect report_after("ሐረር", end + backspace + backspace + undo) == "ሐረ|"
+  expect report_after("ሐ", end + ctrl('e') + right + right + undo) == "ሑ|"
+}
+
+test "a new change ends what could be redone" {
+  var driver = Driver.new("")
+  driver.press("ha" + undo + "le" + redo)
+  expect driver.report() == "ለ|" and driver.shows("nothing to redo")
+}
+
+test "the chart closes if its letter is undone" {
+  var driver = Driver.new("")
+  driver.press("ha" + ctrl('e') + undo)
+  expect driver.report() == "|" and driver.app.screen is :report
+}
