@@ -8,7 +8,11 @@ import ./sounds
 
 pub data App {
   document: Document,
+  saved: Frozen<List<Char>>,  // the report as it was last opened or saved
   screen: Screen = :report,
+  question: Question? = none,
+  request: Request? = none,
+  has_quit: Bool = false,
   page: Page = Page.new(),
   types_latin: Bool = false,
   pending: Pending = :nothing,
@@ -18,11 +22,34 @@ pub data App {
 
 pub type Screen = report | chart
 
+pub type Question = quit_unsaved | file_changed | save_failed(Text)
+
+// Work on the file, which main does as soon as the key has been handled.
+pub type Request = save | save_and_quit | overwrite
+
 const no_such_letter = "Amharic has no letter with that consonant and that vowel."
 
 pub type Notice = info(Text) | warning(Text)
 
-pub fn App.new(take chars: List<Char>) -> App { App { document: Document.new(chars) } }
+pub fn App.new(take chars: List<Char>) -> App {
+  App { document: Document.new(chars), saved: Frozen.of(chars) }
+}
+
+pub fn App.has_unsaved_changes(self) -> Bool { @document.chars != @saved.value }
+
+pub fn App.quit(edit self) {
+  if @has_unsaved_changes() { @question = :quit_unsaved } else { @has_quit = true }
+}
+
+pub fn App.ask_to(edit self, request: Request) {
+  @question = none
+  @request = request
+}
+
+pub fn App.mark_saved(edit self) {
+  @saved = Frozen.of(@document.chars)
+  @notice = :info("Saved.")
+}
 
 // What a key is about to do, as far as the keys before it are concerned.
 pub type KeyKind = typing | word_end | other

@@ -40,5 +40,5 @@ test "the screen shows the letter's row, and the letters that sound like it" {
   driver.press(right)
   expect driver.shows("H    ሐ   ሑ   ሒ   ሓ   ሔ   ሕ   ሖ   ሗ    ` same sound  ሀ  ሐ  ኀ")
   driver.press(ctrl('e'))
-  expect ui.highlighted_text(driver.frame).words().list() == ["ሐ", "ሐ"]
+  expect ui.highlighted_text(driver.frame).lines()[1..].map(line => copy line.trim()) == ["ሐ", "ሐ"]
 }

@@ -36,7 +36,9 @@ pub fn Driver.new(report: Str, size: (Int, Int) = (80, 24)) -> Driver {
 
 pub fn Driver.press(edit self, keys: Str) {
   @session.send_keys(keys, uses_alt: false)
-  @frame = @session.render((edit provider) => with ui.View = edit provider { view.show(edit @app) })
+  @frame = @session.render((edit provider) => with ui.View = edit provider {
+    view.show(edit @app, "report.txt")
+  })
 }
 
 pub fn Driver.shows(self, text: Str) -> Bool { @frame.text().contains(text) }

@@ -6,8 +6,8 @@ import io
 import screen_io { ScreenIo }
 import terminal
 import extra/term_ui as ui
-import ./app { App }
-import ./encoding
+import ./app { App, Request }
+import ./report_file { ReportFile }
 import ./view
 
 // Edits the Amharic report in REPORT, and makes the spellings of its names consistent.
@@ -18,10 +18,25 @@ Options is cli.Cli { report as "REPORT" }
 // How long the program has to finish after a signal such as SIGTERM.
 const time_to_stop = 5s
 
-fn run_on_screen(edit app: App) -> ui.Ending {
+data State { app: App, file: ReportFile }
+
+fn carry_out(edit state: State, request: Request, path: Path) {
+  state.file.save(path, state.app.document.chars, overwrites: request is :overwrite) catch e {
+    state.app.question = if e.reason is :changed { :file_changed } else { :save_failed("{e}") }
+    return
+  }
+
+  state.app.mark_saved()
+  if request is :save_and_quit { state.app.has_quit = true }
+}
+
+fn run_on_screen(edit state: State, path: Path, name: Str) -> ui.Ending {
+  // The mouse is left to the terminal, so that it still selects and pastes.
+  options = ui.Options { uses_mouse: false, uses_alt: false }
   (ending, received) = terminal.full_screen(time_to_stop, screen => with ScreenIo = screen.io() {
-    ui.run(edit app, (edit draft, edit provider) => with ui.View = edit provider {
-      view.show(edit draft)
+    ui.run(edit state, options, (edit draft, edit provider) => with ui.View = edit provider {
+      view.show(edit draft.app, name)
+      if draft.app.request.take() is some(request) { carry_out(edit draft, request, path) }
     })
   })
 
@@ -32,14 +47,17 @@ fn run_on_screen(edit app: App) -> ui.Ending {
 
 fn main() -> u8 {
   options = cli.read<Options>("harmonizer") catch e { return cli.report(e) }
-  contents = io.read_text(options.report.path()) catch e { return io.report(1, "harmonizer: {e}") }
-  var app = App.new(encoding.decode(contents).0)
-  ending = run_on_screen(edit app) catch e {
+  (file, chars) = report_file.open(options.report.path()) catch e {
+    return io.report(1, "harmonizer: {e}")
+  }
+
+  var state = State { app: App.new(chars), file }
+  ending = run_on_screen(edit state, options.report.path(), options.report.text()) catch e {
     return io.report(1, "harmonizer: can't use the terminal: {e}")
   }
 
   match ending {
     :quit => 0
-    :interrupted => 130  // as a shell reports Ctrl-C
+    :interrupted => 1
   }
 }

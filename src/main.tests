@@ -1,6 +1,10 @@
 // These tests run the real main on a simulated machine.
 import extra/tui
-import server/scenarios { HostProcess, becomes_true, run_command, start_command, write_file }
+import server/scenarios {
+  HostProcess, becomes_true, read_file, set_disk_fault, power_loss, run_command, start_command,
+  write_file,
+}
+import ./driver { ctrl, end }
 
 fn screen(app: HostProcess) -> Text {
   var pane = tui.Pane.new(80, 24, 0)
@@ -16,12 +20,19 @@ fn press(app: HostProcess, keys: Str, expected: Str) {
 
 fn on_machine(story: fn()) { scenarios.run(main, autostart: false, story) }
 
+fn start_on(report: Str) -> HostProcess {
+  write_file("report.txt", report)
+  app = start_command("report.txt", has_terminal: true)
+  press(app, "", "report.txt")
+  app
+}
+
 test "a report is shown until Ctrl-Q" with scenarios {
   on_machine(() => {
     write_file("report.txt", "ሐረር\n")
     app = start_command("report.txt", has_terminal: true)
     press(app, "", "ሐረር")
-    app.type_text("\x11")
+    app.type_text(ctrl('q'))
     expect app.wait_for_exit(1s) == 0
   })
 }
@@ -39,5 +50,79 @@ test "it says so if there's no terminal" with scenarios {
     write_file("report.txt", "ሐረር\n")
     result = run_command("report.txt")
     expect result.exit_code == 1 and result.stderr.contains("can't use the terminal")
+  })
+}
+
+test "a new report is created by the first save" with scenarios {
+  on_machine(() => {
+    app = start_command("new.txt", has_terminal: true)
+    press(app, "selam", "not saved")
+    expect read_file("new.txt") is none
+    press(app, ctrl('s'), "Saved.")
+    press(app, "ta", "not saved")
+    press(app, ctrl('s'), "Saved.")
+    expect read_file("new.txt") == "ሰላምታ" and not screen(app).contains("not saved")
+  })
+}
+
+test "a save keeps the file's mark and line endings" with scenarios {
+  on_machine(() => {
+    press(start_on("\u{feff}ሐረር\r\n"), end + "\rdesE" + ctrl('s'), "Saved.")
+    expect read_file("report.txt") == "\u{feff}ሐረር\r\nደሴ\r\n"
+  })
+}
+
+test "quitting asks about unsaved changes" with scenarios {
+  on_machine(() => {
+    app = start_on("ሐረር")
+    press(app, "be" + ctrl(each('q', 'c')) + ctrl('c'), "Quit?")
+    answer = each("s", "d")
+    app.type_text(answer)
+    expect app.wait_for_exit(1s) == 0
+    expect read_file("report.txt") == if answer == "s" { "በሐረር" } else { "ሐረር" }
+  })
+}
+
+test "two officers with one report don't overwrite each other unawares" with scenarios {
+  on_machine(() => {
+    first = start_on("ሐረር")
+    second = start_on("ሐረር")
+    first.type_text("be" + ctrl('s'))
+    second.type_text("ye" + ctrl('s'))
+    expect becomes_true(
+      5s,
+      () => [first, second].count(app => screen(app).contains("Not saved")) == 1,
+    )
+    was_first_refused = screen(first).contains("Not saved")
+    expect read_file("report.txt") == if was_first_refused { "የሐረር" } else { "በሐረር" }
+
+    press(if was_first_refused { first } else { second }, "o", "Saved.")
+    expect read_file("report.txt") == if was_first_refused { "በሐረር" } else { "የሐረር" }
+  })
+}
+
+test "a failed save doesn't quit, and can be tried again" with scenarios {
+  on_machine(() => {
+    app = start_on("ሐረር")
+    set_disk_fault(:full)
+    press(app, "be" + ctrl('q') + "s", "Not saved")
+    expect read_file("report.txt") == "ሐረር"
+    set_disk_fault(:ok)
+    press(app, "\x1b" + ctrl('s'), "Saved.")
+    expect read_file("report.txt") == "በሐረር" and app.exit_code() is none
+  })
+}
+
+test "whatever fails, the file has the old report or the new" with scenarios {
+  on_machine(() => {
+    app = start_on("ሐረር")
+    exit_code = simulate(() => {
+      app.type_text("be" + ctrl('q') + "s")
+      app.wait_for_exit(10s)
+    })
+
+    power_loss()
+    expect read_file("report.txt") == "በሐረር"
+      or (exit_code != 0 and read_file("report.txt") == "ሐረር")
   })
 }

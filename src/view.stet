@@ -3,15 +3,17 @@ import extra/term_ui as ui
 import extra/tui { Event, Style }
 import ./app { App, KeyKind }
 import ./chart_view
+import ./questions_view
 import ./report_view
 
 // This runs again after every key, so the state changes only inside a handler.
-pub fn show(edit app: App) {
+pub fn show(edit app: App, file_name: Str) {
   ui.intercept_keys(event => {
     app.begin_key(kind_of(event))
     false
   })
 
+  title_bar(app, file_name)
   report_view.show(edit app)
   match app.screen {
     :report => {
@@ -24,8 +26,20 @@ pub fn show(edit app: App) {
   notice_line(app)
   if ui.is_pressed(:char('z'), mods: :ctrl, help: "undo") { app.undo() }
   if ui.is_pressed(:char('y'), mods: :ctrl) { app.redo() }
-  if ui.is_pressed(:char('q'), mods: :ctrl, help: "quit") { ui.quit() }
-  ui.key_help()
+  if ui.is_pressed(:char('s'), mods: :ctrl, help: "save") { app.ask_to(:save) }
+  if ui.is_pressed(:char('q'), mods: :ctrl, help: "quit") { app.quit() }
+  if ui.is_pressed(:char('c'), mods: :ctrl) { app.quit() }
+  ui.column(height: :at_most(2), () => ui.key_help())
+  if app.question is some(question) { questions_view.show(edit app, question) }
+  if app.has_quit { ui.quit() }
+}
+
+fn title_bar(app: App, file_name: Str) {
+  ui.row(gap: 2, padding: (1, 0), style: Style { reverse: true }, () => {
+    ui.label(file_name, style: Style { bold: true }, width: :fill)
+    if app.has_unsaved_changes() { ui.label("not saved") }
+    ui.label(if app.types_latin { "typing Latin" } else { "typing አማርኛ" })
+  })
 }
 
 table kind_of(event: Event) -> KeyKind {

@@ -1,0 +1,31 @@
+// The questions that have to be answered before the officer goes on.
+import extra/term_ui as ui
+import ./app { App, Question }
+
+pub fn show(edit app: App, question: Question) {
+  ui.dialog("question", title(question), width: :fixed(64), gap: 1, () => {
+    match question {
+      :quit_unsaved => {
+        ui.text("The report has changes that aren't saved.")
+        if ui.is_pressed(:char('s'), help: "save and quit") { app.ask_to(:save_and_quit) }
+        if ui.is_pressed(:char('d'), help: "discard them") { app.has_quit = true }
+      }
+      :file_changed => {
+        ui.text("Something else has changed the file. Saving over it would lose those changes.")
+        if ui.is_pressed(:char('o'), help: "overwrite") { app.ask_to(:overwrite) }
+      }
+      :save_failed(reason) => ui.text(reason)
+    }
+
+    if ui.is_pressed(:escape, help: "go back") { app.question = none }
+    ui.key_help()
+
+    // Ctrl-C would otherwise end the program.
+    _ = ui.is_pressed(:char('c'), mods: :ctrl)
+  })
+}
+
+table title(question: Question) -> Str {
+  :quit_unsaved                    => "Quit?"
+  :file_changed or :save_failed(_) => "Not saved"
+}

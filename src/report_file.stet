@@ -1,0 +1,27 @@
+// Reads and saves the report's file.
+import file_changes { Snapshot }
+import io
+import ./encoding { Encoding }
+
+// `snapshot` is what the file held when this program last read or saved it.
+pub type ReportFile { encoding: Encoding, snapshot: Frozen<Snapshot> }
+
+// A missing file is an empty report, which the first save creates.
+pub fn open(path: Path) -> (ReportFile, List<Char>) {
+  snapshot = file_changes.snapshot(path)
+  contents = (snapshot.bytes else []).utf8() else fail io.error(path, :not_utf8)
+  (chars, encoding) = encoding.decode(contents)
+  (ReportFile { encoding, snapshot: Frozen.of(snapshot) }, chars)
+}
+
+// Fails with `changed` if something else has written the file, unless `overwrites` is set.
+pub fn ReportFile.save(edit self, path: Path, chars: [Char], overwrites: Bool) {
+  contents = @encoding.encode(chars).into_bytes()
+  if overwrites {
+    io.update(path, _ => copy contents)
+  } else {
+    @snapshot.value.replace_if_unchanged(path, contents)
+  }
+
+  @snapshot = Frozen.of(Snapshot { bytes: contents })
+}
