@@ -1,0 +1,123 @@
+// Gathers the words that are one name in different spellings.
+//
+// A word that begins like a prefix can be read in two ways. ከሚሴ is a town, and could also be "from
+// ሚሴ". So every reading of every word is filed under the sound of its name, and a group is dropped
+// if another has all of its words.
+import ./sounds { sound_of }
+import ./words { Word, is_whole_word, words_of }
+
+// A lone letter is an initial or the label of a list's item, as in ሀ, ለ, ሐ, and not a name.
+pub const min_name_size = 2
+
+pub type Letters = List<Char>
+
+// A word, read as a prefix from `start` to `name_start` and a name from there to `end`.
+pub data Occurrence { start: Size, name_start: Size, end: Size }
+
+pub data Spelling { letters: Letters, count: Size }
+
+// The occurrences are in the report's order, and the commonest spelling is first.
+pub data Group { sound: Letters, occurrences: List<Occurrence>, spellings: List<Spelling> }
+
+// The occurrence is a whole word of the report: a listed prefix or none, and then a name that has
+// this sound.
+pub fn is_reading(chars: [Char], prefixes: [Letters], found: Occurrence, sound: [Char]) -> Bool {
+  is_split(chars, prefixes, found)
+    and found.name_start + sound.size == found.end
+    and every at in 0..sound.size { sound_of(chars[found.name_start + at]) == sound[at] }
+}
+
+fn is_split(chars: [Char], prefixes: [Letters], found: Occurrence) -> Bool {
+  is_whole_word(chars, found.start, found.end)
+    and found.start <= found.name_start < found.end
+    and (found.name_start == found.start
+      or prefixes.any(prefix => prefix == chars[found.start..found.name_start]))
+}
+
+// Returns the names that are spelled in more than one way, in the order that they first appear.
+pub fn find_groups(chars: [Char], prefixes: [Letters]) -> List<Group> {
+  claim every group in result {
+    every found in group.occurrences { is_reading(chars, prefixes, found, group.sound) }
+  }
+
+  by_sound = file_by_sound(chars, prefixes)
+  var groups = List<Group>()
+  for sound, occurrences in by_sound {
+    spellings = count_spellings(chars, occurrences)
+    if spellings.size > 1 and not is_covered(chars, prefixes, by_sound, occurrences) {
+      groups.push(Group { sound, occurrences, spellings })
+    }
+  }
+
+  groups
+}
+
+fn file_by_sound(chars: [Char], prefixes: [Letters]) -> Map<Letters, List<Occurrence>> {
+  claim every sound, occurrences in result {
+    every found in occurrences { is_reading(chars, prefixes, found, sound) }
+  }
+
+  var by_sound = Map<Letters, List<Occurrence>>()
+  for word in words_of(chars) {
+    invariant every sound, occurrences in by_sound {
+      every filed in occurrences { is_reading(chars, prefixes, filed, sound) }
+    }
+
+    for found in readings(chars, prefixes, word) {
+      invariant every sound, occurrences in by_sound {
+        every filed in occurrences { is_reading(chars, prefixes, filed, sound) }
+      }
+
+      by_sound.get_or_insert(name_sound(chars, found), []).push(found)
+    }
+  }
+
+  by_sound
+}
+
+// Returns each way to read a word, starting with the one that has no prefix.
+fn readings(chars: [Char], prefixes: [Letters], word: Word) -> List<Occurrence> {
+  require is_whole_word(chars, word.start, word.end)
+
+  claim every reading in result { is_split(chars, prefixes, reading) }
+
+  var found = List<Occurrence>()
+  longest = prefixes.map(prefix => prefix.size).max() else 0
+  for name_start in word.start..=min(word.start + longest, word.end - min_name_size) {
+    if name_start == word.start or prefixes.any(prefix => prefix == chars[word.start..name_start]) {
+      found.push(Occurrence { start: word.start, name_start, end: word.end })
+    }
+  }
+
+  found
+}
+
+fn name_sound(chars: [Char], found: Occurrence) -> Letters {
+  chars[found.name_start..found.end].map(char => sound_of(char))
+}
+
+fn count_spellings(chars: [Char], occurrences: [Occurrence]) -> List<Spelling> {
+  var counts = Map<Letters, Int>()
+  for found in occurrences { counts.increment(chars[found.name_start..found.end]) }
+  counts.map((letters, count) => Spelling { letters, count }).sorted_by(spelling => -spelling.count)
+}
+
+// Whether another reading gathers all of these words, and more. Of two that gather the same words,
+// the one with the shorter name stays, so that what may be a prefix isn't respelled.
+fn is_covered(
+  chars: [Char],
+  prefixes: [Letters],
+  by_sound: Map<Letters, List<Occurrence>>,
+  occurrences: [Occurrence],
+) -> Bool {
+  first = occurrences[0]
+  readings(chars, prefixes, Word { start: first.start, end: first.end }).any(other => {
+    rivals = by_sound.get(name_sound(chars, other)) else panic("every reading has been filed")
+    (rivals.size, other.name_start) > (occurrences.size, first.name_start)
+      and occurrences.all(found => has_word(rivals, found.start))
+  })
+}
+
+fn has_word(occurrences: [Occurrence], start: Size) -> Bool {
+  occurrences.get(occurrences.partition_point(found => found.start < start))?.start == some(start)
+}

@@ -1,0 +1,99 @@
+import ./encoding { text_of }
+import ./prefixes { usual_prefixes }
+
+// Each group's words, with a dot after the prefix.
+fn grouped(report: Str) -> List<Text> {
+  chars = report.char_list()
+  find_groups(chars, usual_prefixes).map(group => {
+    group.occurrences
+      .map(found => {
+        prefix = text_of(chars[found.start..found.name_start])
+        name = text_of(chars[found.name_start..found.end])
+        if prefix.is_empty() { name } else { "{prefix}.{name}" }
+      })
+      .join(" ")
+  })
+}
+
+test grouped {
+  ""                        => []
+  "ሐረር፣ በሀረር ከተማ። ወደኀረር"    => ["ሐረር በ.ሀረር ወደ.ኀረር"]
+  "ፀሐይ ዓለም ጸሀይ ኣለም ሥላሴ ስላሤ" => ["ፀሐይ ጸሀይ", "ዓለም ኣለም", "ሥላሴ ስላሤ"]
+  "የሐረር በሀረር"               => ["የ.ሐረር በ.ሀረር"]
+
+  // One spelling, another vowel, a suffix, an unlisted prefix, two prefixes, and lone letters.
+  "ሐረር የሐረር"                => []
+  "ሐረር ሃረር"                 => []
+  "ሐረር ሀረርጌ"                => []
+  "ሐረር መሀረር"                => []
+  "ሐረር በከሀረር"               => []
+  "ሀ. ሐ. በሳ ሣ"              => []
+
+  // Names that begin like a prefix.
+  "ከሚሴ በከሚሤ ከሚሤ"            => ["ከሚሴ በ.ከሚሤ ከሚሤ"]
+  "እንደርታ ዕንደርታ"             => ["እንደርታ ዕንደርታ"]
+  "የሐረር የሀረር ሐረር"           => ["የ.ሐረር የ.ሀረር ሐረር"]
+  "የሐረር የሀረር"               => ["የ.ሐረር የ.ሀረር"]
+}
+
+test "the commonest spelling is first" {
+  [group] = find_groups("ሐረር ኀረር የሀረር ሀረር".char_list(), usual_prefixes) else panic("one group")
+  expect group.spellings.map(spelling => (text_of(spelling.letters), spelling.count))
+    == [("ሀረር", 2), ("ሐረር", 1), ("ኀረር", 1)]
+}
+
+// A model that's written from SPEC.md, over so few letters that words often match.
+const model_prefixes: List<Text> = ["የ", "በ", "በየ", "ስለ"]
+
+table Front  | text: Str {
+  bare       | ""
+  ye         | "የ"
+  be         | "በ"
+  beye       | "በየ"
+  sile       | "ስለ"
+  misspelled | "ሥለ"
+}
+
+table Name | text: Str {
+  ha       | "ሀሰ"
+  hha      | "ሐሰ"
+  hasz     | "ሀሠ"
+  haa      | "ሃሰ"
+  short    | "ሐ"
+  ye       | "የሠ"
+}
+
+type Report = List<(Front, Name)> where it.size <= 8
+
+fn model_names(word: Str) -> List<Text> {
+  ([""] + model_prefixes)
+    .filter_map(prefix => word.strip_prefix(prefix).map(name => copy name))
+    .filter(name => name.char_count() >= 2)
+}
+
+fn model_sound(name: Str) -> Text { name.replace("ሐ", "ሀ").replace("ሠ", "ሰ").replace("ሥ", "ስ") }
+
+test "words are grouped only if they match, and always if they're spelled differently" (
+  report: Report,
+) {
+  texts = report.map(((front, name)) => front.text + name.text)
+  chars = texts.join(" ").char_list()
+  groups = find_groups(chars, model_prefixes.map(prefix => prefix.char_list()))
+  members = groups.map(
+    group => group.occurrences.map(found => chars[..found.start].count(char => char == ' '))
+  )
+  for one in 0..texts.size {
+    for other in 0..one {
+      var matches = false, differs = false
+      for a in model_names(texts[one]) {
+        for b in model_names(texts[other]) {
+          if model_sound(a) == model_sound(b) { (matches, differs) = (true, differs or a != b) }
+        }
+      }
+
+      is_grouped = members.any(words => words.has(one) and words.has(other))
+      expect matches or not is_grouped
+      expect is_grouped or not differs
+    }
+  }
+}
