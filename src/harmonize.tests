@@ -1,0 +1,18 @@
+import ./encoding { text_of }
+import ./groups { find_groups }
+import ./prefixes { usual_prefixes }
+
+// Gives the report's first group this spelling.
+fn harmonized(report: Str, spelling: Str) -> Text {
+  var document = Document.new(report.char_list())
+  group = find_groups(document.chars, usual_prefixes)[0]
+  harmonize(edit document, usual_prefixes, group.occurrences, spelling.char_list())
+  text_of(document.chars)
+}
+
+test harmonized {
+  "ሐረር፣ በሀረር ወደኀረር።", "ሐረር"       => "ሐረር፣ በሐረር ወደሐረር።"
+  "ሀረር ሀረርጌ የሐረር መሀረር ሃረር", "ሐረር" => "ሐረር ሀረርጌ የሐረር መሀረር ሃረር"
+  "ሥላሴ ስለስላሤ ፀሐይ ጸሀይ", "ሥላሴ"      => "ሥላሴ ስለሥላሴ ፀሐይ ጸሀይ"
+  "ከሚሴ በከሚሤ ሚሤ", "ከሚሴ"            => "ከሚሴ በከሚሴ ሚሤ"
+}
