@@ -1,14 +1,18 @@
 // The state of the editor, and what the officer can do to it.
 import ./chart
 import ./document { Document }
-import ./encoding { byte_order_mark }
+import ./encoding { byte_order_mark, text_of }
+import ./groups { Letters }
+import ./harmonize { harmonize }
 import ./keyboard { Pending }
 import ./page { Motion, Page }
+import ./review { Review }
 import ./sounds
 
 pub data App {
   document: Document,
   saved: Frozen<List<Char>>,  // the report as it was last opened or saved
+  prefixes: List<Letters>,
   screen: Screen = :report,
   question: Question? = none,
   request: Request? = none,
@@ -20,7 +24,7 @@ pub data App {
   notice: Notice? = none,  // shown until the next key
 }
 
-pub type Screen = report | chart
+pub type Screen = report | chart | review(Review)
 
 pub type Question = quit_unsaved | file_changed | save_failed(Text)
 
@@ -31,8 +35,8 @@ const no_such_letter = "Amharic has no letter with that consonant and that vowel
 
 pub type Notice = info(Text) | warning(Text)
 
-pub fn App.new(take chars: List<Char>) -> App {
-  App { document: Document.new(chars), saved: Frozen.of(chars) }
+pub fn App.new(take chars: List<Char>, take prefixes: List<Letters>) -> App {
+  App { document: Document.new(chars), saved: Frozen.of(chars), prefixes }
 }
 
 pub fn App.has_unsaved_changes(self) -> Bool { @document.chars != @saved.value }
@@ -76,6 +80,7 @@ pub fn App.redo(edit self) {
 // Brings the screen in line with a report that has changed under it.
 fn App.refresh_screen(edit self) {
   if @screen is :chart and chart.current_letter(@document) is none { @screen = :report }
+  if edit @screen is :review(review) { review.refresh(@document.chars, @prefixes) }
 }
 
 pub fn App.move(edit self, motion: Motion) {
@@ -135,4 +140,32 @@ pub fn App.next_same_sounding_row(edit self) {
 pub fn App.paste(edit self, text: Str) {
   lines = text.trim_prefix(byte_order_mark).replace("\r\n", "\n").replace("\r", "\n")
   @document.insert(lines.char_list())
+}
+
+pub fn App.open_review(edit self) { @screen = :review(Review.new(@document.chars, @prefixes)) }
+
+// Gives the selected name the selected spelling, and goes on to the next name.
+pub fn App.pick_spelling(edit self) {
+  :review(review) = edit @screen else return
+  group = copy (review.group() else return)
+  spelling = group.spellings[review.spelling].letters
+  changing =
+    group.occurrences.filter(found => review.would_change(@document.chars, found, spelling))
+  cursor = @document.cursor
+  harmonize(edit @document, @prefixes, changing, spelling)
+  @document.move_to(cursor)
+  @notice = :info("{text_of(spelling)}: {changing.size.with_noun("word", "words")} respelled.")
+
+  // A name stays in the list if a word that was left out has another spelling.
+  review.refresh(@document.chars, @prefixes)
+  if review.group() is some(next) and next.sound == group.sound {
+    review.select(review.selected + 1)
+  }
+}
+
+pub fn App.go_to_occurrence(edit self) {
+  :review(review) = @screen else return
+  group = review.group() else return
+  @document.move_to(group.occurrences[review.row].end)
+  @screen = :report
 }

@@ -3,6 +3,7 @@ import extra/term_ui as ui
 import extra/tui { Frame }
 import ./app { App }
 import ./encoding { text_of }
+import ./prefixes { usual_prefixes }
 import ./view
 
 pub const up = "\x1b[A"
@@ -25,7 +26,7 @@ pub data Driver { app: App, session: ui.Session, frame: Frame }
 
 pub fn Driver.new(report: Str, size: (Int, Int) = (80, 24)) -> Driver {
   var driver = Driver {
-    app: App.new(report.char_list()),
+    app: App.new(report.char_list(), usual_prefixes),
     session: ui.Session.new(size),
     frame: Frame.new(size),
   }

@@ -7,6 +7,7 @@ import screen_io { ScreenIo }
 import terminal
 import extra/term_ui as ui
 import ./app { App, Request }
+import ./prefixes { usual_prefixes }
 import ./report_file { ReportFile }
 import ./view
 
@@ -51,7 +52,7 @@ fn main() -> u8 {
     return io.report(1, "harmonizer: {e}")
   }
 
-  var state = State { app: App.new(chars), file }
+  var state = State { app: App.new(chars, usual_prefixes), file }
   ending = run_on_screen(edit state, options.report.path(), options.report.text()) catch e {
     return io.report(1, "harmonizer: can't use the terminal: {e}")
   }

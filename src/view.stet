@@ -5,6 +5,7 @@ import ./app { App, KeyKind }
 import ./chart_view
 import ./questions_view
 import ./report_view
+import ./review_view
 
 // This runs again after every key, so the state changes only inside a handler.
 pub fn show(edit app: App, file_name: Str) {
@@ -14,13 +15,17 @@ pub fn show(edit app: App, file_name: Str) {
   })
 
   title_bar(app, file_name)
-  report_view.show(edit app)
   match app.screen {
     :report => {
+      report_view.show(edit app)
       chart_view.show_line(app)
       report_view.handle_keys(edit app)
     }
-    :chart => chart_view.show(edit app)
+    :chart => {
+      report_view.show(edit app)
+      chart_view.show(edit app)
+    }
+    :review(_) => review_view.show(edit app)
   }
 
   notice_line(app)

@@ -1,0 +1,54 @@
+// The officer's way through the names that are spelled in more than one way.
+import ./groups { Group, Letters, Occurrence, find_groups }
+
+pub type Review {
+  pub readonly groups: Frozen<List<Group>>,
+  pub readonly selected: Size = 0,
+  pub readonly spelling: Size = 0,  // the one that she would pick, among the selected group's
+  pub row: Size = 0,                // the selected occurrence
+  // Where the words start that only sound like a name, and that she wants left as they are.
+  left_out: Set<Size> = Set(),
+  report_size: Size,
+}
+
+pub fn Review.new(chars: [Char], prefixes: [Letters]) -> Review {
+  Review { groups: Frozen.of(find_groups(chars, prefixes)), report_size: chars.size }
+}
+
+// Call this whenever the report changes. Respelling moves no word, but undoing other changes does.
+pub fn Review.refresh(edit self, chars: [Char], prefixes: [Letters]) {
+  var fresh = Review.new(chars, prefixes)
+  fresh.selected = max(min(@selected, fresh.groups.value.size - 1), 0)
+  if chars.size == @report_size { fresh.left_out = @left_out }
+  self = fresh
+}
+
+// Returns none once every name is spelled in one way.
+pub fn Review.group(self) -> read Group? { @groups.value.get(@selected) }
+
+pub fn Review.select(edit self, index: Size) {
+  if index != @selected and index < @groups.value.size {
+    (@selected, @spelling, @row) = (index, 0, 0)
+  }
+}
+
+pub fn Review.step_spelling(edit self, distance: Int) {
+  if @group() is some(group) {
+    @spelling = (@spelling + distance).floor_mod(group.spellings.size)
+  }
+}
+
+pub fn Review.is_left_out(self, found: Occurrence) -> Bool { @left_out.has(found.start) }
+
+pub fn Review.toggle_left_out(edit self, found: Occurrence) {
+  if @is_left_out(found) {
+    _ = @left_out.swap_remove(found.start)
+  } else {
+    @left_out.add(found.start)
+  }
+}
+
+// Whether picking this spelling would change that occurrence.
+pub fn Review.would_change(self, chars: [Char], found: Occurrence, spelling: [Char]) -> Bool {
+  not @is_left_out(found) and chars[found.name_start..found.end] != spelling
+}

@@ -1,0 +1,100 @@
+// The names that are spelled in more than one way, and each place where the selected one is used.
+import unicode
+import extra/term_ui as ui
+import extra/tui { Run, Style }
+import ./app { App }
+import ./encoding { text_of }
+import ./groups { Group, Occurrence }
+import ./review { Review }
+
+const context_before = 14
+const context_after = 60
+const muted = Style { dim: true }
+
+pub fn show(edit app: App) {
+  :review(review) = edit app.screen else panic("this screen is shown only during a review")
+  groups = copy review.groups
+  if groups.value.is_empty() {
+    ui.panel("Names", height: :fill, () => ui.text("Every name is spelled in one way."))
+  } else {
+    ui.row(height: :fill, () => {
+      ui.panel("Names", width: :percent(35), () => {
+        review.select(ui.list("names", groups.value.size, review.selected, index => {
+          ui.label(groups.value[index].spellings.map(each => text_of(each.letters)).join(" / "))
+        }))
+      })
+
+      show_group(edit review, groups.value[review.selected], app.document.chars)
+    })
+
+    if ui.is_pressed(:left) { review.step_spelling(-1) }
+    if ui.is_pressed(:right) { review.step_spelling(1) }
+    if ui.is_pressed(:enter, help: "harmonize") { app.pick_spelling() }
+    if ui.is_pressed(:char('g'), help: "go to word") { app.go_to_occurrence() }
+  }
+
+  ui.label("Prefixes: {app.prefixes.map(prefix => text_of(prefix)).join(" ")}", style: muted)
+  if ui.is_pressed(:escape, help: "back") or ui.is_pressed(:char('g'), mods: :ctrl) {
+    app.screen = :report
+  }
+}
+
+fn show_group(edit review: Review, group: Group, chars: [Char]) {
+  spelling = group.spellings[review.spelling].letters
+  ui.column(width: :fill, () => {
+    ui.panel("← → Spelling", () => ui.styled_text(spelling_runs(group, review.spelling)))
+    ui.panel("Tab: where it's used", height: :fill, () => {
+      review.row = ui.list("occurrences", group.occurrences.size, review.row, row => {
+        ui.styled_text(
+          occurrence_runs(review, chars, group.occurrences[row], spelling),
+          wraps: false,
+        )
+      })
+
+      if ui.is_pressed(:char(' '), help: "leave out") {
+        review.toggle_left_out(group.occurrences[review.row])
+      }
+    })
+  })
+}
+
+fn spelling_runs(group: Group, chosen: Size) -> List<Run> {
+  var runs = List<Run>()
+  for index, spelling in group.spellings {
+    style = Style { reverse: index == chosen, bold: index == chosen }
+    runs.push(Run { text: " {text_of(spelling.letters)} ", style })
+    runs.push(Run { text: "×{spelling.count}  ", style: muted })
+  }
+
+  runs
+}
+
+// An occurrence among the words around it, with what it would become.
+fn occurrence_runs(
+  review: Review,
+  chars: [Char],
+  found: Occurrence,
+  spelling: [Char],
+) -> List<Run> {
+  before = one_line(chars[..found.start].last_items(context_before))
+  prefix = text_of(chars[found.start..found.name_start])
+  changes = review.would_change(chars, found, spelling)
+  [
+    Run { text: if review.is_left_out(found) { "[ ] " } else { "[x] " } },
+    Run { text: unicode.pad_start(before, context_before), style: muted },
+    Run { text: prefix, style: Style { color: :cyan } },
+    Run {
+      text: text_of(chars[found.name_start..found.end]),
+      style: Style { color: if changes { :yellow } else { :usual }, bold: true },
+    },
+    Run {
+      text: if changes { " → {prefix}{text_of(spelling)}" } else { "" },
+      style: Style { color: :green, bold: true },
+    },
+    Run { text: one_line(chars[found.end..].first_items(context_after)), style: muted },
+  ]
+}
+
+fn one_line(chars: [Char]) -> Text {
+  text_of(chars.map(char => if char.is_space() { ' ' } else { char }))
+}

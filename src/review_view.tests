@@ -1,0 +1,46 @@
+import ./driver { Driver, ctrl, down, report_after, right }
+
+const report = "ሐረር የሀረር በሐረር። ሥላሴ ወደስላሴ"
+const names = ctrl('g')
+
+test "each name is listed with its spellings, and what picking one would do" {
+  var driver = Driver.new(report)
+  driver.press(names)
+  expect driver.shows("ሐረር / ሀረር") and driver.shows("ሥላሴ / ስላሴ")
+  expect driver.shows("ሐረር ×2   ሀረር ×1") and driver.shows("የሀረር → የሐረር")
+  driver.press(right)
+  expect driver.shows("በሐረር → በሀረር") and driver.report() == "|{report}"
+}
+
+test "Enter harmonizes one name after another" {
+  var driver = Driver.new(report)
+  driver.press(names + right + "\r")
+  expect driver.report() == "|ሀረር የሀረር በሀረር። ሥላሴ ወደስላሴ" and driver.shows("2 words respelled")
+  driver.press("\r\r")
+  expect driver.report() == "|ሀረር የሀረር በሀረር። ሥላሴ ወደሥላሴ"
+  expect driver.shows("Every name is spelled in one way.")
+}
+
+test "a name can be passed over" {
+  expect report_after(report, names + down + "\r") == "|ሐረር የሀረር በሐረር። ሥላሴ ወደሥላሴ"
+}
+
+test "a word that's left out stays as it is, however often Enter is pressed" {
+  keys = names + "\t" + down + down + " " + "\r".repeat(each(1, 3))
+  expect report_after("ሐረር ሐረር ሀረር የኀረር", keys) == "|ሐረር ሐረር ሀረር የሐረር"
+}
+
+test "one undo takes back a whole name, which is then listed again" {
+  var driver = Driver.new(report)
+  driver.press(names + right + "\r" + ctrl('z'))
+  expect driver.report() == "|{report}" and driver.shows("ሐረር / ሀረር")
+}
+
+test "the list follows an undo that moves the words" {
+  keys = "ye " + names + ctrl('z') + ctrl('z') + "\r"
+  expect report_after("ሐረር ሀረር", keys) == "|ሐረር ሐረር"
+}
+
+test "g goes to the selected word, and typing carries on there" {
+  expect report_after("ሐረር የሀረር ደሴ", names + "\t" + down + "gn") == "ሐረር የሀረርን| ደሴ"
+}
