@@ -1,4 +1,4 @@
-// harmonizer REPORT
+// harmonizer [--prefixes FILE] REPORT
 //
 // Edits an Amharic report on the terminal, and makes the spellings of its names consistent.
 import cli
@@ -7,14 +7,18 @@ import screen_io { ScreenIo }
 import terminal
 import extra/term_ui as ui
 import ./app { App, Request }
-import ./prefixes { usual_prefixes }
+import ./groups { Letters }
+import ./prefixes { NotAPrefix, usual_prefixes }
 import ./report_file { ReportFile }
 import ./view
 
 // Edits the Amharic report in REPORT, and makes the spellings of its names consistent.
-data Options { report: cli.File }
+data Options {
+  report: cli.File,
+  prefixes: cli.File?,  // look past the prefixes that FILE lists, in place of the usual ones
+}
 
-Options is cli.Cli { report as "REPORT" }
+Options is cli.Cli { report as "REPORT", prefixes as "--prefixes FILE" }
 
 // How long the program has to finish after a signal such as SIGTERM.
 const time_to_stop = 5s
@@ -46,13 +50,25 @@ fn run_on_screen(edit state: State, path: Path, name: Str) -> ui.Ending {
   ending
 }
 
+fn read_prefixes(list: cli.File?) -> List<Letters> {
+  file = list else return usual_prefixes
+  prefixes.parse(io.read_text(file.path()))
+}
+
 fn main() -> u8 {
   options = cli.read<Options>("harmonizer") catch e { return cli.report(e) }
+  listed = read_prefixes(options.prefixes) catch e {
+    return match e {
+      io.Error(reason) => io.report(1, "harmonizer: {reason}")
+      NotAPrefix(bad) => io.report(1, "harmonizer: a prefix has only letters, unlike {bad.entry}")
+    }
+  }
+
   (file, chars) = report_file.open(options.report.path()) catch e {
     return io.report(1, "harmonizer: {e}")
   }
 
-  var state = State { app: App.new(chars, usual_prefixes), file }
+  var state = State { app: App.new(chars, listed), file }
   ending = run_on_screen(edit state, options.report.path(), options.report.text()) catch e {
     return io.report(1, "harmonizer: can't use the terminal: {e}")
   }

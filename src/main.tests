@@ -126,3 +126,23 @@ test "whatever fails, the file has the old report or the new" with scenarios {
       or (exit_code != 0 and read_file("report.txt") == "ሐረር")
   })
 }
+
+test "a list of prefixes replaces the usual ones" with scenarios {
+  on_machine(() => {
+    write_file("report.txt", "ሐረር እነሀረር የሀረር")
+    write_file("list.txt", "እነ\n")
+    app = start_command("--prefixes list.txt report.txt", has_terminal: true)
+    press(app, ctrl('g'), "Prefixes: እነ")
+    press(app, "\r" + ctrl('s'), "Saved.")
+    expect read_file("report.txt") == "ሐረር እነሐረር የሀረር"
+  })
+}
+
+test "a list of prefixes that's missing or has punctuation is refused" with scenarios {
+  on_machine(() => {
+    expect run_command("--prefixes list.txt report.txt").stderr.contains("no such file")
+    write_file("list.txt", "የ፣በ")
+    result = run_command("--prefixes list.txt report.txt")
+    expect result.exit_code == 1 and result.stderr.contains("a prefix has only letters")
+  })
+}

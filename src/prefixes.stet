@@ -1,6 +1,26 @@
 // The prefixes that grouping looks past.
+import ./encoding { byte_order_mark }
 import ./groups { Letters }
+import ./words { is_word_char }
 
 // The prepositions that are written as part of the next word, and their forms with የ for "each".
 pub const usual_prefixes: List<Letters> =
   "የ በ ለ ከ ወደ ስለ እንደ እስከ በየ ለየ ከየ የየ".words().map(word => word.char_list())
+
+pub data NotAPrefix { entry: Text }
+
+// Reads a list of prefixes that are separated by spaces or line breaks.
+pub fn parse(list: Str) -> List<Letters> {
+  var prefixes = List<Letters>()
+  for entry in list.trim_prefix(byte_order_mark).words() {
+    letters = entry.char_list()
+    if not letters.all(char => is_word_char(char)) { fail NotAPrefix { entry } }
+    prefixes.push_unique(letters)
+  }
+
+  prefixes
+}
+
+expect parse("\u{feff}የ በ\r\nእነ\n\nየ") == [['የ'], ['በ'], ['እ', 'ነ']]
+expect parse("").is_empty()
+expect parse("የ, በ") fails NotAPrefix { entry: "የ," }
