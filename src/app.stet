@@ -29,7 +29,7 @@ pub type Screen = report | chart | review(Review)
 pub type Question = quit_unsaved | file_changed | save_failed(Text)
 
 // Work on the file, which main does as soon as the key has been handled.
-pub type Request = save | save_and_quit | overwrite
+pub type Request = save | save_and_quit | overwrite | keep_copy
 
 const no_such_letter = "Amharic has no letter with that consonant and that vowel."
 

@@ -26,13 +26,33 @@ const time_to_stop = 5s
 data State { app: App, file: ReportFile }
 
 fn carry_out(edit state: State, request: Request, path: Path) {
-  state.file.save(path, state.app.document.chars, overwrites: request is :overwrite) catch e {
+  chars = state.app.document.chars
+  match request {
+    :keep_copy => state.app.notice = :info("A copy is in {state.file.keep_copy(chars)}.")
+    :save | :save_and_quit | :overwrite => {
+      state.file.save(path, chars, overwrites: request is :overwrite)
+      state.app.mark_saved()
+      if request is :save_and_quit { state.app.has_quit = true }
+    }
+  }
+}
+
+fn show(edit state: State, path: Path, name: Str) {
+  view.show(edit state.app, name)
+  request = state.app.request.take() else return
+  carry_out(edit state, request, path) catch e {
     state.app.question = if e.reason is :changed { :file_changed } else { :save_failed("{e}") }
-    return
+  }
+}
+
+// After a signal or a lost terminal there's nobody to ask, so the report's own file is left alone.
+fn report_interruption(state: State) -> u8 {
+  if not state.app.has_unsaved_changes() { return 1 }
+  name = state.file.keep_copy(state.app.document.chars) catch e {
+    return io.report(1, "harmonizer: the unsaved changes are lost: {e}")
   }
 
-  state.app.mark_saved()
-  if request is :save_and_quit { state.app.has_quit = true }
+  io.report(1, "harmonizer: the unsaved report is in {name}")
 }
 
 fn run_on_screen(edit state: State, path: Path, name: Str) -> ui.Ending {
@@ -40,8 +60,7 @@ fn run_on_screen(edit state: State, path: Path, name: Str) -> ui.Ending {
   options = ui.Options { uses_mouse: false, uses_alt: false }
   (ending, received) = terminal.full_screen(time_to_stop, screen => with ScreenIo = screen.io() {
     ui.run(edit state, options, (edit draft, edit provider) => with ui.View = edit provider {
-      view.show(edit draft.app, name)
-      if draft.app.request.take() is some(request) { carry_out(edit draft, request, path) }
+      show(edit draft, path, name)
     })
   })
 
@@ -70,11 +89,12 @@ fn main() -> u8 {
 
   var state = State { app: App.new(chars, listed), file }
   ending = run_on_screen(edit state, options.report.path(), options.report.text()) catch e {
-    return io.report(1, "harmonizer: can't use the terminal: {e}")
+    Log.line("harmonizer: can't use the terminal: {e}")
+    ui.Ending.interrupted
   }
 
   match ending {
     :quit => 0
-    :interrupted => 1
+    :interrupted => report_interruption(state)
   }
 }

@@ -146,3 +146,25 @@ test "a list of prefixes that's missing or has punctuation is refused" with scen
     expect result.exit_code == 1 and result.stderr.contains("a prefix has only letters")
   })
 }
+
+test "unsaved work is kept when the program is stopped, and no earlier copy is replaced"
+    with scenarios {
+  on_machine(() => {
+    write_file("harmonizer-unsaved/1.txt", "earlier")
+    app = start_on("ሐረር")
+    press(app, "be", "not saved")
+    app.signal(each(:term, :hup))
+    expect app.wait_for_exit(10s) is some(code) and code != 0
+    expect read_file("report.txt") == "ሐረር" and read_file("harmonizer-unsaved/1.txt") == "earlier"
+    expect read_file("harmonizer-unsaved/2.txt") == "በሐረር"
+  })
+}
+
+test "a report that can't be saved can be kept as a copy" with scenarios {
+  on_machine(() => {
+    app = start_command("no-such-folder/report.txt", has_terminal: true)
+    press(app, "selam" + ctrl('s'), "Not saved")
+    press(app, "k", "A copy is in harmonizer-unsaved/1.txt")
+    expect read_file("harmonizer-unsaved/1.txt") == "ሰላም"
+  })
+}

@@ -17,6 +17,10 @@ pub fn show(edit app: App, question: Question) {
       :save_failed(reason) => ui.text(reason)
     }
 
+    if question is not :quit_unsaved and ui.is_pressed(:char('k'), help: "keep a copy") {
+      app.ask_to(:keep_copy)
+    }
+
     if ui.is_pressed(:escape, help: "go back") { app.question = none }
     ui.key_help()
 

@@ -25,3 +25,21 @@ pub fn ReportFile.save(edit self, path: Path, chars: [Char], overwrites: Bool) {
 
   @snapshot = Frozen.of(Snapshot { bytes: contents })
 }
+
+// Saves the report under a new name in a folder that only its owner can read, for when it can't go
+// to its own file. Returns that name.
+pub fn ReportFile.keep_copy(self, chars: [Char]) -> Text {
+  io.make_private_folders("harmonizer-unsaved")
+  var number = 0
+  loop {
+    number += 1
+    io.save_new(
+      "harmonizer-unsaved/{number}.txt",
+      @encoding.encode(chars),
+    ) catch io.Error { reason: :exists, .. } {
+      continue
+    }
+
+    return "harmonizer-unsaved/{number}.txt"
+  }
+}
