@@ -2,7 +2,7 @@
 import ./chart
 import ./document { Document }
 import ./encoding { byte_order_mark, text_of }
-import ./groups { Letters }
+import ./groups { Letters, find_groups }
 import ./harmonize { harmonize }
 import ./keyboard { Pending }
 import ./page { Motion, Page }
@@ -24,7 +24,7 @@ pub data App {
   notice: Notice? = none,  // shown until the next key
 }
 
-pub type Screen = report | chart | review(Review)
+pub type Screen = report | chart | review(Review) | help
 
 pub type Question = quit_unsaved | file_changed | save_failed(Text)
 
@@ -36,7 +36,16 @@ const no_such_letter = "Amharic has no letter with that consonant and that vowel
 pub type Notice = info(Text) | warning(Text)
 
 pub fn App.new(take chars: List<Char>, take prefixes: List<Letters>) -> App {
-  App { document: Document.new(chars), saved: Frozen.of(chars), prefixes }
+  var app = App { document: Document.new(chars), saved: Frozen.of(chars), prefixes }
+  app.notice =
+    :info(app.names_left() else "Type Amharic with Latin keys, as in selam. F1 lists them.")
+  app
+}
+
+fn App.names_left(self) -> Text? {
+  count = find_groups(@document.chars, @prefixes).size
+  if count == 0 { return none }
+  "{count.with_noun("name is", "names are")} spelled in more than one way. Press Ctrl-G to choose."
 }
 
 pub fn App.has_unsaved_changes(self) -> Bool { @document.chars != @saved.value }
@@ -52,7 +61,7 @@ pub fn App.ask_to(edit self, request: Request) {
 
 pub fn App.mark_saved(edit self) {
   @saved = Frozen.of(@document.chars)
-  @notice = :info("Saved.")
+  @notice = :info("Saved. {@names_left() else "Every name is spelled in one way."}")
 }
 
 // What a key is about to do, as far as the keys before it are concerned.
@@ -154,7 +163,9 @@ pub fn App.pick_spelling(edit self) {
   cursor = @document.cursor
   harmonize(edit @document, @prefixes, changing, spelling)
   @document.move_to(cursor)
-  @notice = :info("{text_of(spelling)}: {changing.size.with_noun("word", "words")} respelled.")
+  @notice = :info(
+    "{text_of(spelling)}: {changing.size.with_noun("word", "words")} respelled. Ctrl-Z undoes it."
+  )
 
   // A name stays in the list if a word that was left out has another spelling.
   review.refresh(@document.chars, @prefixes)

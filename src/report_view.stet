@@ -36,6 +36,7 @@ pub fn handle_keys(edit app: App) {
     true
   })
 
+  if ui.is_pressed(:function(1), help: "help") { app.screen = :help }
   if ui.is_pressed(:char('g'), mods: :ctrl, help: "names") { app.open_review() }
   if ui.is_pressed(:char('e'), mods: :ctrl, help: "letter") { app.open_chart() }
   if ui.is_pressed(:char('t'), mods: :ctrl, help: "script") {

@@ -29,8 +29,8 @@ pub fn show(edit app: App) {
 
     if ui.is_pressed(:left) { review.step_spelling(-1) }
     if ui.is_pressed(:right) { review.step_spelling(1) }
-    if ui.is_pressed(:enter, help: "harmonize") { app.pick_spelling() }
-    if ui.is_pressed(:char('g'), help: "go to word") { app.go_to_occurrence() }
+    if ui.is_pressed(:enter, help: "pick") { app.pick_spelling() }
+    if ui.is_pressed(:char('g'), help: "go to") { app.go_to_occurrence() }
   }
 
   ui.label("Prefixes: {app.prefixes.map(prefix => text_of(prefix)).join(" ")}", style: muted)

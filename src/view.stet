@@ -3,6 +3,7 @@ import extra/term_ui as ui
 import extra/tui { Event, Style }
 import ./app { App, KeyKind }
 import ./chart_view
+import ./help_view
 import ./questions_view
 import ./report_view
 import ./review_view
@@ -25,12 +26,17 @@ pub fn show(edit app: App, file_name: Str) {
       report_view.show(edit app)
       chart_view.show(edit app)
     }
+    :help => help_view.show(edit app)
     :review(_) => review_view.show(edit app)
   }
 
   notice_line(app)
-  if ui.is_pressed(:char('z'), mods: :ctrl, help: "undo") { app.undo() }
-  if ui.is_pressed(:char('y'), mods: :ctrl) { app.redo() }
+
+  if app.screen is not :help {
+    if ui.is_pressed(:char('z'), mods: :ctrl) { app.undo() }
+    if ui.is_pressed(:char('y'), mods: :ctrl) { app.redo() }
+  }
+
   if ui.is_pressed(:char('s'), mods: :ctrl, help: "save") { app.ask_to(:save) }
   if ui.is_pressed(:char('q'), mods: :ctrl, help: "quit") { app.quit() }
   if ui.is_pressed(:char('c'), mods: :ctrl) { app.quit() }

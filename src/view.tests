@@ -27,3 +27,20 @@ test "the chart closes if its letter is undone" {
   driver.press("ha" + ctrl('e') + undo)
   expect driver.report() == "|" and driver.app.screen is :report
 }
+
+test "opening and saving say how many names are left" {
+  var driver = Driver.new("ሐረር ሀረር ሥላሴ ስላሴ")
+  expect driver.shows("2 names are spelled in more than one way")
+  driver.press(ctrl('g') + "\r")
+  driver.app.mark_saved()
+  driver.press("")
+  expect driver.shows("Saved. 1 name is spelled in more than one way")
+}
+
+test "F1 shows all of the help, and typing there doesn't change the report" {
+  var driver = Driver.new("ሐረር")
+  driver.press("\x1bOPsa")
+  expect driver.shows("s` ሥ") and driver.shows("kWa ኳ") and driver.shows("Ctrl-Q  quit")
+  driver.press("\x1b")
+  expect driver.report() == "|ሐረር" and driver.app.screen is :report
+}
