@@ -1,4 +1,5 @@
 // The report's characters, the cursor between them, and the changes that can be undone.
+import ./encoding { position_after, position_before }
 
 pub type Document {
   pub readonly chars: List<Char>,
@@ -48,11 +49,11 @@ pub fn Document.replace_before_cursor(edit self, char: Char) {
 }
 
 pub fn Document.delete_before_cursor(edit self) {
-  if @cursor > 0 { @splice(@cursor - 1, @cursor, []) }
+  if @cursor > 0 { @splice(position_before(@chars, @cursor), @cursor, []) }
 }
 
 pub fn Document.delete_after_cursor(edit self) {
-  if @cursor < @chars.size { @splice(@cursor, @cursor + 1, []) }
+  if @cursor < @chars.size { @splice(@cursor, position_after(@chars, @cursor), []) }
 }
 
 // Changes are undone together until this is called, or the cursor is moved.

@@ -24,3 +24,17 @@ pub fn text_of(chars: [Char]) -> Text {
   for char in chars { text.push_char(char) }
   text
 }
+
+// The cursor's next place to the left. A CR LF that was kept is one line break, so nothing can be
+// typed into the middle of it.
+pub fn position_before(chars: [Char], position: Size) -> Size {
+  if chars[..position].ends_with(['\r', '\n']) { position - 2 } else { max(position - 1, 0) }
+}
+
+pub fn position_after(chars: [Char], position: Size) -> Size {
+  if chars[position..].starts_with(['\r', '\n']) {
+    position + 2
+  } else {
+    min(position + 1, chars.size)
+  }
+}

@@ -1,4 +1,5 @@
 // The part of the report that's on the screen, and the cursor movements that depend on its size.
+import ./encoding { position_after, position_before }
 import ./wrapping { position_at, row_above, row_below, row_end, row_of, row_width }
 
 pub type Motion = left | right | up | down | page_up | page_down | row_start | row_end | start | end
@@ -28,8 +29,8 @@ pub fn Page.fit(edit self, chars: [Char], cursor: Size, columns: Size, rows: Siz
 pub fn Page.move(edit self, chars: [Char], cursor: Size, motion: Motion) -> Size {
   row = row_of(chars, cursor, @columns)
   new_row = match motion {
-    :left => return max(cursor - 1, 0)
-    :right => return min(cursor + 1, chars.size)
+    :left => return position_before(chars, cursor)
+    :right => return position_after(chars, cursor)
     :row_start => return row
     :row_end => return row_end(chars, row, @columns)
     :start => return 0

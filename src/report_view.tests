@@ -42,3 +42,10 @@ test "Enter, Tab and Ethiopic keys are typed as they are" {
 test "a paste keeps its text, and its line breaks become the report's" {
   expect report_after("።", pasted("\u{feff}HIV\r\nሐረር\rደሴ\n")) == "HIV\nሐረር\nደሴ\n|።"
 }
+
+test "in a report with mixed line endings, CR LF is one line break" {
+  expect report_after("ሀ\r\nለ\n", end + "ma") == "ሀማ|\r\nለ\n"
+  expect report_after("ሀ\r\nለ\n", right + right) == "ሀ\r\n|ለ\n"
+  expect report_after("ሀ\r\nለ\n", down + left) == "ሀ|\r\nለ\n"
+  expect report_after("ሀ\r\nለ\n", each(down + backspace, end + delete)) == "ሀ|ለ\n"
+}

@@ -1,6 +1,7 @@
 // Breaks a report's paragraphs into the rows of the screen. A row is known by the position of its
 // first character.
 import unicode
+import ./encoding { position_before }
 
 const tab_width = 8
 
@@ -8,6 +9,7 @@ const tab_width = 8
 pub fn width_at(char: Char, column: Int) -> Int {
   match char {
     '\t' => tab_width - column % tab_width
+    '\r' => 0  // It's part of a line break, in a file that mixes line endings.
     '\0'..='\u{1f}' | '\u{7f}'..='\u{9f}' => 1  // A control character is drawn as a placeholder.
     else => unicode.char_width(char)
   }
@@ -61,7 +63,11 @@ pub fn row_of(chars: [Char], position: Size, columns: Size) -> Size {
 
 // The last place for the cursor in the row at `start`.
 pub fn row_end(chars: [Char], start: Size, columns: Size) -> Size {
-  if next_row(chars, start, columns) is some(next) { next - 1 } else { chars.size }
+  if next_row(chars, start, columns) is some(next) {
+    position_before(chars, next)
+  } else {
+    chars.size
+  }
 }
 
 // The place for the cursor in the row at `start` that's nearest to `column` without passing it.
