@@ -4,11 +4,11 @@ import ./encoding { position_after, position_before }
 pub type Document {
   pub readonly chars: List<Char>,
   pub readonly cursor: Size = 0,
-  // The steps are Frozen because the whole state is copied for each key.
+  // The step that the next change joins. It isn't Frozen, or each change would copy it.
+  open_step: Step? = none,
+  // The finished steps are Frozen, because the whole state is copied for each key.
   done: List<Frozen<Step>> = [],
   undone: List<Frozen<Step>> = [],
-  // Whether the next change is undone together with the last one.
-  is_step_open: Bool = false,
 }
   claim @cursor <= @chars.size
 
@@ -57,20 +57,23 @@ pub fn Document.delete_after_cursor(edit self) {
 }
 
 // Changes are undone together until this is called, or the cursor is moved.
-pub fn Document.end_step(edit self) { @is_step_open = false }
+pub fn Document.end_step(edit self) {
+  if @open_step.take() is some(step) { @done.push(Frozen.of(step)) }
+}
 
 fn Document.record(edit self, take change: Change) {
-  if not @is_step_open {
-    @done.push(Frozen.of(Step { changes: [], cursor_before: @cursor }))
+  if edit @open_step is some(step) {
+    step.changes.push(change)
+  } else {
+    @open_step = Step { changes: [change], cursor_before: @cursor }
   }
 
-  @done[@done.size - 1].edit_value(step => step.changes.push(change))
-  @is_step_open = true
   @undone.clear()
 }
 
 // Returns false if there's nothing to undo.
 pub fn Document.undo(edit self) -> Bool {
+  @end_step()
   step = @done.pop() else return false
   for change in reverse step.changes {
     @chars.replace_range(change.start, change.start + change.inserted.size, change.removed)
@@ -79,7 +82,6 @@ pub fn Document.undo(edit self) -> Bool {
   @cursor = step.cursor_before
   if @cursor > @chars.size { panic("a step is undone on the text that it left") }
   @undone.push(step)
-  @end_step()
   true
 }
 
