@@ -3,7 +3,7 @@
 // A word that begins like a prefix can be read in two ways. ከሚሴ is a town, and could also be "from
 // ሚሴ". So every reading of every word is filed under the sound of its name, and a group is dropped
 // if another has all of its words.
-import ./sounds { sound_of }
+import ./sounds { sound_alike, sound_of, sound_of_matches_the_rule }
 import ./words { Word, is_whole_word, words_of }
 
 // A lone letter is an initial or the label of a list's item, as in ሀ, ለ, ሐ, and not a name.
@@ -50,6 +50,25 @@ pub fn find_groups(chars: [Char], prefixes: [Letters]) -> List<Group> {
   }
 
   groups
+}
+
+// So two words of one group have names that match letter by letter, apart from rows that sound the
+// same.
+pub proof fn grouped_names_sound_alike(
+  chars: [Char],
+  prefixes: [Letters],
+  sound: [Char],
+  one: Occurrence,
+  other: Occurrence,
+  at: Size,
+) {
+  require is_reading(chars, prefixes, one, sound), is_reading(chars, prefixes, other, sound)
+  require at < one.end - one.name_start
+
+  claim one.end - one.name_start == other.end - other.name_start
+  claim sound_alike(chars[one.name_start + at], chars[other.name_start + at])
+
+  sound_of_matches_the_rule(chars[one.name_start + at], chars[other.name_start + at])
 }
 
 fn file_by_sound(chars: [Char], prefixes: [Letters]) -> Map<Letters, List<Occurrence>> {
