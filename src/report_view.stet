@@ -25,9 +25,9 @@ pub fn handle_keys(edit app: App) {
     match event {
       :key(key, mods) if motion_for(key, mods) is some(motion) => app.move(motion)
       :key(:char(key), :plain) => app.type_key(key)
-      :key(:enter, :plain) => app.type_key('\n')
+      :key(:enter, :plain) | :key(:char('j'), :ctrl) => app.type_key('\n')
       :key(:tab, :plain) => app.type_key('\t')
-      :key(:backspace, :plain) => app.document.delete_before_cursor()
+      :key(:backspace, :plain) | :key(:char('h'), :ctrl) => app.document.delete_before_cursor()
       :key(:delete, :plain) => app.document.delete_after_cursor()
       :paste(text) => app.paste(text)
       else => return false

@@ -49,3 +49,7 @@ test "in a report with mixed line endings, CR LF is one line break" {
   expect report_after("ሀ\r\nለ\n", down + left) == "ሀ|\r\nለ\n"
   expect report_after("ሀ\r\nለ\n", each(down + backspace, end + delete)) == "ሀ|ለ\n"
 }
+
+test "Backspace and Enter work on terminals that send Ctrl-H and Ctrl-J for them" {
+  expect report_after("ሀለ", end + "\x08\n") == "ሀ\n|"
+}
