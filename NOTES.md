@@ -12,3 +12,18 @@
 4. Harmonizing a name keeps each occurrence's prefix, and touches no other word.
 5. What I save is what I see, and whatever I didn't change is saved byte for byte.
 6. I never lose work unless I say so: a change can be undone, and quitting or a failed save doesn't drop it.
+
+## Other rules
+- A word is a run of letters and their marks, in any script. Digits and punctuation end it. A name of several words is harmonized a word at a time.
+- A name has at least two letters, so the labels ሀ and ሐ in a list are never grouped.
+- Suffixes aren't looked past, so ሐረር and ሀረርን aren't grouped.
+- A prefix counts only as it's spelled in the list. ሥለሐረር has no prefix, so it's grouped with ስለሐረር as a whole word, and picking a spelling there can change either's first letter.
+- A word that begins like a prefix, such as ከሚሴ, is read both ways, and can be in two groups. A group isn't shown if another has all of its words. If two have the same words, the one with the shorter name is shown.
+- Names are listed in the order that they first appear, and the commonest spelling is offered first.
+- A word stays left out until the list of names is closed, or an undo moves the words.
+- The chart's arrows pass over letters that don't exist, and typing one is refused. Ethiopic letters that Amharic doesn't use, such as ቐ, are kept but have no chart.
+- A comma, colon or semicolon that's typed after a digit stays Latin, as in 1,200 and 10:30. Pasted text is never transliterated.
+- Typing is undone a word at a time, and harmonizing a name at a time.
+- A file keeps its byte-order mark and its line endings. New lines end in CR LF only if all of its lines did. A file that isn't UTF-8 is refused.
+- Ctrl-C quits as Ctrl-Q does, and both ask about unsaved changes.
+- If a signal or a lost terminal ends the program, unsaved work goes to a new file in harmonizer-unsaved/, in the working folder, which only its owner can read. A failed save offers the same.
