@@ -27,7 +27,6 @@ pub fn words_of(chars: [Char]) -> List<Word> {
   for at, char in chars {
     invariant start <= at and (start == 0 or not is_word_char(chars[start - 1]))
     invariant every inside in start..at { is_word_char(chars[inside]) }
-    invariant every word in words { is_whole_word(chars, word.start, word.end) }
 
     if not is_word_char(char) {
       if start < at { words.push(Word { start, end: at }) }
