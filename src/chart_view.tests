@@ -19,6 +19,7 @@ test "a Latin key changes the half that it stands for" {
   expect changed("E") == "ሐሬ|ር"
   expect changed("Es`") == "ሐሤ|ር"
   expect changed("'") == "ሐአ|ር"
+  expect changed("yW") == "ሐየ|ር"
   expect changed("Wy") == "ሐሯ|ር"
 }
 

@@ -97,3 +97,7 @@ test "words are grouped only if they match, and always if they're spelled differ
     }
   }
 }
+
+test "with no prefixes listed, only whole words match" {
+  expect find_groups("ሐረር የሀረር ኀረር".char_list(), []).map(group => group.occurrences.size) == [2]
+}

@@ -17,6 +17,7 @@ test typed {
   "s`Ila s`a sa`"     => "ሥላ ሣ ሣ"
   "he` he`` he```"    => "ሐ ኀ ሀ"
   "a` A` S`e h``Wa"   => "ዐ ዓ ፀ ኋ"
+  "ha; le:me"         => "ሃ፤ ለ፡መ"
   "'sa'"              => "'ሳ'"
 }
 

@@ -24,6 +24,8 @@ test "the page follows the cursor" {
   var driver = Driver.new(List.filled_by(100, n => "line {n}.").join("\n"))
   driver.press(page_down)
   expect not driver.shows("line 0.")
+  driver.press("\x1b[5~")  // Page Up
+  expect driver.app.document.cursor == 0
   driver.press(to_end)
   expect driver.shows("line 98.\nline 99.")
   driver.press(to_start)

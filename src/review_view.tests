@@ -44,3 +44,7 @@ test "the list follows an undo that moves the words" {
 test "g goes to the selected word, and typing carries on there" {
   expect report_after("ሐረር የሀረር ደሴ", names + "\t" + down + "gn") == "ሐረር የሀረርን| ደሴ"
 }
+
+test "Space puts back a word that was left out" {
+  expect report_after("ሐረር ሀረር", names + "\t" + down + "  \r") == "|ሐረር ሐረር"
+}
