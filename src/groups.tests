@@ -36,6 +36,12 @@ test grouped {
   "የሐረር የሀረር"               => ["የ.ሐረር የ.ሀረር"]
 }
 
+test "the prefixes that README.md lists are looked past, and no others are listed" {
+  listed = "የ በ ለ ከ ወደ ስለ እንደ እስከ በየ ለየ ከየ የየ".words().list()
+  for prefix in listed { expect grouped("ሐረር {prefix}ሀረር") == ["ሐረር {prefix}.ሀረር"] }
+  expect usual_prefixes.size == listed.size
+}
+
 test "the commonest spelling is first" {
   [group] = find_groups("ሐረር ኀረር የሀረር ሀረር".char_list(), usual_prefixes) else panic("one group")
   expect group.spellings.map(spelling => (text_of(spelling.letters), spelling.count))

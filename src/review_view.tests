@@ -1,4 +1,4 @@
-import ./driver { Driver, ctrl, down, report_after, right }
+import ./driver { Driver, ctrl, down, pasted, report_after, right }
 
 const report = "ሐረር የሀረር በሐረር። ሥላሴ ወደስላሴ"
 const names = ctrl('g')
@@ -47,4 +47,22 @@ test "g goes to the selected word, and typing carries on there" {
 
 test "Space puts back a word that was left out" {
   expect report_after("ሐረር ሀረር", names + "\t" + down + "  \r") == "|ሐረር ሐረር"
+}
+
+test "an undo or a redo that moves the words doesn't leave out the one that takes another's place" {
+  leave_out_second = names + "\t" + down + " "
+  (undo, redo) = (ctrl('z'), ctrl('y'))
+  expect report_after("ሐረር ሀረር", pasted("ኀረር ") + leave_out_second + undo + "\r") == "|ሐረር ሐረር"
+  expect report_after("ሐረር ሀረር", pasted("ኀረር ") + undo + leave_out_second + redo + "\r")
+    == "ኀረር |ኀረር ኀረር"
+}
+
+test "a word stays left out when a pick is undone, but not once the list is closed" {
+  leave_out_second = names + "\t" + down + " "
+  expect report_after("ሐረር ሀረር ኀረር", leave_out_second + "\r" + ctrl('z') + "\r") == "|ሐረር ሀረር ሐረር"
+  expect report_after("ሐረር ሀረር ኀረር", leave_out_second + names + names + "\r") == "|ሐረር ሐረር ሐረር"
+}
+
+test "Enter goes on to the next name, though a word that's left out keeps this one listed" {
+  expect report_after("ሐረር ሀረር ሥላሴ ስላሴ", names + "\t" + down + " \r\r") == "|ሐረር ሀረር ሥላሴ ሥላሴ"
 }

@@ -13,3 +13,25 @@ test split {
   "ሐረር\u{ad}ጌ አለ\u{135f}ም"    => ["ሐረር\u{ad}ጌ", "አለ\u{135f}ም"]
   "\u{feff}ሐረር\u{200b}ደሴ\r\n" => ["ሐረር", "ደሴ"]
 }
+
+// A soft hyphen, the three joiners, a mark of each kind, and letters that Amharic doesn't have.
+test "a joiner, a mark or a foreign letter is part of its word" {
+  inside = each(
+    '\u{ad}',
+    '\u{200c}',
+    '\u{200d}',
+    '\u{2060}',
+    '\u{135f}',
+    '\u{903}',
+    '\u{20dd}',
+    'ቐ',
+    'é',
+    '中',
+  )
+  expect split("ሐረር{inside}ጌ") == ["ሐረር{inside}ጌ"]
+}
+
+test "each space, digit and mark of punctuation ends a word" {
+  between = each(" \t\r\n\u{a0}\u{200b}፠፡።፣፤፥፦፧፨፩፼09.,;:!?/-_'\"()«»".char_list())
+  expect split("ሐረር{between}ጌ") == ["ሐረር", "ጌ"]
+}
