@@ -167,11 +167,8 @@ pub fn App.pick_spelling(edit self) {
     "{text_of(spelling)}: {changing.size.with_noun("word", "words")} respelled. Ctrl-Z undoes it."
   )
 
-  // A name stays in the list if a word that was left out has another spelling.
   review.refresh(@document.chars, @prefixes)
-  if review.group() is some(next) and next.sound == group.sound {
-    review.select(review.selected + 1)
-  }
+  review.select_after(group)
 }
 
 pub fn App.go_to_occurrence(edit self) {

@@ -32,6 +32,15 @@ pub fn Review.select(edit self, index: Size) {
   }
 }
 
+// Selects the next name in the report after this one, or else the last. It goes by the report and
+// not by the list, since a pick can leave its own name listed, and add or remove earlier ones.
+pub fn Review.select_after(edit self, picked: Group) {
+  next = @groups.value.find_where(group => first_use(group) > first_use(picked))
+  @select(next else max(@groups.value.size - 1, 0))
+}
+
+fn first_use(group: Group) -> Size { group.occurrences[0].name_start }
+
 pub fn Review.step_spelling(edit self, distance: Int) {
   if @group() is some(group) {
     @spelling = (@spelling + distance).floor_mod(group.spellings.size)

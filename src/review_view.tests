@@ -66,3 +66,12 @@ test "a word stays left out when a pick is undone, but not once the list is clos
 test "Enter goes on to the next name, though a word that's left out keeps this one listed" {
   expect report_after("ሐረር ሀረር ሥላሴ ስላሴ", names + "\t" + down + " \r\r") == "|ሐረር ሀረር ሥላሴ ሥላሴ"
 }
+
+// ከሚሴ is in both of the first two groups, so a pick for ሚሴ can settle or unsettle the name ከሚሴ.
+test "Enter goes on to the next name when the pick takes an earlier one off the list, or adds one" {
+  rest = "ሐረር ሀረር ፀሐይ ጸሐይ"
+  expect report_after("በከሚሤ ከሚሴ ሚሤ {rest}", names + down + right + "\r\r")
+    == "|በከሚሤ ከሚሤ ሚሤ ሐረር ሐረር ፀሐይ ጸሐይ"
+  expect report_after("በከሚሴ ከሚሴ ሚሤ {rest}", names + right + "\r\r")
+    == "|በከሚሴ ከሚሤ ሚሤ ሐረር ሐረር ፀሐይ ጸሐይ"
+}
