@@ -5,6 +5,7 @@ import ./encoding { byte_order_mark, text_of }
 import ./groups { Letters, find_groups }
 import ./harmonize { harmonize }
 import ./keyboard { Pending }
+import ./letters { Letter }
 import ./page { Motion, Page }
 import ./review { Review }
 import ./sounds
@@ -119,6 +120,14 @@ pub fn App.open_chart(edit self) {
 
 // In the chart, a key replaces the half of the letter that it stands for.
 pub fn App.type_half(edit self, key: Char) {
+  claim chart.only_current_letter_differs(old @document, @document)
+  claim if chart.current_letter(old @document) is some(was)
+      and letter_asked_for(was, old @pending, key).char() is not none {
+    chart.current_letter(@document) == some(letter_asked_for(was, old @pending, key))
+  } else {
+    @document.chars == old @document.chars
+  }
+
   pending = replace(edit @pending, :nothing)
   if keyboard.vowel_after(pending, key) is some((vowel, next)) {
     if chart.set_vowel(edit @document, vowel) {
@@ -131,8 +140,24 @@ pub fn App.type_half(edit self, key: Char) {
   }
 }
 
+// A vowel's key keeps the consonant, and a consonant's key keeps the vowel.
+spec fn letter_asked_for(was: Letter, pending: Pending, key: Char) -> Letter {
+  if keyboard.vowel_after(pending, key) is some((vowel, _)) {
+    return Letter { consonant: was.consonant, vowel }
+  }
+
+  Letter { consonant: keyboard.consonant_for(key) else was.consonant, vowel: was.vowel }
+}
+
 // Respells the letter before the cursor.
 pub fn App.next_same_sounding_row(edit self) {
+  claim chart.only_current_letter_differs(old @document, @document)
+
+  // The letter keeps its vowel and its sound.
+  claim if (old @document).char_before_cursor() is some(was) {
+    @document.char_before_cursor() is some(now) and sounds.sound_alike(was, now)
+  }
+
   char = @document.char_before_cursor() else return
   alike = sounds.same_sounding(char)
   if alike.size == 1 {

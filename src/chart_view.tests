@@ -28,6 +28,14 @@ test "each row is reached by the keys that the chart lists" {
   expect changed(keyboard.consonant_keys(consonant)) == "ሐ{consonant.first}|ር"
 }
 
+test "the backtick visits each letter that sounds the same, and comes back" {
+  ring = each("ሆሖኆ", "ሗኋ", "ሢሲ", "እዕ", "ጹፁ").char_list()
+  for presses in 0..=ring.size {
+    expect report_after("{ring[0]}", right + ctrl('e') + "`".repeat(presses))
+      == "{ring[presses % ring.size]}|"
+  }
+}
+
 test "Enter goes back to typing" { expect changed("u\rma") == "ሐሩማ|ር" }
 
 test "the chart needs a letter" {

@@ -20,6 +20,8 @@ pub fn sound_of(char: Char) -> Char {
 
 // The letters that sound like `char`, including itself, in the order of the alphabet.
 pub fn same_sounding(char: Char) -> List<Char> {
+  claim every other in result { sound_alike(char, other) }
+
   letter = letter_of(char) else return [char]
   Consonant.all
     .filter(consonant => standard_row(consonant) == standard_row(letter.consonant))
