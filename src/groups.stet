@@ -40,6 +40,13 @@ pub fn find_groups(chars: [Char], prefixes: [Letters]) -> List<Group> {
     every found in group.occurrences { is_reading(chars, prefixes, found, group.sound) }
   }
 
+  // A group has every use of its name.
+  claim every group in result {
+    every found: Occurrence {
+      if is_reading(chars, prefixes, found, group.sound) { group.occurrences.has(found) }
+    }
+  }
+
   by_sound = file_by_sound(chars, prefixes)
   var groups = List<Group>()
   for sound, occurrences in by_sound {
@@ -71,21 +78,34 @@ pub proof fn grouped_names_sound_alike(
   sound_of_matches_the_rule(chars[one.name_start + at], chars[other.name_start + at])
 }
 
-fn file_by_sound(chars: [Char], prefixes: [Letters]) -> Map<Letters, List<Occurrence>> {
-  claim every sound, occurrences in result {
-    every found in occurrences { is_reading(chars, prefixes, found, sound) }
+type BySound = Map<Letters, List<Occurrence>>
+
+fn file_by_sound(chars: [Char], prefixes: [Letters]) -> BySound {
+  claim has_only_readings(chars, prefixes, result)
+  claim every found: Occurrence {
+    if has_name(chars, prefixes, found) { is_filed(chars, result, found) }
   }
 
-  var by_sound = Map<Letters, List<Occurrence>>()
-  for word in words_of(chars) {
-    invariant every sound, occurrences in by_sound {
-      every filed in occurrences { is_reading(chars, prefixes, filed, sound) }
+  var by_sound = BySound()
+  words = words_of(chars)
+  for words_done, word in words {
+    invariant has_only_readings(chars, prefixes, by_sound)
+    invariant every filed: Occurrence {
+      if has_name(chars, prefixes, filed)
+          and words[..words_done].has(Word { start: filed.start, end: filed.end }) {
+        is_filed(chars, by_sound, filed)
+      }
     }
 
-    for found in readings(chars, prefixes, word) {
-      invariant every sound, occurrences in by_sound {
-        every filed in occurrences { is_reading(chars, prefixes, filed, sound) }
+    spec earlier = by_sound
+    ways = readings(chars, prefixes, word)
+    for ways_done, found in ways {
+      invariant has_only_readings(chars, prefixes, by_sound)
+      invariant every filed: Occurrence {
+        if is_filed(chars, earlier, filed) { is_filed(chars, by_sound, filed) }
       }
+
+      invariant every filed in ways[..ways_done] { is_filed(chars, by_sound, filed) }
 
       by_sound.get_or_insert(name_sound(chars, found), []).push(found)
     }
@@ -94,15 +114,51 @@ fn file_by_sound(chars: [Char], prefixes: [Letters]) -> Map<Letters, List<Occurr
   by_sound
 }
 
+spec fn has_only_readings(chars: [Char], prefixes: [Letters], by_sound: BySound) -> Bool {
+  every sound, occurrences in by_sound {
+    sound.size >= 2 and every found in occurrences { is_reading(chars, prefixes, found, sound) }
+  }
+}
+
+spec fn has_name(chars: [Char], prefixes: [Letters], found: Occurrence) -> Bool {
+  is_split(chars, prefixes, found) and found.end - found.name_start >= 2
+}
+
+spec fn is_filed(chars: [Char], by_sound: BySound, found: Occurrence) -> Bool {
+  found.name_start <= found.end <= chars.size
+    and by_sound.get(name_sound(chars, found)) is some(occurrences)
+    and occurrences.has(found)
+}
+
 // Returns each way to read a word, starting with the one that has no prefix.
 fn readings(chars: [Char], prefixes: [Letters], word: Word) -> List<Occurrence> {
   require is_whole_word(chars, word.start, word.end)
 
-  claim every reading in result { is_split(chars, prefixes, reading) }
+  claim every reading in result {
+    has_name(chars, prefixes, reading) and reading.start == word.start and reading.end == word.end
+  }
+
+  claim every reading: Occurrence {
+    if has_name(chars, prefixes, reading)
+        and reading.start == word.start
+        and reading.end == word.end {
+      result.has(reading)
+    }
+  }
 
   var found = List<Occurrence>()
   longest = prefixes.map(prefix => prefix.size).max() else 0
+  prove every prefix in prefixes { prefix.size <= longest }
   for name_start in word.start..=min(word.start + longest, word.end - min_name_size) {
+    invariant every reading: Occurrence {
+      if has_name(chars, prefixes, reading)
+          and reading.start == word.start
+          and reading.end == word.end
+          and reading.name_start < name_start {
+        found.has(reading)
+      }
+    }
+
     if name_start == word.start or prefixes.any(prefix => prefix == chars[word.start..name_start]) {
       found.push(Occurrence { start: word.start, name_start, end: word.end })
     }
@@ -112,6 +168,10 @@ fn readings(chars: [Char], prefixes: [Letters], word: Word) -> List<Occurrence> 
 }
 
 fn name_sound(chars: [Char], found: Occurrence) -> Letters {
+  require found.name_start <= found.end <= chars.size
+
+  claim never panics
+
   chars[found.name_start..found.end].map(char => sound_of(char))
 }
 
@@ -126,7 +186,7 @@ fn count_spellings(chars: [Char], occurrences: [Occurrence]) -> List<Spelling> {
 fn is_covered(
   chars: [Char],
   prefixes: [Letters],
-  by_sound: Map<Letters, List<Occurrence>>,
+  by_sound: BySound,
   occurrences: [Occurrence],
 ) -> Bool {
   first = occurrences[0]

@@ -13,6 +13,8 @@ table standard_row(consonant: Consonant) -> Consonant {
 
 // Returns one character for all those that sound like `char`.
 pub fn sound_of(char: Char) -> Char {
+  claim never panics
+
   letter = letter_of(char) else return char
   Letter { ..letter, consonant: standard_row(letter.consonant) }.char()
     else panic("a standard row has every vowel of the rows that it stands for")

@@ -23,10 +23,18 @@ pub fn is_whole_word(chars: [Char], start: Int, end: Int) -> Bool {
 pub fn words_of(chars: [Char]) -> List<Word> {
   claim every word in result { is_whole_word(chars, word.start, word.end) }
 
+  // No word is missed.
+  claim every word: Word {
+    if is_whole_word(chars, word.start, word.end) { result.has(word) }
+  }
+
   var words = List<Word>(), start: Size = 0
   for at, char in chars {
     invariant start <= at and (start == 0 or not is_word_char(chars[start - 1]))
     invariant every inside in start..at { is_word_char(chars[inside]) }
+    invariant every word: Word {
+      if word.end < at and is_whole_word(chars, word.start, word.end) { words.has(word) }
+    }
 
     if not is_word_char(char) {
       if start < at { words.push(Word { start, end: at }) }
