@@ -47,6 +47,10 @@ pub fn find_groups(chars: [Char], prefixes: [Letters]) -> List<Group> {
     }
   }
 
+  claim every group in result {
+    group.spellings.size >= 2 and lists_spellings(chars, group.occurrences, group.spellings)
+  }
+
   by_sound = file_by_sound(chars, prefixes)
   var groups = List<Group>()
   for sound, occurrences in by_sound {
@@ -175,9 +179,45 @@ fn name_sound(chars: [Char], found: Occurrence) -> Letters {
   chars[found.name_start..found.end].map(char => sound_of(char))
 }
 
+pub spec fn is_spelled(chars: [Char], found: Occurrence, letters: [Char]) -> Bool {
+  found.name_start <= found.end <= chars.size and chars[found.name_start..found.end] == letters
+}
+
+// These are just the spellings that are used, each once and with its count, the commonest first.
+spec fn lists_spellings(chars: [Char], occurrences: [Occurrence], spellings: [Spelling]) -> Bool {
+  (every found in occurrences {
+    any spelling in spellings { is_spelled(chars, found, spelling.letters) }
+  })
+    and (every spelling in spellings {
+      spelling.count > 0
+        and spelling.count == occurrences.count(found => is_spelled(chars, found, spelling.letters))
+    })
+    and every later in 0..spellings.size {
+      every earlier in 0..later {
+        spellings[earlier].letters != spellings[later].letters
+          and spellings[earlier].count >= spellings[later].count
+      }
+    }
+}
+
 fn count_spellings(chars: [Char], occurrences: [Occurrence]) -> List<Spelling> {
+  claim lists_spellings(chars, occurrences, result)
+
   var counts = Map<Letters, Int>()
-  for found in occurrences { counts.increment(chars[found.name_start..found.end]) }
+  for done, found in occurrences {
+    invariant every _, count in counts { 0 < count <= done }
+    invariant every letters: Letters {
+      (counts.get(letters) else 0)
+        == occurrences[..done].count(seen => is_spelled(chars, seen, letters))
+    }
+
+    invariant every seen in occurrences[..done] {
+      seen.name_start <= seen.end <= chars.size and counts.has(chars[seen.name_start..seen.end])
+    }
+
+    counts.increment(chars[found.name_start..found.end])
+  }
+
   counts.map((letters, count) => Spelling { letters, count }).sorted_by(spelling => -spelling.count)
 }
 
