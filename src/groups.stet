@@ -3,6 +3,8 @@
 // A word that begins like a prefix can be read in two ways. ከሚሴ is a town, and could also be "from
 // ሚሴ". So every reading of every word is filed under the sound of its name, and a group is dropped
 // if another has all of its words.
+part proofs/groups
+
 import ./sounds { sound_alike, sound_of, sound_of_matches_the_rule }
 import ./words { Word, is_whole_word, words_of }
 
@@ -51,16 +53,69 @@ pub fn find_groups(chars: [Char], prefixes: [Letters]) -> List<Group> {
     group.spellings.size >= 2 and lists_spellings(chars, group.occurrences, group.spellings)
   }
 
+  // No two words that spell a name differently are missed.
+  claim every clash: Clash {
+    if is_clash(chars, prefixes, clash) { is_grouped(result, clash.one.start, clash.other.start) }
+  }
+
   by_sound = file_by_sound(chars, prefixes)
   var groups = List<Group>()
   for sound, occurrences in by_sound {
+    invariant every done, filed in by_sound {
+      _rest.has(done)
+        or has_one_spelling(chars, filed)
+        or has_rival(by_sound, done.size, filed)
+        or any group in groups { group.occurrences == filed }
+    }
+
     spellings = count_spellings(chars, occurrences)
     if spellings.size > 1 and not is_covered(chars, prefixes, by_sound, occurrences) {
       groups.push(Group { sound, occurrences, spellings })
     }
   }
 
+  prove every clash: Clash {
+    if is_clash(chars, prefixes, clash) { is_grouped(groups, clash.one.start, clash.other.start) }
+  } by {
+    prove name_sound(chars, clash.one) == clash.sound
+      and name_sound(chars, clash.other) == clash.sound
+    clash_is_grouped(chars, prefixes, by_sound, groups, clash)
+  }
+
   groups
+}
+
+data Clash { one: Occurrence, other: Occurrence, sound: Letters, from_end: Size }
+
+// Two words have a name with this sound, and differ in the letter that's `from_end` before its end.
+// That doesn't count if the letter is in a listed prefix of both, as when ስለ and ሥለ are both
+// listed.
+spec fn is_clash(chars: [Char], prefixes: [Letters], clash: Clash) -> Bool {
+  Clash { one, other, sound, from_end } = clash
+  is_reading(chars, prefixes, one, sound)
+    and is_reading(chars, prefixes, other, sound)
+    and sound.size >= 2
+    and 1 <= from_end <= sound.size
+    and chars[one.end - from_end] != chars[other.end - from_end]
+    and not (is_in_prefix(chars, prefixes, one, one.end - from_end)
+      and is_in_prefix(chars, prefixes, other, other.end - from_end))
+}
+
+// The word begins with a listed prefix that has the position `at`, and leaves two letters or more
+// for a name. It doesn't matter where `found` says that the name starts.
+pub spec fn is_in_prefix(chars: [Char], prefixes: [Letters], found: Occurrence, at: Int) -> Bool {
+  found.end <= chars.size and any prefix in prefixes {
+    found.start <= at < found.start + prefix.size <= found.end - 2
+      and prefix == chars[found.start..found.start + prefix.size]
+  }
+}
+
+// A group has the words that start at both of these positions.
+spec fn is_grouped(groups: [Group], one: Int, other: Int) -> Bool {
+  any group in groups {
+    (any found in group.occurrences { found.start == one })
+      and (any found in group.occurrences { found.start == other })
+  }
 }
 
 // So two words of one group have names that match letter by letter, apart from rows that sound the
@@ -229,6 +284,10 @@ fn is_covered(
   by_sound: BySound,
   occurrences: [Occurrence],
 ) -> Bool {
+  claim if result {
+    has_rival(by_sound, occurrences[0].end - occurrences[0].name_start, occurrences)
+  }
+
   first = occurrences[0]
   readings(chars, prefixes, Word { start: first.start, end: first.end }).any(other => {
     rivals = by_sound.get(name_sound(chars, other)) else panic("every reading has been filed")
