@@ -1,4 +1,5 @@
 import ./encoding { text_of }
+import ./model
 import ./prefixes { usual_prefixes }
 
 // Each group's words, with a dot after the prefix.
@@ -46,6 +47,11 @@ test "the commonest spelling is first" {
   [group] = find_groups("ሐረር ኀረር የሀረር ሀረር".char_list(), usual_prefixes) else panic("one group")
   expect group.spellings.map(spelling => (text_of(spelling.letters), spelling.count))
     == [("ሀረር", 2), ("ሐረር", 1), ("ኀረር", 1)]
+}
+
+test "of two spellings that are as common, the one that appears first is first" {
+  groups = find_groups("ኀረር ሀረር ሐረር ሐረር ሀረር ኀረር".char_list(), usual_prefixes)
+  expect groups[0].spellings.map(spelling => text_of(spelling.letters)) == ["ኀረር", "ሀረር", "ሐረር"]
 }
 
 // A model that's written from SPEC.md, over so few letters that words often match.
@@ -106,4 +112,25 @@ test "words are grouped only if they match, and always if they're spelled differ
 
 test "with no prefixes listed, only whole words match" {
   expect find_groups("ሐረር የሀረር ኀረር".char_list(), []).map(group => group.occurrences.size) == [2]
+}
+
+// The officer's own list may have prefixes that sound the same, or that begin with each other.
+const own_prefixes: List<Letters> = "እነ ዕነ ስለ ሥለ እ ከ በከ ሐ".words().map(word => word.char_list())
+
+test "the groups are exactly the model's, for every row, prefix and gap between words" (seed: u64) {
+  chars = model.report(seed).char_list()
+  lists: List<List<Letters>> = [usual_prefixes, own_prefixes, []]
+  for listed in lists {
+    groups = find_groups(chars, listed).map(group => group.occurrences.map(found => model.Use {
+      start: found.start,
+      prefix: copy chars[found.start..found.name_start],
+      name: copy chars[found.name_start..found.end],
+    }))
+
+    expect groups == model.groups_in(chars, listed)
+  }
+}
+
+test "words that differ only in their listed prefixes spell the name in one way" {
+  expect find_groups("ስለሐረር ሥለሐረር".char_list(), own_prefixes).is_empty()
 }

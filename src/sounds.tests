@@ -1,4 +1,5 @@
 import ./encoding { text_of }
+import ./model
 
 fn alike(char: Char) -> Text { text_of(same_sounding(char)) }
 
@@ -18,6 +19,7 @@ test "a letter has the sound of just those that are listed with it" {
   sounds = block.map(char => sound_of(char))
   for at, char in block {
     expect same_sounding(char).all(other => sound_of(other) == sounds[at])
+    expect same_sounding(char) == model.alike(char).sorted()
     expect sounds.count(sound => sound == sounds[at]) == same_sounding(char).size
   }
 }

@@ -1,0 +1,91 @@
+// A slow, plain version of grouping, written from README.md and NOTES.md, and reports to try it on.
+// It shares no code or table with the program.
+import random
+
+const alike_rows: List<Text> = [
+  "ሀሐኀ ሁሑኁ ሂሒኂ ሃሓኃ ሄሔኄ ህሕኅ ሆሖኆ ሗኋ",
+  "ሰሠ ሱሡ ሲሢ ሳሣ ሴሤ ስሥ ሶሦ ሷሧ",
+  "አዐ ኡዑ ኢዒ ኣዓ ኤዔ እዕ ኦዖ",
+  "ጸፀ ጹፁ ጺፂ ጻፃ ጼፄ ጽፅ ጾፆ",
+]
+
+const alike_sets: List<List<Char>> = alike_rows.join(" ").words().map(set => set.char_list())
+
+// The letters that sound like `char`, including itself.
+pub fn alike(char: Char) -> List<Char> { alike_sets.first_where(set => set.has(char)) else [char] }
+
+// This only has to be right for the characters that the tests use.
+fn is_letter(char: Char) -> Bool {
+  char is 'ሀ'..='ፚ' | '\u{135f}' | '\u{200d}' | 'a'..='z' | 'A'..='Z' | '中'
+}
+
+// A word that starts at `start`, read as a prefix and a name.
+pub data Use { start: Size, prefix: List<Char>, name: List<Char> }
+
+pub fn uses_in(chars: [Char], prefixes: [List<Char>]) -> List<Use> {
+  var found = List<Use>(), start: Size = 0
+  for word in chars.split_where(char => not is_letter(char)) {
+    for cut in 0..word.size - 1 {
+      if cut == 0 or prefixes.any(prefix => prefix == word[..cut]) {
+        found.push(Use { start, prefix: copy word[..cut], name: copy word[cut..] })
+      }
+    }
+
+    start += word.size + 1
+  }
+
+  found
+}
+
+// The groups that should be listed, in order.
+pub fn groups_in(chars: [Char], prefixes: [List<Char>]) -> List<List<Use>> {
+  all = uses_in(chars, prefixes).group_by(found => found.name.map(char => alike(char)[0])).values()
+  all.filter(
+    group => group.any(found => found.name != group[0].name)
+      and not all.any(other => hides(other, group))
+  )
+}
+
+fn hides(other: [Use], group: [Use]) -> Bool {
+  group.all(found => other.any(rival => rival.start == found.start))
+    and (other.size > group.size or other[0].name.size < group[0].name.size)
+}
+
+// Half of the words have no prefix, and a few have one that's unlisted, or two.
+const fronts: List<Text> = [
+  "የ", "በ", "ለ", "ከ", "ወደ", "ስለ", "እንደ", "እስከ", "በየ", "ለየ", "ከየ", "የየ", "እነ", "በከ",
+]
+
+// These have each set of rows. Some differ by a vowel or a suffix, or begin like a prefix.
+const names: List<Text> = [
+  "ሐረር",
+  "ሃረር",
+  "ሐረርጌ",
+  "ሐረር\u{200d}ጌ",
+  "ሐ",
+  "ሚሴ",
+  "ከሚሴ",
+  "እንደርታ",
+  "ርታ",
+  "ስለሺ",
+  "ፀሐይ",
+  "ዓጼ",
+  "ኋሷ",
+  "ሶHIV",
+]
+
+const gaps: List<Text> = [" ", "፡", "። ", "\n", "\r\n", "\t", "-", "12", "፲", "» «"]
+
+// A report of up to ten words. It has few names and prefixes, so that words often match.
+pub fn report(seed: u64) -> Text {
+  var rng = random.new(seed), text = ""
+  (first_name, first_front) = (rng.below(names.size), rng.below(fronts.size))
+  for index in 0..2 + rng.below(9) {
+    if index > 0 { text.add(gaps[rng.below(gaps.size)]) }
+    front = if rng.below(2) == 0 { "" } else { fronts[(first_front + rng.below(3)) % fronts.size] }
+    word = front + names[(first_name + rng.below(2)) % names.size]
+    for char in word.chars { text.push_char(alike(char)[rng.below(alike(char).size)]) }
+  }
+
+  text
+}
