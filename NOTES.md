@@ -4,6 +4,7 @@
 - **Which rows sound the same?** SPEC.md doesn't list them. They are ሀ ሐ ኀ, ሰ ሠ, አ ዐ and ጸ ፀ. ኸ is left out, since ኸ (hä) and ሀ (ha) don't sound the same.
 - **Should ሀ match ሃ, and አ match ኣ?** They sound the same, but differ by a vowel, and SPEC.md groups words that differ only by rows. So ሀይሉ and ሃይሉ aren't grouped.
 - **Which prefixes are listed?** SPEC.md doesn't say. They are the common prepositions, and the officer can give a list of her own.
+- **May a pick respell the start of a name that only looks like a prefix?** The program can't tell the እንደ of the name እንደርታ from the prefix እንደ, so it keeps both. The officer can harmonize እንደርታ and ዕንደርታ to the first, but has to edit by hand to get the second.
 
 ## Rules that must always hold
 1. Changing a letter's vowel never changes its consonant, and changing its consonant never changes its vowel.
@@ -17,9 +18,10 @@
 - A word is a run of letters and their marks, in any script. Digits and punctuation end it. A name of several words is harmonized a word at a time.
 - A name has at least two letters, so the labels ሀ and ሐ in a list are never grouped.
 - Suffixes aren't looked past, so ሐረር and ሀረርን aren't grouped.
-- A prefix counts only as it's spelled in the list. ሥለሐረር has no prefix, so it's grouped with ስለሐረር as a whole word, and picking a spelling there can change either's first letter.
+- A prefix counts only as it's spelled in the list, and only if two letters or more follow it. ሥለሐረር has no prefix, so it's grouped with ስለሐረር as a whole word. A pick there can turn ሥለ into ስለ, but never respells ስለ: that word gets the rest of the spelling, and a notice says so.
 - A word that begins like a prefix, such as ከሚሴ, is read both ways, and can be in two groups. A group isn't shown if another has all of its words. If two have the same words, the one with the shorter name is shown.
 - Names are listed in the order that they first appear, and the commonest spelling is offered first.
+- After a pick, the next name in the report is selected, or the last one listed if there's no next.
 - A word stays left out until the list of names is closed, or an undo moves the words.
 - The chart's arrows pass over letters that don't exist, and typing one is refused. Ethiopic letters that Amharic doesn't use, such as ቐ, are kept but have no chart.
 - A comma, colon or semicolon that's typed after a digit stays Latin, as in 1,200 and 10:30. Pasted text is never transliterated.

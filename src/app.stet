@@ -2,8 +2,8 @@
 import ./chart
 import ./document { Document }
 import ./encoding { byte_order_mark, text_of }
-import ./groups { Letters, find_groups }
-import ./harmonize { harmonize }
+import ./groups { Letters, Occurrence, find_groups }
+import ./harmonize { harmonize, respelled }
 import ./keyboard { Pending }
 import ./letters { Letter }
 import ./page { Motion, Page }
@@ -183,17 +183,32 @@ pub fn App.pick_spelling(edit self) {
   :review(review) = edit @screen else return
   group = copy (review.group() else return)
   spelling = group.spellings[review.spelling].letters
-  changing =
-    group.occurrences.filter(found => review.would_change(@document.chars, found, spelling))
+  included = group.occurrences.filter(found => not review.is_left_out(found))
+  @notice = describe_pick(@document.chars, @prefixes, included, spelling)
   cursor = @document.cursor
-  harmonize(edit @document, @prefixes, changing, spelling)
+  harmonize(edit @document, @prefixes, included, spelling)
   @document.move_to(cursor)
-  @notice = :info(
-    "{text_of(spelling)}: {changing.size.with_noun("word", "words")} respelled. Ctrl-Z undoes it."
-  )
-
   review.refresh(@document.chars, @prefixes)
   review.select_after(group)
+}
+
+fn describe_pick(
+  chars: [Char],
+  prefixes: [Letters],
+  included: [Occurrence],
+  spelling: [Char],
+) -> Notice {
+  var changed = 0, held_back = 0
+  for found in included {
+    name = respelled(chars, prefixes, found, spelling)
+    if name != chars[found.name_start..found.end] { changed += 1 }
+    if name != spelling { held_back += 1 }
+  }
+
+  var text = "{text_of(spelling)}: {changed.with_noun("word", "words")} respelled."
+  if changed > 0 { text.add(" Ctrl-Z undoes it.") }
+  if held_back == 0 { return :info(text) }
+  :warning("{text} {held_back.with_noun("word keeps", "words keep")} a listed prefix.")
 }
 
 pub fn App.go_to_occurrence(edit self) {

@@ -1,6 +1,6 @@
 // Gives the occurrences of a name one spelling.
 import ./document { Document }
-import ./groups { Letters, Occurrence, is_reading }
+import ./groups { Letters, Occurrence, is_in_prefix, is_reading, min_name_size }
 import ./sounds { sound_of }
 
 // The occurrences are checked against the report as it is now, so a stale list can't damage it.
@@ -18,10 +18,16 @@ pub fn harmonize(
 
   claim document.chars.size == old document.chars.size
 
-  // Each occurrence has the spelling, and keeps its prefix.
+  // Each occurrence has the spelling, and keeps any listed prefix that its word begins with, even
+  // if it was read as having none.
   claim every found in occurrences {
     every at in found.name_start..found.end {
-      document.chars[at] == spelling[at - found.name_start]
+      document.chars[at]
+        == if is_in_prefix(old document.chars, prefixes, found, at) {
+          (old document.chars)[at]
+        } else {
+          spelling[at - found.name_start]
+        }
     }
   }
 
@@ -40,16 +46,60 @@ pub fn harmonize(
     sound_of(document.chars[at]) == sound_of((old document.chars)[at])
   }
 
+  names = occurrences.map(found => respelled(document.chars, prefixes, found, spelling))
   for index, found in occurrences {
     invariant every done in 0..index { occurrences[done].end <= occurrences[index - 1].end }
     invariant every done in 0..index {
       every at in occurrences[done].name_start..occurrences[done].end {
-        document.chars[at] == spelling[at - occurrences[done].name_start]
+        document.chars[at] == names[done][at - occurrences[done].name_start]
       }
     }
 
-    if document.chars[found.name_start..found.end] != spelling {
-      document.splice(found.name_start, found.end, spelling)
+    if document.chars[found.name_start..found.end] != names[index] {
+      document.splice(found.name_start, found.end, names[index])
     }
   }
+}
+
+// What an occurrence's name becomes. ስለሐረር and ሥለሀረር match only as whole words, but the first one's
+// ስለ may be a prefix all the same, so it stays.
+pub fn respelled(
+  chars: [Char],
+  prefixes: [Letters],
+  found: Occurrence,
+  spelling: [Char],
+) -> Letters {
+  require found.start <= found.name_start
+    and found.name_start + spelling.size == found.end <= chars.size
+
+  claim result.size == spelling.size
+  claim every at in found.name_start..found.end {
+    result[at - found.name_start]
+      == if is_in_prefix(chars, prefixes, found, at) {
+        chars[at]
+      } else {
+        spelling[at - found.name_start]
+      }
+  }
+
+  kept_end = max(found.name_start, prefix_end(chars, prefixes, found))
+  chars[found.name_start..kept_end] + spelling[kept_end - found.name_start..]
+}
+
+// Where the word's longest listed prefix ends, or else where the word starts.
+fn prefix_end(chars: [Char], prefixes: [Letters], found: Occurrence) -> Size {
+  claim found.start <= result <= found.end
+  claim every at in found.start..found.end {
+    is_in_prefix(chars, prefixes, found, at) == (at < result)
+  }
+
+  word = chars[found.start..found.end]
+  var longest: Size = 0
+  for prefix in prefixes {
+    if prefix.size + min_name_size <= word.size and word.starts_with(prefix) {
+      longest = max(longest, prefix.size)
+    }
+  }
+
+  found.start + longest
 }

@@ -15,4 +15,10 @@ test harmonized {
   "ሀረር ሀረርጌ የሐረር መሀረር ሃረር", "ሐረር" => "ሐረር ሀረርጌ የሐረር መሀረር ሃረር"
   "ሥላሴ ስለስላሤ ፀሐይ ጸሀይ", "ሥላሴ"      => "ሥላሴ ስለሥላሴ ፀሐይ ጸሀይ"
   "ከሚሴ በከሚሤ ሚሤ", "ከሚሴ"            => "ከሚሴ በከሚሴ ሚሤ"
+
+  // These match only as whole words. A listed prefix stays, if it leaves two letters for a name.
+  "ስለሐረር ሥለሀረር ሐረር", "ሥለሀረር"      => "ስለሀረር ሥለሀረር ሐረር"
+  "ስለሐረር ሥለሀረር ሐረር", "ስለሐረር"      => "ስለሐረር ስለሐረር ሐረር"
+  "እስከሐረር ዕሥከሐረር", "ዕሥከሐረር"       => "እስከሐረር ዕሥከሐረር"
+  "ስለሺ ሥለሺ", "ሥለሺ"                => "ሥለሺ ሥለሺ"
 }

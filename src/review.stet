@@ -1,5 +1,6 @@
 // The officer's way through the names that are spelled in more than one way.
 import ./groups { Group, Letters, Occurrence, find_groups }
+import ./harmonize { respelled }
 
 pub type Review {
   pub readonly groups: Frozen<List<Group>>,
@@ -57,7 +58,15 @@ pub fn Review.toggle_left_out(edit self, found: Occurrence) {
   }
 }
 
-// Whether picking this spelling would change that occurrence.
-pub fn Review.would_change(self, chars: [Char], found: Occurrence, spelling: [Char]) -> Bool {
-  not @is_left_out(found) and chars[found.name_start..found.end] != spelling
+// What picking this spelling would make of that occurrence's name, or none if it would stay.
+pub fn Review.new_name(
+  self,
+  chars: [Char],
+  prefixes: [Letters],
+  found: Occurrence,
+  spelling: [Char],
+) -> Letters? {
+  if @is_left_out(found) { return none }
+  name = respelled(chars, prefixes, found, spelling)
+  if name == chars[found.name_start..found.end] { none } else { name }
 }

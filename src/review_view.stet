@@ -4,7 +4,7 @@ import extra/term_ui as ui
 import extra/tui { Run, Style }
 import ./app { App }
 import ./encoding { text_of }
-import ./groups { Group, Occurrence }
+import ./groups { Group, Letters, Occurrence }
 import ./review { Review }
 
 const context_before = 14
@@ -24,7 +24,7 @@ pub fn show(edit app: App) {
         }))
       })
 
-      show_group(edit review, groups.value[review.selected], app.document.chars)
+      show_group(edit review, groups.value[review.selected], app.document.chars, app.prefixes)
     })
 
     if ui.is_pressed(:left) { review.step_spelling(-1) }
@@ -39,14 +39,14 @@ pub fn show(edit app: App) {
   }
 }
 
-fn show_group(edit review: Review, group: Group, chars: [Char]) {
+fn show_group(edit review: Review, group: Group, chars: [Char], prefixes: [Letters]) {
   spelling = group.spellings[review.spelling].letters
   ui.column(width: :fill, () => {
     ui.panel("← → Spelling", () => ui.styled_text(spelling_runs(group, review.spelling)))
     ui.panel("Tab: where it's used", height: :fill, () => {
       review.row = ui.list("occurrences", group.occurrences.size, review.row, row => {
         ui.styled_text(
-          occurrence_runs(review, chars, group.occurrences[row], spelling),
+          occurrence_runs(review, chars, prefixes, group.occurrences[row], spelling),
           wraps: false,
         )
       })
@@ -73,22 +73,23 @@ fn spelling_runs(group: Group, chosen: Size) -> List<Run> {
 fn occurrence_runs(
   review: Review,
   chars: [Char],
+  prefixes: [Letters],
   found: Occurrence,
   spelling: [Char],
 ) -> List<Run> {
   before = one_line(chars[..found.start].last_items(context_before))
   prefix = text_of(chars[found.start..found.name_start])
-  changes = review.would_change(chars, found, spelling)
+  new_name = review.new_name(chars, prefixes, found, spelling)
   [
     Run { text: if review.is_left_out(found) { "[ ] " } else { "[x] " } },
     Run { text: unicode.pad_start(before, context_before), style: muted },
     Run { text: prefix, style: Style { color: :cyan } },
     Run {
       text: text_of(chars[found.name_start..found.end]),
-      style: Style { color: if changes { :yellow } else { :usual }, bold: true },
+      style: Style { color: if new_name is none { :usual } else { :yellow }, bold: true },
     },
     Run {
-      text: if changes { " → {prefix}{text_of(spelling)}" } else { "" },
+      text: if new_name is some(name) { " → {prefix}{text_of(name)}" } else { "" },
       style: Style { color: :green, bold: true },
     },
     Run { text: one_line(chars[found.end..].first_items(context_after)), style: muted },

@@ -75,3 +75,19 @@ test "Enter goes on to the next name when the pick takes an earlier one off the 
   expect report_after("በከሚሴ ከሚሴ ሚሤ {rest}", names + right + "\r\r")
     == "|በከሚሴ ከሚሤ ሚሤ ሐረር ሐረር ፀሐይ ጸሐይ"
 }
+
+test "a listed prefix stays in a word that's grouped whole, as the screen says" {
+  var driver = Driver.new("ስለሐረር ሥለሀረር ሐረር")
+  driver.press(names + right)
+  expect driver.shows("ስለሐረር → ስለሀረር")
+  driver.press("\r")
+  expect driver.report() == "|ስለሀረር ሥለሀረር ሐረር"
+  expect driver.shows("1 word respelled. Ctrl-Z undoes it. 1 word keeps a listed prefix.")
+}
+
+test "a pick that changes nothing doesn't offer an undo" {
+  var driver = Driver.new("እንደርታ ዕንደርታ")
+  driver.press(names + right + "\r")
+  expect driver.report() == "|እንደርታ ዕንደርታ"
+  expect driver.shows("0 words respelled. 1 word keeps a listed prefix.")
+}
