@@ -2,7 +2,7 @@
 import ./chart
 import ./document { Document }
 import ./encoding { byte_order_mark, text_of }
-import ./groups { Letters, Occurrence, find_groups }
+import ./groups { Group, Letters, Occurrence, find_groups, is_in_prefix, is_reading }
 import ./harmonize { harmonize, respelled }
 import ./keyboard { Pending }
 import ./letters { Letter }
@@ -180,6 +180,31 @@ pub fn App.open_review(edit self) { @screen = :review(Review.new(@document.chars
 
 // Gives the selected name the selected spelling, and goes on to the next name.
 pub fn App.pick_spelling(edit self) {
+  claim if old @screen is :review(shown)
+      and shown.group() is some(selected)
+      and selected.spellings.get(shown.spelling) is some(picked) {
+    changes_only_the_name(
+      old @document.chars,
+      @document.chars,
+      @prefixes,
+      shown,
+      selected,
+      picked.letters,
+    )
+      and respells_each_use(
+        old @document.chars,
+        @document.chars,
+        @prefixes,
+        shown,
+        selected,
+        picked.letters,
+      )
+  } else {
+    @document.chars == old @document.chars
+  }
+
+  claim @document.cursor == old @document.cursor
+
   :review(review) = edit @screen else return
   group = copy (review.group() else return)
   spelling = group.spellings[review.spelling].letters
@@ -190,6 +215,44 @@ pub fn App.pick_spelling(edit self) {
   @document.move_to(cursor)
   review.refresh(@document.chars, @prefixes)
   review.select_after(group)
+}
+
+// A character changes only into one that sounds the same. It's in the name of a word of the group
+// that isn't left out, and in no listed prefix of that word.
+spec fn changes_only_the_name(
+  before: [Char],
+  after: [Char],
+  prefixes: [Letters],
+  review: Review,
+  group: Group,
+  spelling: [Char],
+) -> Bool {
+  after.size == before.size and every at in 0..before.size {
+    after[at] == before[at]
+      or sounds.sound_of(after[at]) == sounds.sound_of(before[at])
+        and any found in group.occurrences {
+          found.name_start <= at < found.end
+            and is_reading(before, prefixes, found, spelling.map(char => sounds.sound_of(char)))
+            and not review.is_left_out(found)
+            and not is_in_prefix(before, prefixes, found, at)
+        }
+  }
+}
+
+spec fn respells_each_use(
+  before: [Char],
+  after: [Char],
+  prefixes: [Letters],
+  review: Review,
+  group: Group,
+  spelling: [Char],
+) -> Bool {
+  every found in group.occurrences {
+    review.is_left_out(found) or every at in found.name_start..found.end {
+      is_in_prefix(before, prefixes, found, at)
+        or after.get(at) == spelling.get(at - found.name_start)
+    }
+  }
 }
 
 fn describe_pick(

@@ -18,6 +18,11 @@ pub fn Review.new(chars: [Char], prefixes: [Letters]) -> Review {
 
 // Call this whenever the report changes. Respelling moves no word, but undoing other changes does.
 pub fn Review.refresh(edit self, chars: [Char], prefixes: [Letters]) {
+  claim @groups.value == find_groups(chars, prefixes)
+  claim every found: Occurrence {
+    @is_left_out(found) == ((old self).is_left_out(found) and chars.size == old @report_size)
+  }
+
   var fresh = Review.new(chars, prefixes)
   fresh.selected = max(min(@selected, fresh.groups.value.size - 1), 0)
   if chars.size == @report_size { fresh.left_out = @left_out }
@@ -51,6 +56,11 @@ pub fn Review.step_spelling(edit self, distance: Int) {
 pub fn Review.is_left_out(self, found: Occurrence) -> Bool { @left_out.has(found.start) }
 
 pub fn Review.toggle_left_out(edit self, found: Occurrence) {
+  // It's the word that's left out, in every group that has it.
+  claim every other: Occurrence {
+    (@is_left_out(other) != (old self).is_left_out(other)) == (other.start == found.start)
+  }
+
   if @is_left_out(found) {
     _ = @left_out.swap_remove(found.start)
   } else {
