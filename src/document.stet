@@ -35,8 +35,12 @@ pub fn Document.splice(edit self, start: Size, end: Size, inserted: [Char]) {
   claim @chars == (old @chars)[..start] + inserted + (old @chars)[end..]
   claim @cursor == start + inserted.size
 
-  @record(Change { start, removed: copy @chars[start..end], inserted: copy inserted })
-  @chars.replace_range(start, end, copy inserted)
+  // Recording a change that changes nothing would drop the steps that can be redone.
+  if @chars[start..end] != inserted {
+    @record(Change { start, removed: copy @chars[start..end], inserted: copy inserted })
+    @chars.replace_range(start, end, copy inserted)
+  }
+
   @cursor = start + inserted.size
 }
 

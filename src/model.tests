@@ -1,5 +1,5 @@
-// A slow, plain version of grouping, written from README.md and NOTES.md, and reports to try it on.
-// It shares no code or table with the program.
+// A slow, plain version of grouping and picking, written from README.md and NOTES.md,
+// and reports to try it on. It shares no code or table with the program.
 import random
 
 const alike_rows: List<Text> = [
@@ -15,7 +15,7 @@ const alike_sets: List<List<Char>> = alike_rows.join(" ").words().map(set => set
 pub fn alike(char: Char) -> List<Char> { alike_sets.first_where(set => set.has(char)) else [char] }
 
 // This only has to be right for the characters that the tests use.
-fn is_letter(char: Char) -> Bool {
+pub fn is_letter(char: Char) -> Bool {
   char is 'ሀ'..='ፚ' | '\u{135f}' | '\u{200d}' | 'a'..='z' | 'A'..='Z' | '中'
 }
 
@@ -49,6 +49,26 @@ pub fn groups_in(chars: [Char], prefixes: [List<Char>]) -> List<List<Use>> {
 fn hides(other: [Use], group: [Use]) -> Bool {
   group.all(found => other.any(rival => rival.start == found.start))
     and (other.size > group.size or other[0].name.size < group[0].name.size)
+}
+
+// The report once these uses have been given the spelling.
+pub fn after_pick(
+  chars: [Char],
+  prefixes: [List<Char>],
+  picked: [Use],
+  spelling: [Char],
+) -> List<Char> {
+  var after = copy chars
+  for found in picked {
+    for at, char in spelling { after[found.start + found.prefix.size + at] = char }
+  }
+
+  // Whatever can be read as a prefix is put back.
+  for found in uses_in(chars, prefixes) {
+    for at, char in found.prefix { after[found.start + at] = char }
+  }
+
+  after
 }
 
 // Half of the words have no prefix, and a few have one that's unlisted, or two.

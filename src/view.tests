@@ -1,7 +1,11 @@
+import random
 import ./driver {
   Driver, backspace, ctrl, delete, down, end, left, page_down, pasted, report_after, right, up,
 }
 import ./encoding { text_of }
+import ./model
+import ./prefixes { usual_prefixes }
+import ./review { Review }
 import ./sounds { sound_of }
 
 const undo = ctrl('z')
@@ -26,6 +30,12 @@ test "a new change ends what could be redone" {
   expect driver.report() == "ለ|" and driver.shows("nothing to redo")
 }
 
+test "a key that changes nothing isn't a step to undo, and loses nothing that could be redone" {
+  same_vowel = ctrl('e') + "e"
+  expect report_after("ረ", end + "ma" + undo + each(same_vowel, pasted("")) + redo) == "ረማ|"
+  expect report_after("", "re" + same_vowel + undo) == "|"
+}
+
 test "the chart closes if its letter is undone" {
   var driver = Driver.new("")
   driver.press("ha" + ctrl('e') + undo)
@@ -47,6 +57,82 @@ test "F1 shows all of the help, and typing there doesn't change the report" {
   expect driver.shows("s` ሥ") and driver.shows("kWa ኳ") and driver.shows("Ctrl-Q  quit")
   driver.press("\x1b")
   expect driver.report() == "|ሐረር" and driver.app.screen is :report
+}
+
+// Presses keys, and after each compares the editor with a model of undo and of the list of names.
+data Checker {
+  driver: Driver,
+  past: List<List<Char>> = [],
+  future: List<List<Char>> = [],
+  is_mid_word: Bool = false,  // whether more typing joins the last step
+  left_out: Set<Size> = Set(),
+}
+
+fn Checker.press(edit self, key: Str) {
+  before = copy @driver.app
+  @driver.press(key)
+  (was, now) = (before.document.chars, copy @driver.app.document.chars)
+  is_typing = key.size == 1 and key[0] is ' '..='~'
+  if key == " " or not is_typing { @is_mid_word = false }
+
+  if before.has_quit or before.question is not none or before.screen is :help {
+    expect now == was
+  } else if key == undo {
+    expect now == travel(was, from: edit @past, to: edit @future)
+  } else if key == redo {
+    expect now == travel(was, from: edit @future, to: edit @past)
+  } else {
+    if before.screen is :review(review) { @check_review_key(review, was, key) }
+    if now != was {
+      if not @is_mid_word { @past.push(was) }
+      (@future, @is_mid_word) = ([], is_typing)
+    }
+  }
+
+  @check_list(was)
+}
+
+fn travel(now: [Char], edit from: List<List<Char>>, edit to: List<List<Char>>) -> List<Char> {
+  next = from.pop() else return copy now
+  to.push(copy now)
+  next
+}
+
+fn Checker.check_review_key(edit self, review: Review, was: [Char], key: Str) {
+  var expected = copy was
+  if key == "\r" and review.group() is some(group) {
+    uses_of_name = model.groups_in(was, usual_prefixes)[review.selected]
+    picked = uses_of_name.filter(found => not @left_out.has(found.start))
+    expected =
+      model.after_pick(was, usual_prefixes, picked, group.spellings[review.spelling].letters)
+  }
+
+  expect text_of(@driver.app.document.chars) == text_of(expected)
+
+  // Space works only while the words have the focus, which the model doesn't follow.
+  if key == " " and review.group() is some(group) and @driver.app.screen is :review(after) {
+    found = group.occurrences[review.row]
+    if after.is_left_out(found) {
+      @left_out.add(found.start)
+    } else {
+      _ = @left_out.swap_remove(found.start)
+    }
+  }
+}
+
+// The list is that of the report as it stands, and the same words are left out.
+fn Checker.check_list(edit self, was: [Char]) {
+  :review(review) = @driver.app.screen else return @left_out.clear()
+  now = @driver.app.document.chars
+  if now.map(char => model.is_letter(char)) != was.map(char => model.is_letter(char)) {
+    @left_out.clear()
+  }
+
+  listed = review.groups.value.map(
+    group => group.occurrences.map(found => (Int(found.name_start), review.is_left_out(found)))
+  )
+  expect listed == model.groups_in(now, usual_prefixes)
+    .map(group => group.map(found => (found.start + found.prefix.size, @left_out.has(found.start))))
 }
 
 const any_keys: List<Text> = [
@@ -84,23 +170,69 @@ const any_keys: List<Text> = [
 type Keys = List<u8> where it.size <= 40
 type Cells = Int where 0 <= it <= 90
 
-test "whatever is pressed on any size of screen, picking keeps the sounds and undo restores the report" (
+test "whatever is pressed on any size of screen, each pick, undo and redo is the model's" (
   choices: Keys,
   columns: Cells,
   rows: Cells,
 ) {
   report = "ሐረር የሀረር\r\n\tሥላሴ ወደስላሴ።\n"
-  var driver = Driver.new(report, (columns, rows))
+  var checker = Checker { driver: Driver.new(report, (columns, rows)) }
   for choice in choices {
     keys = any_keys[choice % any_keys.size]
-    is_picking = driver.app.screen is :review(_) and keys != undo and keys != redo
-    sounds_before = driver.app.document.chars.map(char => sound_of(char))
-    driver.press(keys)
+    is_picking = checker.driver.app.screen is :review(_) and keys != undo and keys != redo
+    sounds_before = checker.driver.app.document.chars.map(char => sound_of(char))
+    checker.press(keys)
     if is_picking {
-      expect driver.app.document.chars.map(char => sound_of(char)) == sounds_before
+      expect checker.driver.app.document.chars.map(char => sound_of(char)) == sounds_before
     }
   }
 
-  while driver.app.document.undo() {}
-  expect text_of(driver.app.document.chars) == report
+  while checker.driver.app.document.undo() {}
+  expect text_of(checker.driver.app.document.chars) == report
+}
+
+// Keys that are drawn evenly seldom leave a word out and then pick, or undo and then redo.
+const review_keys: List<Text> = [
+  "\r",
+  "\r",
+  "\t",
+  " ",
+  " ",
+  down,
+  down,
+  up,
+  right,
+  right,
+  undo,
+  undo,
+  redo,
+  "g",
+]
+
+const editing_keys: List<Text> = [
+  "s",
+  "e",
+  "I",
+  "`",
+  " ",
+  "\r",
+  right,
+  up,
+  delete,
+  pasted("ሀረር "),
+  ctrl('e'),
+  ctrl('g'),
+  ctrl('g'),
+  undo,
+  undo,
+  redo,
+]
+
+test "in a busy session on any report, each pick, undo and redo is the model's" (seed: u64) {
+  var checker = Checker { driver: Driver.new(model.report(seed), (40, 12)) }
+  var rng = random.new(~seed)
+  for _ in 0..50 {
+    keys = if checker.driver.app.screen is :review(_) { review_keys } else { editing_keys }
+    checker.press(keys[rng.below(keys.size)])
+  }
 }
