@@ -9,15 +9,77 @@ pub type Document {
   // The finished steps are Frozen, because the whole state is copied for each key.
   done: List<Frozen<Step>> = [],
   undone: List<Frozen<Step>> = [],
+  pub readonly original: ProofOnly<List<Char>>,
 }
   claim @cursor <= @chars.size
+  // The steps that are done lead from the original text to this one, and those that are undone lead
+  // on from it.
+  claim if @open_step is some(step) { step.after == @chars and @undone.is_empty() }
+  claim leads_to(@original, @done, if @open_step is some(step) { step.before } else { @chars })
+  claim leads_on_from(@chars, @undone)
+  claim every method { @original == old @original }
+
+spec fn leads_to(first: [Char], done: [Frozen<Step>], last: [Char]) -> Bool {
+  if done.is_empty() { return first == last }
+  done[0].before == first
+    and done[done.size - 1].after == last
+    and every at in 1..done.size { done[at - 1].after == done[at].before }
+}
+
+spec fn leads_on_from(text: [Char], undone: [Frozen<Step>]) -> Bool {
+  (undone.is_empty() or undone[undone.size - 1].before == text)
+    and every at in 1..undone.size { undone[at].after == undone[at - 1].before }
+}
 
 // What one undo takes back, in the order that it was done.
-data Step { changes: List<Change>, cursor_before: Size }
+type Step {
+  changes: List<Change>,
+  cursor_before: Size,
+  before: ProofOnly<List<Char>>,
+  after: ProofOnly<List<Char>>,
+}
+  claim @changes.size > 0
+    and @changes[0].before == @before
+    and @changes[@changes.size - 1].after == @after
+  claim every at in 1..@changes.size { @changes[at - 1].after == @changes[at].before }
+  claim @cursor_before <= @before.size
 
-data Change { start: Size, removed: List<Char>, inserted: List<Char> }
+type Change {
+  start: Size,
+  removed: List<Char>,
+  inserted: List<Char>,
+  before: ProofOnly<List<Char>>,
+  after: ProofOnly<List<Char>>,
+}
+  claim is_replaced(@before, @start, @removed.size, @inserted, @after)
+  claim is_replaced(@after, @start, @inserted.size, @removed, @before)
 
-pub fn Document.new(take chars: List<Char>) -> Document { Document { chars } }
+spec fn is_replaced(
+  before: [Char],
+  start: Size,
+  count: Int,
+  inserted: [Char],
+  after: [Char],
+) -> Bool {
+  0 <= count
+    and start + count <= before.size
+    and after == before[..start] + inserted + before[start + count..]
+}
+
+// The texts that undo goes back through, with the nearest last.
+pub spec fn Document.past(self) -> [List<Char>] {
+  finished = @done.map(step => step.before)
+  if @open_step is some(step) { finished + [step.before] } else { finished }
+}
+
+// The texts that redo goes forward through, with the nearest last.
+pub spec fn Document.future(self) -> [List<Char>] { @undone.map(step => step.after) }
+
+pub fn Document.new(take chars: List<Char>) -> Document {
+  claim result.chars == old chars and result.original == old chars
+
+  Document { original: proof_only(chars), chars }
+}
 
 pub fn Document.char_before_cursor(self) -> Char? { @chars.get(@cursor - 1) }
 
@@ -35,9 +97,27 @@ pub fn Document.splice(edit self, start: Size, end: Size, inserted: [Char]) {
   claim @chars == (old @chars)[..start] + inserted + (old @chars)[end..]
   claim @cursor == start + inserted.size
 
+  // A change can be undone, alone or with the step that's open.
+  claim if @chars != old @chars and old @open_step is none {
+    @past() == (old self).past() + [old @chars]
+  } else {
+    @past() == (old self).past()
+  }
+
+  claim if @chars == old @chars { @future() == (old self).future() }
+
   // Recording a change that changes nothing would drop the steps that can be redone.
   if @chars[start..end] != inserted {
-    @record(Change { start, removed: copy @chars[start..end], inserted: copy inserted })
+    change = Change {
+      start,
+      removed: copy @chars[start..end],
+      inserted: copy inserted,
+      before: proof_only(@chars),
+      after: proof_only(@chars[..start] + inserted + @chars[end..]),
+    }
+
+    @open_step = with_change(@open_step.take(), change, @cursor)
+    @undone.clear()
     @chars.replace_range(start, end, copy inserted)
   }
 
@@ -62,37 +142,58 @@ pub fn Document.delete_after_cursor(edit self) {
 
 // Changes are undone together until this is called, or the cursor is moved.
 pub fn Document.end_step(edit self) {
+  claim @past() == (old self).past() and @future() == (old self).future()
+
   if @open_step.take() is some(step) { @done.push(Frozen.of(step)) }
 }
 
-fn Document.record(edit self, take change: Change) {
-  if edit @open_step is some(step) {
-    step.changes.push(change)
-  } else {
-    @open_step = Step { changes: [change], cursor_before: @cursor }
-  }
+fn with_change(take open_step: Step?, take change: Change, cursor: Size) -> Step {
+  proved require cursor <= change.before.size
+  proved require if open_step is some(open) { open.after == change.before }
 
-  @undone.clear()
+  (before, after) = (change.before, change.after)
+  var step = take open_step
+    else return Step { changes: [change], cursor_before: cursor, before, after }
+  step.changes.push(change)
+  step.after = after
+  step
 }
 
 // Returns false if there's nothing to undo.
 pub fn Document.undo(edit self) -> Bool {
+  claim result == not (old self).past().is_empty()
+  claim if result {
+    @past() + [@chars] == (old self).past() and @future() == (old self).future() + [old @chars]
+  } else {
+    @chars == old @chars and @chars == @original and @future() == (old self).future()
+  }
+
   @end_step()
   step = @done.pop() else return false
-  for change in reverse step.changes {
+  for at, change in reverse step.changes {
+    invariant @chars == if at == 0 { step.before } else { step.changes[at - 1].after }
+
     @chars.replace_range(change.start, change.start + change.inserted.size, change.removed)
   }
 
   @cursor = step.cursor_before
-  if @cursor > @chars.size { panic("a step is undone on the text that it left") }
   @undone.push(step)
   true
 }
 
 // Returns false if there's nothing to redo.
 pub fn Document.redo(edit self) -> Bool {
+  claim result == not (old self).future().is_empty()
+  claim if result {
+    @future() + [@chars] == (old self).future() and @past() == (old self).past() + [old @chars]
+  } else {
+    @chars == old @chars and @past() == (old self).past()
+  }
+
   step = @undone.pop() else return false
-  for change in step.changes {
+  for at, change in step.changes {
+    invariant @chars == if at == 0 { step.before } else { step.changes[at - 1].after }
+
     @chars.replace_range(change.start, change.start + change.removed.size, change.inserted)
     @cursor = change.start + change.inserted.size
   }
