@@ -52,6 +52,12 @@ fn App.names_left(self) -> Text? {
 pub fn App.has_unsaved_changes(self) -> Bool { @document.chars != @saved.value }
 
 pub fn App.quit(edit self) {
+  claim if @document.chars == @saved.value {
+    @has_quit
+  } else {
+    @has_quit == old @has_quit and @question is some(:quit_unsaved)
+  }
+
   if @has_unsaved_changes() { @question = :quit_unsaved } else { @has_quit = true }
 }
 

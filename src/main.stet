@@ -26,6 +26,19 @@ const time_to_stop = 5s
 data State { app: App, file: ReportFile }
 
 fn carry_out(edit state: State, request: Request, path: Path) {
+  // What's saved is the report on the screen, and it overwrites only if the officer said to.
+  claim before ReportFile.save(_, _, saved, overwrites) {
+    saved == old state.app.document.chars and overwrites == (request is :overwrite)
+  }
+
+  // The report counts as saved, and the program quits, only once the save has succeeded.
+  claim if state.app.saved.value != old state.app.saved.value
+      or state.app.has_quit != old state.app.has_quit {
+    ReportFile.save returned _
+  }
+
+  claim identical(state.app.document, old state.app.document)
+
   chars = state.app.document.chars
   match request {
     :keep_copy => state.app.notice = :info("A copy is in {state.file.keep_copy(chars)}.")

@@ -168,3 +168,42 @@ test "a report that can't be saved can be kept as a copy" with scenarios {
     expect read_file("harmonizer-unsaved/1.txt") == "ሰላም"
   })
 }
+
+test "after an overwrite the next save doesn't ask, and both keep the mark and the line endings"
+    with scenarios {
+  on_machine(() => {
+    app = start_on("\u{feff}ሐረር\r\n")
+    write_file("report.txt", "ደሴ")
+    press(app, "be" + ctrl('s'), "Not saved")
+    expect read_file("report.txt") == "ደሴ"
+    press(app, "o", "Saved.")
+    expect read_file("report.txt") == "\u{feff}በሐረር\r\n"
+    press(app, "ye", "not saved")
+    press(app, ctrl('s'), "Saved.")
+    expect read_file("report.txt") == "\u{feff}በየሐረር\r\n"
+  })
+}
+
+test "undoing a pick that was saved is an unsaved change" with scenarios {
+  on_machine(() => {
+    app = start_on("ሐረር\r\nሀረር\n")
+    press(app, ctrl('g') + "\r" + ctrl('s'), "Saved.")
+    expect read_file("report.txt") == "ሐረር\r\nሐረር\n"
+    press(app, ctrl('z') + ctrl('q'), "Quit?")
+    app.type_text("s")
+    expect app.wait_for_exit(1s) == 0 and read_file("report.txt") == "ሐረር\r\nሀረር\n"
+  })
+}
+
+test "a lost terminal leaves a copy with the report's line endings, if anything is unsaved"
+    with scenarios {
+  on_machine(() => {
+    app = start_on("ሐረር\r\n")
+    has_typed = each(true, false)
+    if has_typed { press(app, "be", "not saved") }
+    app.close_input()
+    expect app.wait_for_exit(10s) == 1 and read_file("report.txt") == "ሐረር\r\n"
+    kept = read_file("harmonizer-unsaved/1.txt")
+    expect if has_typed { kept == "በሐረር\r\n" } else { kept is none }
+  })
+}

@@ -16,6 +16,11 @@ pub fn open(path: Path) -> (ReportFile, List<Char>) {
 
 // Fails with `changed` if something else has written the file, unless `overwrites` is set.
 pub fn ReportFile.save(edit self, path: Path, chars: [Char], overwrites: Bool) {
+  // No failure of the write is hidden.
+  claim if succeeds and overwrites { io.update returned _ }
+  claim if succeeds and not overwrites { Snapshot.replace_if_unchanged returned _ }
+  claim if not overwrites { io.update never called }
+
   contents = @encoding.encode(chars).into_bytes()
   if overwrites {
     io.update(path, _ => copy contents)
