@@ -1,4 +1,4 @@
-import ./driver { Driver, ctrl, down, pasted, report_after, right }
+import ./driver { Driver, ctrl, down, left, pasted, report_after, right }
 
 const report = "ሐረር የሀረር በሐረር። ሥላሴ ወደስላሴ"
 const names = ctrl('g')
@@ -90,4 +90,15 @@ test "a pick that changes nothing doesn't offer an undo" {
   driver.press(names + right + "\r")
   expect driver.report() == "|እንደርታ ዕንደርታ"
   expect driver.shows("0 words respelled. 1 word keeps a listed prefix.")
+}
+
+test "Left and Right go round the spellings in opposite ways" {
+  expect report_after("ሐረር ሀረር ኀረር", names + left + "\r") == "|ኀረር ኀረር ኀረር"
+  expect report_after("ሐረር ሀረር ኀረር", names + right.repeat(4) + "\r") == "|ሀረር ሀረር ሀረር"
+}
+
+test "the preview shows no change for a word that's left out, or already has the spelling" {
+  var driver = Driver.new("ሐረር ሀረር ኀረር")
+  driver.press(names + "\t" + down + " ")
+  expect driver.shows("ኀረር → ሐረር") and not driver.shows("ሀረር →") and not driver.shows("ሐረር →")
 }
