@@ -186,25 +186,12 @@ pub fn App.open_review(edit self) { @screen = :review(Review.new(@document.chars
 
 // Gives the selected name the selected spelling, and goes on to the next name.
 pub fn App.pick_spelling(edit self) {
+  spec before = old @document.chars
   claim if old @screen is :review(shown)
       and shown.group() is some(selected)
       and selected.spellings.get(shown.spelling) is some(picked) {
-    changes_only_the_name(
-      old @document.chars,
-      @document.chars,
-      @prefixes,
-      shown,
-      selected,
-      picked.letters,
-    )
-      and respells_each_use(
-        old @document.chars,
-        @document.chars,
-        @prefixes,
-        shown,
-        selected,
-        picked.letters,
-      )
+    changes_only_the_name(before, @document.chars, @prefixes, shown, selected, picked.letters)
+      and respells_each_use(before, @document.chars, @prefixes, shown, selected, picked.letters)
   } else {
     @document.chars == old @document.chars
   }
@@ -218,6 +205,15 @@ pub fn App.pick_spelling(edit self) {
   @notice = describe_pick(@document.chars, @prefixes, included, spelling)
   cursor = @document.cursor
   harmonize(edit @document, @prefixes, included, spelling)
+
+  // Only the included names changed, and none of those is left out.
+  prove every found in included {
+    group.occurrences.has(found) and not review.is_left_out(found)
+  }
+
+  // Refreshing the list doesn't touch the report, so the claim is settled here.
+  prove changes_only_the_name(before, @document.chars, @prefixes, review, group, spelling)
+
   @document.move_to(cursor)
   review.refresh(@document.chars, @prefixes)
   review.select_after(group)

@@ -207,7 +207,6 @@ fn readings(chars: [Char], prefixes: [Letters], word: Word) -> List<Occurrence> 
 
   var found = List<Occurrence>()
   longest = prefixes.map(prefix => prefix.size).max() else 0
-  prove every prefix in prefixes { prefix.size <= longest }
   for name_start in word.start..=min(word.start + longest, word.end - min_name_size) {
     invariant every reading: Occurrence {
       if has_name(chars, prefixes, reading)

@@ -26,9 +26,6 @@ proof fn clash_is_grouped(
   claim is_grouped(groups, clash.one.start, clash.other.start)
 
   occurrences = by_sound[clash.sound]
-  prove not has_one_spelling(chars, occurrences) by {
-    clash_has_two_spellings(chars, prefixes, clash)
-  }
 
   if by_sound.entry_list()
         .first_where(entry => covers(entry.key.size, entry.value, clash.sound.size, occurrences))
@@ -40,16 +37,6 @@ proof fn clash_is_grouped(
       clash_is_grouped(chars, prefixes, by_sound, groups, next)
     }
   }
-}
-
-proof fn clash_has_two_spellings(chars: [Char], prefixes: [Letters], clash: Clash) {
-  require is_clash(chars, prefixes, clash)
-
-  claim chars[clash.one.name_start..clash.one.end] != chars[clash.other.name_start..clash.other.end]
-
-  at = clash.sound.size - clash.from_end
-  prove chars[clash.one.name_start..clash.one.end][at]
-    != chars[clash.other.name_start..clash.other.end][at]
 }
 
 proof fn clash_is_in_every_reading(chars: [Char], prefixes: [Letters], clash: Clash, next: Clash) {
