@@ -164,6 +164,12 @@ pub fn App.next_same_sounding_row(edit self) {
     @document.char_before_cursor() is some(now) and sounds.sound_alike(was, now)
   }
 
+  // It stays as it was only if no other letter sounds like it.
+  claim if (old @document).char_before_cursor() is some(was)
+      and @document.char_before_cursor() == some(was) {
+    every other: Char { other == was or not sounds.sound_alike(was, other) }
+  }
+
   char = @document.char_before_cursor() else return
   alike = sounds.same_sounding(char)
   if alike.size == 1 {

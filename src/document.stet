@@ -142,6 +142,7 @@ pub fn Document.delete_after_cursor(edit self) {
 
 // Changes are undone together until this is called, or the cursor is moved.
 pub fn Document.end_step(edit self) {
+  claim @open_step is none
   claim @past() == (old self).past() and @future() == (old self).future()
 
   if @open_step.take() is some(step) { @done.push(Frozen.of(step)) }

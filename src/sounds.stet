@@ -22,12 +22,27 @@ pub fn sound_of(char: Char) -> Char {
 
 // The letters that sound like `char`, including itself, in the order of the alphabet.
 pub fn same_sounding(char: Char) -> List<Char> {
-  claim every other in result { sound_alike(char, other) }
+  claim every other: Char { result.has(other) == sound_alike(char, other) }
+  claim result.all_distinct(other => other)
 
   letter = letter_of(char) else return [char]
-  Consonant.all
-    .filter(consonant => standard_row(consonant) == standard_row(letter.consonant))
-    .filter_map(consonant => Letter { ..letter, consonant }.char())
+  var alike = List<Char>()
+  for at, consonant in Consonant.all {
+    invariant alike.all_distinct(other => other)
+    invariant every other: Char {
+      alike.has(other)
+        == (sound_alike(char, other)
+          and letter_of(other) is some(found)
+          and Int(found.consonant) < at)
+    }
+
+    if standard_row(consonant) == standard_row(letter.consonant)
+        and Letter { ..letter, consonant }.char() is some(other) {
+      alike.push(other)
+    }
+  }
+
+  alike
 }
 
 // The rule in the officer's words: two characters are the same, or are letters with the same vowel
