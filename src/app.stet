@@ -37,6 +37,9 @@ const no_such_letter = "Amharic has no letter with that consonant and that vowel
 pub type Notice = info(Text) | warning(Text)
 
 pub fn App.new(take chars: List<Char>, take prefixes: List<Letters>) -> App {
+  claim result.document.chars == old chars and result.document.original == old chars
+  claim result.saved.value == old chars
+
   var app = App { document: Document.new(chars), saved: Frozen.of(chars), prefixes }
   app.notice =
     :info(app.names_left() else "Type Amharic with Latin keys, as in selam. F1 lists them.")
@@ -104,6 +107,13 @@ pub fn App.move(edit self, motion: Motion) {
 }
 
 pub fn App.type_key(edit self, key: Char) {
+  // A key that adds no character leaves the letter its consonant, unless it's the backtick.
+  claim if @document.chars.size == old @document.chars.size and key != keyboard.next_row_key {
+    chart.only_current_letter_differs(old @document, @document)
+      and (chart.current_letter(old @document) is none
+        or chart.keeps_consonant(old @document, @document))
+  }
+
   if @types_latin { return @document.insert([key]) }
   if key == keyboard.next_row_key { return @next_same_sounding_row() }
   (stroke, pending) = keyboard.press(key, @document.char_before_cursor(), @pending)

@@ -37,6 +37,13 @@ fn carry_out(edit state: State, request: Request, path: Path) {
     ReportFile.save returned _
   }
 
+  claim state.app.saved.value
+    == if succeeds and request is not :keep_copy {
+      state.app.document.chars
+    } else {
+      old state.app.saved.value
+    }
+
   claim identical(state.app.document, old state.app.document)
 
   chars = state.app.document.chars
