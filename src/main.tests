@@ -207,3 +207,20 @@ test "a lost terminal leaves a copy with the report's line endings, if anything 
     expect if has_typed { kept == "በሐረር\r\n" } else { kept is none }
   })
 }
+
+test "typing on after Ctrl-S doesn't overwrite someone else's changes" with scenarios {
+  on_machine(() => {
+    app = start_on("ሐረር")
+    write_file("report.txt", "ደሴ")
+    app.type_text("be" + ctrl('s') + " gonder")
+    expect app.wait_for_exit(1s) is none and read_file("report.txt") == "ደሴ"
+  })
+}
+
+test "typing on after a Ctrl-C that was meant to copy doesn't discard the report" with scenarios {
+  on_machine(() => {
+    app = start_on("ሐረር")
+    app.type_text("selam " + ctrl('c') + "desE")
+    expect app.wait_for_exit(1s) is none and screen(app).contains("Quit?")
+  })
+}
