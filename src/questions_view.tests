@@ -1,0 +1,16 @@
+import ./driver { Driver, backspace, pasted }
+
+// A question can appear while the officer is typing, with her eyes on the keyboard.
+test "nothing that's typed or pasted answers a question" {
+  question: Question = each(:quit_unsaved, :file_changed, :save_failed("The disk is full."))
+  var driver = Driver.new("ሐረር")
+  driver.press("be")
+  driver.app.question = question
+  driver.press("")
+  printable = List.filled_by(95, n => "{Char(u8(32 + n))}")
+  for key in printable + ["ደ", "\r", "\n", "\t", backspace, pasted(printable.join(""))] {
+    driver.press(key)
+    expect driver.app.question == question and driver.app.request is none
+    expect not driver.session.has_quit() and driver.report() == "በ|ሐረር"
+  }
+}
