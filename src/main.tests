@@ -76,10 +76,10 @@ test "quitting asks about unsaved changes" with scenarios {
   on_machine(() => {
     app = start_on("ሐረር")
     press(app, "be" + ctrl(each('q', 'c')) + ctrl('c'), "Quit?")
-    answer = each("s", "d")
-    app.type_text(answer)
+    answer = each('s', 'd')
+    app.type_text(ctrl(answer))
     expect app.wait_for_exit(1s) == 0
-    expect read_file("report.txt") == if answer == "s" { "በሐረር" } else { "ሐረር" }
+    expect read_file("report.txt") == if answer == 's' { "በሐረር" } else { "ሐረር" }
   })
 }
 
@@ -96,7 +96,7 @@ test "two officers with one report don't overwrite each other unawares" with sce
     was_first_refused = screen(first).contains("Not saved")
     expect read_file("report.txt") == if was_first_refused { "የሐረር" } else { "በሐረር" }
 
-    press(if was_first_refused { first } else { second }, "o", "Saved.")
+    press(if was_first_refused { first } else { second }, ctrl('o'), "Saved.")
     expect read_file("report.txt") == if was_first_refused { "በሐረር" } else { "የሐረር" }
   })
 }
@@ -105,7 +105,7 @@ test "a failed save doesn't quit, and can be tried again" with scenarios {
   on_machine(() => {
     app = start_on("ሐረር")
     set_disk_fault(:full)
-    press(app, "be" + ctrl('q') + "s", "Not saved")
+    press(app, "be" + ctrl('q') + ctrl('s'), "Not saved")
     expect read_file("report.txt") == "ሐረር"
     set_disk_fault(:ok)
     press(app, "\x1b" + ctrl('s'), "Saved.")
@@ -117,7 +117,7 @@ test "whatever fails, the file has the old report or the new" with scenarios {
   on_machine(() => {
     app = start_on("ሐረር")
     exit_code = simulate(() => {
-      app.type_text("be" + ctrl('q') + "s")
+      app.type_text("be" + ctrl('q') + ctrl('s'))
       app.wait_for_exit(10s)
     })
 
@@ -164,7 +164,7 @@ test "a report that can't be saved can be kept as a copy" with scenarios {
   on_machine(() => {
     app = start_command("no-such-folder/report.txt", has_terminal: true)
     press(app, "selam" + ctrl('s'), "Not saved")
-    press(app, "k", "A copy is in harmonizer-unsaved/1.txt")
+    press(app, ctrl('k'), "A copy is in harmonizer-unsaved/1.txt")
     expect read_file("harmonizer-unsaved/1.txt") == "ሰላም"
   })
 }
@@ -176,7 +176,7 @@ test "after an overwrite the next save doesn't ask, and both keep the mark and t
     write_file("report.txt", "ደሴ")
     press(app, "be" + ctrl('s'), "Not saved")
     expect read_file("report.txt") == "ደሴ"
-    press(app, "o", "Saved.")
+    press(app, ctrl('o'), "Saved.")
     expect read_file("report.txt") == "\u{feff}በሐረር\r\n"
     press(app, "ye", "not saved")
     press(app, ctrl('s'), "Saved.")
@@ -190,7 +190,7 @@ test "undoing a pick that was saved is an unsaved change" with scenarios {
     press(app, ctrl('g') + "\r" + ctrl('s'), "Saved.")
     expect read_file("report.txt") == "ሐረር\r\nሐረር\n"
     press(app, ctrl('z') + ctrl('q'), "Quit?")
-    app.type_text("s")
+    app.type_text(ctrl('s'))
     expect app.wait_for_exit(1s) == 0 and read_file("report.txt") == "ሐረር\r\nሀረር\n"
   })
 }

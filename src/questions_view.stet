@@ -7,19 +7,17 @@ pub fn show(edit app: App, question: Question) {
     match question {
       :quit_unsaved => {
         ui.text("The report has changes that aren't saved.")
-        if ui.is_pressed(:char('s'), help: "save and quit") { app.ask_to(:save_and_quit) }
-        if ui.is_pressed(:char('d'), help: "discard them") { app.has_quit = true }
+        if is_answered('s', "save and quit") { app.ask_to(:save_and_quit) }
+        if is_answered('d', "discard them") { app.has_quit = true }
       }
       :file_changed => {
         ui.text("Something else has changed the file. Saving over it would lose those changes.")
-        if ui.is_pressed(:char('o'), help: "overwrite") { app.ask_to(:overwrite) }
+        if is_answered('o', "overwrite") { app.ask_to(:overwrite) }
       }
       :save_failed(reason) => ui.text(reason)
     }
 
-    if question is not :quit_unsaved and ui.is_pressed(:char('k'), help: "keep a copy") {
-      app.ask_to(:keep_copy)
-    }
+    if question is not :quit_unsaved and is_answered('k', "keep a copy") { app.ask_to(:keep_copy) }
 
     if ui.is_pressed(:escape, help: "go back") { app.question = none }
     ui.key_help()
@@ -28,6 +26,9 @@ pub fn show(edit app: App, question: Question) {
     _ = ui.is_pressed(:char('c'), mods: :ctrl)
   })
 }
+
+// An answer takes Ctrl, since the officer may type on without having seen the question.
+fn is_answered(key: Char, help: Str) -> Bool { ui.is_pressed(:char(key), mods: :ctrl, help: help) }
 
 table title(question: Question) -> Str {
   :quit_unsaved                    => "Quit?"
