@@ -15,6 +15,7 @@ pub const end = "\x1b[F"
 pub const page_down = "\x1b[6~"
 pub const to_start = "\x1b[1;5H"
 pub const to_end = "\x1b[1;5F"
+pub const f1 = "\x1bOP"
 pub const backspace = "\x7f"
 pub const delete = "\x1b[3~"
 

@@ -4,7 +4,7 @@ import server/scenarios {
   HostProcess, becomes_true, read_file, set_disk_fault, power_loss, run_command, start_command,
   write_file,
 }
-import ./driver { ctrl, end }
+import ./driver { ctrl, end, f1 }
 
 fn screen(app: HostProcess) -> Text {
   var pane = tui.Pane.new(80, 24, 0)
@@ -222,5 +222,18 @@ test "typing on after a Ctrl-C that was meant to copy doesn't discard the report
     app = start_on("ሐረር")
     app.type_text("selam " + ctrl('c') + "desE")
     expect app.wait_for_exit(1s) is none and screen(app).contains("Quit?")
+  })
+}
+
+fn has_left_the_screen(app: HostProcess) -> Bool {
+  becomes_true(1s, () => app.terminal_output().contains("\x1b[?1049l"))
+}
+
+test "Ctrl-Z in the help, which lists it as undo, doesn't suspend the program" with scenarios {
+  on_machine(() => {
+    app = start_on("ሐረር")
+    press(app, "be" + f1, "Ctrl-Z  undo")
+    app.type_text(ctrl('z'))
+    expect not has_left_the_screen(app)
   })
 }
