@@ -237,3 +237,14 @@ test "Ctrl-Z in the help, which lists it as undo, doesn't suspend the program" w
     expect not has_left_the_screen(app)
   })
 }
+
+test "on every screen, no Ctrl key but an answer takes an unsaved report away" with scenarios {
+  on_machine(() => {
+    app = start_on("ሐረር ሀረር")
+    press(app, "be" + each("", f1, ctrl('e'), ctrl('g')), "not saved")
+    key = each("abcdefghijklmnopqrstuvwxyz\\]^_".char_list())
+    if each(false, true) and key is not 's' | 'd' { press(app, ctrl('q'), "Quit?") }
+    app.type_text(ctrl(key))
+    expect not has_left_the_screen(app)
+  })
+}
