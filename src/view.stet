@@ -32,10 +32,9 @@ pub fn show(edit app: App, file_name: Str) {
 
   notice_line(app)
 
-  if app.screen is not :help {
-    if ui.is_pressed(:char('z'), mods: :ctrl) { app.undo() }
-    if ui.is_pressed(:char('y'), mods: :ctrl) { app.redo() }
-  }
+  // Even the help has to take Ctrl-Z, which would otherwise suspend the program.
+  if ui.is_pressed(:char('z'), mods: :ctrl) and app.screen is not :help { app.undo() }
+  if ui.is_pressed(:char('y'), mods: :ctrl) and app.screen is not :help { app.redo() }
 
   if ui.is_pressed(:char('s'), mods: :ctrl, help: "save") { app.ask_to(:save) }
   if ui.is_pressed(:char('q'), mods: :ctrl, help: "quit") { app.quit() }

@@ -1,6 +1,6 @@
 import random
 import ./driver {
-  Driver, backspace, ctrl, delete, down, end, left, page_down, pasted, report_after, right, up,
+  Driver, backspace, ctrl, delete, down, end, f1, left, page_down, pasted, report_after, right, up,
 }
 import ./encoding { text_of }
 import ./model
@@ -53,7 +53,7 @@ test "opening and saving say how many names are left" {
 
 test "F1 shows all of the help, and typing there doesn't change the report" {
   var driver = Driver.new("ሐረር")
-  driver.press("\x1bOPsa")
+  driver.press(f1 + "sa")
   expect driver.shows("s` ሥ") and driver.shows("kWa ኳ") and driver.shows("Ctrl-Q  quit")
   driver.press("\x1b")
   expect driver.report() == "|ሐረር" and driver.app.screen is :report
@@ -148,7 +148,7 @@ const any_keys: List<Text> = [
   "\r",
   "\t",
   "\x1b",
-  "\x1bOP",
+  f1,
   up,
   down,
   left,
