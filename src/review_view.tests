@@ -102,3 +102,13 @@ test "the preview shows no change for a word that's left out, or already has the
   driver.press(names + "\t" + down + " ")
   expect driver.shows("ኀረር → ሐረር") and not driver.shows("ሀረር →") and not driver.shows("ሐረር →")
 }
+
+test "a name is found after an emoji bullet, or beside an invisible joiner" {
+  (before, after) = each(("▪\u{fe0f}", ""), ("1\u{fe0f}\u{20e3}", ""), ("\u{2060}", "\u{200c}"))
+  expect report_after("ሐረር {before}ሀረር{after}", names + "\r") == "|ሐረር {before}ሐረር{after}"
+}
+
+test "a pick leaves a longer word alone, though it has an invisible character after the name" {
+  inside = each('\u{200e}', '\u{feff}')
+  expect report_after("ሐረር ኀረር ሀረር{inside}ጌ", names + "\r") == "|ሐረር ሐረር ሀረር{inside}ጌ"
+}
