@@ -14,24 +14,32 @@ const alike_sets: List<List<Char>> = alike_rows.join(" ").words().map(set => set
 // The letters that sound like `char`, including itself.
 pub fn alike(char: Char) -> List<Char> { alike_sets.first_where(set => set.has(char)) else [char] }
 
-// This only has to be right for the characters that the tests use.
-pub fn is_letter(char: Char) -> Bool {
-  char is 'ሀ'..='ፚ' | '\u{135f}' | '\u{200d}' | 'a'..='z' | 'A'..='Z' | '中'
+// These only have to be right for the characters that the tests use.
+pub fn is_letter(char: Char) -> Bool { char is 'ሀ'..='ፚ' | 'a'..='z' | 'A'..='Z' | '中' }
+
+fn is_invisible(char: Char) -> Bool { char is '\u{200d}' | '\u{200e}' | '\u{fe0f}' }
+
+fn is_gap(char: Char) -> Bool {
+  not (is_letter(char) or is_invisible(char) or char == '\u{135f}')
 }
 
 // A word that starts at `start`, read as a prefix and a name.
 pub data Use { start: Size, prefix: List<Char>, name: List<Char> }
 
 pub fn uses_in(chars: [Char], prefixes: [List<Char>]) -> List<Use> {
-  var found = List<Use>(), start: Size = 0
-  for word in chars.split_where(char => not is_letter(char)) {
+  var found = List<Use>(), run_start: Size = 0
+  for run in chars.split_where(char => is_gap(char)) {
+    var word = copy run
+    while word.first() is some(char) and not is_letter(char) { _ = word.remove(0) }
+    start = run_start + run.size - word.size
+    while word.last() is some(char) and is_invisible(char) { _ = word.pop() }
     for cut in 0..word.size - 1 {
       if cut == 0 or prefixes.any(prefix => prefix == word[..cut]) {
         found.push(Use { start, prefix: copy word[..cut], name: copy word[cut..] })
       }
     }
 
-    start += word.size + 1
+    run_start += run.size + 1
   }
 
   found
@@ -82,6 +90,7 @@ const names: List<Text> = [
   "ሃረር",
   "ሐረርጌ",
   "ሐረር\u{200d}ጌ",
+  "ሐረር\u{200e}ጌ",
   "ሐ",
   "ሚሴ",
   "ከሚሴ",
@@ -94,7 +103,20 @@ const names: List<Text> = [
   "ሶHIV",
 ]
 
-const gaps: List<Text> = [" ", "፡", "። ", "\n", "\r\n", "\t", "-", "12", "፲", "» «"]
+const gaps: List<Text> = [
+  " ",
+  "፡",
+  "። ",
+  "\n",
+  "\r\n",
+  "\t",
+  "-",
+  "12",
+  "፲",
+  "» «",
+  "▪\u{fe0f}",
+  "\u{200d} \u{135f}",
+]
 
 // A report of up to ten words. It has few names and prefixes, so that words often match.
 pub fn report(seed: u64) -> Text {

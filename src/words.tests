@@ -1,3 +1,4 @@
+import unicode
 import ./encoding { text_of }
 
 fn split(text: Str) -> List<Text> {
@@ -34,4 +35,15 @@ test "a joiner, a mark or a foreign letter is part of its word" {
 test "each space, digit and mark of punctuation ends a word" {
   between = each(" \t\r\n\u{a0}\u{200b}፠፡።፣፤፥፦፧፨፩፼09.,;:!?/-_'\"()«»".char_list())
   expect split("ሐረር{between}ጌ") == ["ሐረር", "ጌ"]
+}
+
+// A zero-width space is left out, since its job is to part two words.
+test "no invisible character splits a word, or is taken for one of its ends" {
+  for code in 0..=0x10ffff {
+    char = Char.of(u32(code)) else continue
+    if unicode.is_default_ignorable(char) and char != '\u{200b}' {
+      expect split("{char}ሐረር{char} {char}{char}ሐረር{char}{char}ጌ{char}{char}")
+        == ["ሐረር", "ሐረር{char}{char}ጌ"]
+    }
+  }
 }
