@@ -15,7 +15,8 @@
 6. I never lose work unless I say so: a change can be undone, and quitting or a failed save doesn't drop it.
 
 ## Other rules
-- A word is a run of letters and their marks, in any script. Digits and punctuation end it. A name of several words is harmonized a word at a time.
+- A word is a run of letters and their marks, in any script. Digits, punctuation and a zero-width space end it. A name of several words is harmonized a word at a time.
+- Any other invisible character is part of a word if it's inside it, and not if it's at either end. A mark that follows no letter, as an emoji's does, is in no word.
 - A name has at least two letters, so the labels ሀ and ሐ in a list are never grouped.
 - Suffixes aren't looked past, so ሐረር and ሀረርን aren't grouped.
 - A prefix counts only as it's spelled in the list, and only if two letters or more follow it. ሥለሐረር has no prefix, so it's grouped with ስለሐረር as a whole word. A pick there can turn ሥለ into ስለ, but never respells ስለ: that word gets the rest of the spelling, and a notice says so.

@@ -1,7 +1,7 @@
 // The prefixes that grouping looks past.
 import ./encoding { byte_order_mark }
 import ./groups { Letters }
-import ./words { is_word_char }
+import ./words { is_whole_word }
 
 // The prepositions that are written as part of the next word, and their forms with የ for "each".
 pub const usual_prefixes: List<Letters> =
@@ -14,7 +14,7 @@ pub fn parse(list: Str) -> List<Letters> {
   var prefixes = List<Letters>()
   for entry in list.trim_prefix(byte_order_mark).words() {
     letters = entry.char_list()
-    if not letters.all(char => is_word_char(char)) { fail NotAPrefix { entry } }
+    if not is_whole_word(letters, 0, letters.size) { fail NotAPrefix { entry } }
     prefixes.push_unique(letters)
   }
 
@@ -24,3 +24,4 @@ pub fn parse(list: Str) -> List<Letters> {
 expect parse("\u{feff}የ በ\r\nእነ\n\nየ") == [['የ'], ['በ'], ['እ', 'ነ']]
 expect parse("").is_empty()
 expect parse("የ, በ") fails NotAPrefix { entry: "የ," }
+expect parse(each("የ\u{200e}", "\u{200c}የ")) fails NotAPrefix { .. }
