@@ -112,3 +112,10 @@ test "a pick leaves a longer word alone, though it has an invisible character af
   inside = each('\u{200e}', '\u{feff}')
   expect report_after("ሐረር ኀረር ሀረር{inside}ጌ", names + "\r") == "|ሐረር ሐረር ሀረር{inside}ጌ"
 }
+
+test "another Enter doesn't reverse a pick whose name is still listed" {
+  leave_out_two = names + "\t " + down + " "
+  expect report_after("ሀረር ሀረር ሐረር ኀረር", leave_out_two + right + "\r\r") == "|ሀረር ሀረር ሐረር ሐረር"
+  expect report_after("እንደርታ እንደርታ በእንደርታ ዕንደርታ ሥላሴ ስላሴ", names + right + "\r\r\r")
+    == "|እንደርታ እንደርታ በዕንደርታ ዕንደርታ ሥላሴ ሥላሴ"
+}
