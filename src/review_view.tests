@@ -1,4 +1,6 @@
-import ./driver { Driver, ctrl, down, left, pasted, report_after, right }
+import random
+import ./driver { Driver, ctrl, down, left, pasted, report_after, right, up }
+import ./model
 
 const report = "ሐረር የሀረር በሐረር። ሥላሴ ወደስላሴ"
 const names = ctrl('g')
@@ -118,4 +120,30 @@ test "another Enter doesn't reverse a pick whose name is still listed" {
   expect report_after("ሀረር ሀረር ሐረር ኀረር", leave_out_two + right + "\r\r") == "|ሀረር ሀረር ሐረር ሐረር"
   expect report_after("እንደርታ እንደርታ በእንደርታ ዕንደርታ ሥላሴ ስላሴ", names + right + "\r\r\r")
     == "|እንደርታ እንደርታ በዕንደርታ ዕንደርታ ሥላሴ ሥላሴ"
+}
+
+fn Driver.review(self) -> Review {
+  :review(review) = @app.screen else panic("the list is open")
+  review
+}
+
+test "whatever was left out and picked, Enter changes nothing on coming back to that name" (
+  seed: u64,
+) {
+  var opened = Driver.new(model.report(seed) + " ሐዋሳ ሀዋሳ ሀዋሳ", (40, 16)), rng = random.new(~seed)
+  opened.press(names)
+  for index, group in opened.review().groups.value {
+    var driver = copy opened
+    driver.press(down.repeat(index) + "\t")
+    for _ in group.occurrences {
+      driver.press(if rng.below(2) == 0 { " " + down } else { down })
+    }
+
+    driver.press(right.repeat(rng.below(3)) + "\t\r")
+    (picked, review) = (driver.report(), driver.review())
+    still_at = review.groups.value.find_where(listed => listed.sound == group.sound) else continue
+    distance = still_at - review.selected
+    driver.press((if distance < 0 { up } else { down }).repeat(distance.abs()) + "\r")
+    expect driver.report() == picked
+  }
 }
