@@ -21,7 +21,7 @@
 - Suffixes aren't looked past, so ሐረር and ሀረርን aren't grouped.
 - A prefix counts only as it's spelled in the list, and only if two letters or more follow it. ሥለሐረር has no prefix, so it's grouped with ስለሐረር as a whole word. A pick there can turn ሥለ into ስለ, but never respells ስለ: that word gets the rest of the spelling, and a notice says so.
 - A word that begins like a prefix, such as ከሚሴ, is read both ways, and can be in two groups. A group isn't shown if another has all of its words. If two have the same words, the one with the shorter name is shown.
-- Names are listed in the order that they first appear, and the commonest spelling is offered first.
+- Names are listed in the order that they first appear, and the commonest spelling is offered first. Until the list is closed, a name that has been picked starts on that spelling.
 - After a pick, the next name in the report is selected, or the last one listed if there's no next.
 - A word stays left out until the list of names is closed, or an undo moves the words.
 - The chart's arrows pass over letters that don't exist, and typing one is refused. Ethiopic letters that Amharic doesn't use, such as ቐ, are kept but have no chart.

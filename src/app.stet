@@ -231,6 +231,7 @@ pub fn App.pick_spelling(edit self) {
   prove changes_only_the_name(before, @document.chars, @prefixes, review, group, spelling)
 
   @document.move_to(cursor)
+  review.remember_pick(group, spelling)
   review.refresh(@document.chars, @prefixes)
   review.select_after(group)
 }

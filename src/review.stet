@@ -9,6 +9,8 @@ pub type Review {
   pub row: Size = 0,                // the selected occurrence
   // Where the words start that only sound like a name, and that she wants left as they are.
   left_out: Set<Size> = Set(),
+  // The spelling that she last picked for each sound. A name stays listed if a word was left out.
+  picks: Map<Letters, Letters> = Map(),
   report_size: Size,
 }
 
@@ -24,7 +26,8 @@ pub fn Review.refresh(edit self, chars: [Char], prefixes: [Letters]) {
   }
 
   var fresh = Review.new(chars, prefixes)
-  fresh.selected = max(min(@selected, fresh.groups.value.size - 1), 0)
+  fresh.picks = @picks
+  fresh.start_on(max(min(@selected, fresh.groups.value.size - 1), 0))
   if chars.size == @report_size { fresh.left_out = @left_out }
   self = fresh
 }
@@ -33,9 +36,19 @@ pub fn Review.refresh(edit self, chars: [Char], prefixes: [Letters]) {
 pub fn Review.group(self) -> read Group? { @groups.value.get(@selected) }
 
 pub fn Review.select(edit self, index: Size) {
-  if index != @selected and index < @groups.value.size {
-    (@selected, @spelling, @row) = (index, 0, 0)
-  }
+  if index != @selected { @start_on(index) }
+}
+
+// Offers the spelling that she has already picked, so that another Enter doesn't reverse it.
+fn Review.start_on(edit self, index: Size) {
+  group = @groups.value.get(index) else return
+  picked = @picks.get(group.sound) else group.spellings[0].letters
+  @spelling = group.spellings.find_where(spelling => spelling.letters == picked) else 0
+  (@selected, @row) = (index, 0)
+}
+
+pub fn Review.remember_pick(edit self, group: Group, spelling: [Char]) {
+  @picks[group.sound] = spelling
 }
 
 // Selects the next name in the report after this one, or else the last. It goes by the report and
