@@ -55,3 +55,17 @@ test "in a report with mixed line endings, CR LF is one line break" {
 test "Backspace and Enter work on terminals that send Ctrl-H and Ctrl-J for them" {
   expect report_after("ሀለ", end + "\x08\n") == "ሀ\n|"
 }
+
+test "a carriage return that's in no line break is shown" {
+  expect Driver.new("1\r2\r\n3\n").shows("1?2\n3")
+}
+
+test "emoji don't push the end of a row off the screen" {
+  expect Driver.new("⚠\u{fe0f}⚠\u{fe0f}⚠\u{fe0f} ሐረር 1200", (13, 12)).shows("1200")
+}
+
+test "the cursor is still shown after a deletion that leaves it between CR and LF" {
+  var driver = Driver.new("ሀ\rለ\nመ")
+  driver.press(end + backspace)
+  expect driver.frame.cursor is some((_, 1))
+}
