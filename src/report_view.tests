@@ -69,3 +69,37 @@ test "the cursor is still shown after a deletion that leaves it between CR and L
   driver.press(end + backspace)
   expect driver.frame.cursor is some((_, 1))
 }
+
+// What a piece of a report leaves on the screen, apart from blanks.
+table Piece | text: Str   | shown: Str {
+  letter    | "ሀ"         | "ሀ"
+  digit     | "1"         | "1"
+  marked    | "ለ\u{135f}" | "ለ\u{135f}"
+  wide      | "中"        | "中"
+  emoji     | "⚠\u{fe0f}" | "⚠"
+  space     | " "         | ""
+  tab       | "\t"        | ""
+  direction | "\u{200e}"  | ""
+  lf        | "\n"        | ""
+  crlf      | "\r\n"      | ""
+  lone_cr   | "\rመ"       | "?መ"
+  control   | "\x0b"      | "?"
+  separator | "\u{2028}"  | "?"
+}
+
+type Pieces = List<Piece> where it.size <= 20
+type Columns = Int where 4 <= it <= 12
+
+test "the screen shows all of a report that fits, and the cursor wherever it is" (
+  pieces: Pieces,
+  columns: Columns,
+) {
+  var driver = Driver.new("<{pieces.map(piece => piece.text).join("")}>", (columns, 50))
+  seen = driver.frame.text().words().list().join("").replace("\u{fe0f}", "")
+  expect seen.contains("<{pieces.map(piece => piece.shown).join("")}>")
+  for position in 0..=driver.app.document.chars.size {
+    driver.app.document.move_to(position)
+    driver.press("")
+    expect driver.frame.cursor is some((column, _)) and column < columns
+  }
+}
