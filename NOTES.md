@@ -28,6 +28,7 @@
 - A comma, colon or semicolon that's typed after a digit stays Latin, as in 1,200 and 10:30. Pasted text is never transliterated.
 - Typing is undone a word at a time, and harmonizing a name at a time. A key that changes nothing isn't a step, and keeps what can be redone.
 - A file keeps its byte-order mark and its line endings. New lines end in CR LF only if all of its lines did. A file that isn't UTF-8 is refused.
+- A control character is shown as ?, and so is a carriage return that no line feed follows.
 - Ctrl-C quits as Ctrl-Q does, and both ask about unsaved changes.
 - A question is answered by a Ctrl key or Esc, and never by typing, which it ignores.
 - If a signal or a lost terminal ends the program, unsaved work goes to a new file in harmonizer-unsaved/, in the working folder, which only its owner can read. A failed save offers the same.

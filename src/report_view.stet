@@ -3,6 +3,7 @@ import extra/term_ui as ui
 import extra/tui { Frame, Key, Mods, Style }
 import ./app { App }
 import ./chart
+import ./encoding { position_before }
 import ./page { Motion }
 import ./wrapping
 
@@ -58,13 +59,21 @@ fn draw_rows(edit frame: Frame, app: App) {
   for row in 0..frame.rows {
     next = wrapping.next_row(chars, start, app.page.columns)
     frame.put(0, row, drawn(chars[start..(next else chars.size)]), Style {})
-    if start <= cursor and cursor <= wrapping.row_end(chars, start, app.page.columns) {
-      frame.cursor = (tui.display_width(drawn(chars[start..cursor])), row)
+    if start <= cursor < (next else chars.size + 1) {
+      frame.cursor = (cursor_column(app, start), row)
     }
 
     if start < cursor <= (next else chars.size) { mark_current_letter(edit frame, app, start, row) }
     start = next else break
   }
+}
+
+// The cursor can be past the end of the row at `start`, if a deletion brought a CR and an LF
+// together around it. And a tab can be wider than a very narrow screen.
+fn cursor_column(app: App, start: Size) -> Int {
+  chars = app.document.chars
+  shown_at = min(app.document.cursor, wrapping.row_end(chars, start, app.page.columns))
+  min(tui.display_width(drawn(chars[start..shown_at])), app.page.columns)
 }
 
 // Shows which letter the chart is about. It's in the row that begins at `start`.
@@ -79,9 +88,10 @@ fn mark_current_letter(edit frame: Frame, app: App, start: Size, row: Int) {
 // A row's text as it's drawn, with tabs as spaces and without its line ending.
 fn drawn(row: [Char]) -> Text {
   var text = "", column = 0
-  for char in row {
+  end = if row.last() == '\n' { position_before(row, row.size) } else { row.size }
+  for char in row[..end] {
     width = wrapping.width_at(char, column)
-    if char is '\t' | '\r' | '\n' { text.add(" ".repeat(width)) } else { text.push_char(char) }
+    if char == '\t' { text.add(" ".repeat(width)) } else { text.push_char(char) }
     column += width
   }
 

@@ -70,6 +70,12 @@ test "the cursor is still shown after a deletion that leaves it between CR and L
   expect driver.frame.cursor is some((_, 1))
 }
 
+test "the cursor is shown after a tab that's wider than the screen" {
+  var driver = Driver.new("", (4, 12))
+  driver.press("\t")
+  expect driver.frame.cursor == (3, 1)
+}
+
 // What a piece of a report leaves on the screen, apart from blanks.
 table Piece | text: Str   | shown: Str {
   letter    | "ሀ"         | "ሀ"

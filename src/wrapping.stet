@@ -9,7 +9,7 @@ const tab_width = 8
 pub fn width_at(char: Char, column: Int) -> Int {
   match char {
     '\t' => tab_width - column % tab_width
-    '\r' => 0  // It's part of a line break, in a file that mixes line endings.
+    '\u{fe0f}' => 1  // It turns the narrow symbol before it into a wide emoji.
     '\0'..='\u{1f}' | '\u{7f}'..='\u{9f}' => 1  // A control character is drawn as a placeholder.
     else => unicode.char_width(char)
   }
@@ -29,6 +29,7 @@ pub fn next_row(chars: [Char], start: Size, columns: Size) -> Size? {
   var column = 0, after_space: Size? = none
   for at in start..chars.size {
     if chars[at] == '\n' { return at + 1 }
+    if chars[at] == '\r' and chars.get(at + 1) == '\n' { return at + 2 }
     column += width_at(chars[at], column)
     if column > columns and at > start { return after_space else at }
     if chars[at] is ' ' | '\t' | '፡' { after_space = at + 1 }
