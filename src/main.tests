@@ -248,3 +248,15 @@ test "on every screen, no Ctrl key but an answer takes an unsaved report away" w
     expect not has_left_the_screen(app)
   })
 }
+
+test "two editors that are stopped at once each keep a copy" with scenarios {
+  on_machine(() => {
+    (first, second) = (start_on("ሐረር"), start_on("ሐረር"))
+    press(first, "be", "not saved")
+    press(second, "ye", "not saved")
+    for app in [first, second] { app.signal(:term) }
+    for app in [first, second] { expect app.wait_for_exit(10s) is not none }
+    kept = [1, 2].filter_map(number => read_file("harmonizer-unsaved/{number}.txt"))
+    expect kept.sorted() == ["በሐረር", "የሐረር"]
+  })
+}

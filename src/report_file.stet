@@ -31,17 +31,20 @@ pub fn ReportFile.save(edit self, path: Path, chars: [Char], overwrites: Bool) {
   @snapshot = Frozen.of(Snapshot { bytes: contents })
 }
 
-// Saves the report under a new name in a folder that only its owner can read, for when it can't go
-// to its own file. Returns that name.
+// Saves the report in a new file that only its owner can read, for when it can't go to its own.
+// Returns that file's name.
 pub fn ReportFile.keep_copy(self, chars: [Char]) -> Text {
   io.make_private_folders("harmonizer-unsaved")
+  text = @encoding.encode(chars)
   var number = 0
   loop {
     number += 1
-    io.save_new(
-      "harmonizer-unsaved/{number}.txt",
-      @encoding.encode(chars),
-    ) catch io.Error { reason: :exists, .. } {
+    path: Path = "harmonizer-unsaved/{number}.txt"
+    if io.exists(path) { continue }
+
+    // Unlike `io.save_new`, this takes a mode. It fails if another run has just taken the name.
+    missing = Snapshot { bytes: none }
+    missing.replace_if_unchanged(path, text, mode: 0o600) catch io.Error { reason: :changed, .. } {
       continue
     }
 
