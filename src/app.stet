@@ -114,6 +114,23 @@ pub fn App.type_key(edit self, key: Char) {
         or chart.keeps_consonant(old @document, @document))
   }
 
+  // Any other key adds one character at the cursor, and keeps the rest.
+  claim if @document.chars.size != old @document.chars.size {
+    @document.cursor == old @document.cursor + 1
+      and @document.chars[..@document.cursor - 1] + @document.chars[@document.cursor..]
+        == old @document.chars
+  }
+
+  // A consonant that has just been typed gets the vowel, if there's such a letter.
+  claim if not @types_latin
+      and old @pending is not :nothing
+      and keyboard.vowel_after(old @pending, key) is not none
+      and chart.current_letter(old @document) is some(was)
+      and letter_asked_for(was, old @pending, key).char() is not none {
+    chart.only_current_letter_differs(old @document, @document)
+      and chart.current_letter(@document) == some(letter_asked_for(was, old @pending, key))
+  }
+
   if @types_latin { return @document.insert([key]) }
   if key == keyboard.next_row_key { return @next_same_sounding_row() }
   (stroke, pending) = keyboard.press(key, @document.char_before_cursor(), @pending)

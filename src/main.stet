@@ -27,8 +27,10 @@ data State { app: App, file: ReportFile }
 
 fn carry_out(edit state: State, request: Request, path: Path) {
   // What's saved is the report on the screen, and it overwrites only if the officer said to.
-  claim before ReportFile.save(_, _, saved, overwrites) {
-    saved == old state.app.document.chars and overwrites == (request is :overwrite)
+  claim before ReportFile.save(_, saved_to, saved, overwrites) {
+    saved_to == path
+      and saved == old state.app.document.chars
+      and overwrites == (request is :overwrite)
   }
 
   // The report counts as saved, and the program quits, only once the save has succeeded.

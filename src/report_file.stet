@@ -21,6 +21,19 @@ pub fn ReportFile.save(edit self, path: Path, chars: [Char], overwrites: Bool) {
   claim if succeeds and not overwrites { Snapshot.replace_if_unchanged returned _ }
   claim if not overwrites { io.update never called }
 
+  // An ordinary save writes this report to this file, if that's as it was last read or saved.
+  claim before Snapshot.replace_if_unchanged(expected, written_to, written, _) {
+    expected.bytes == old @snapshot.bytes
+      and written_to == path
+      and written == (old @encoding).encode(chars).bytes
+  }
+
+  claim if succeeds {
+    @snapshot.bytes is some(saved) and saved == @encoding.encode(chars).bytes
+  } else {
+    @snapshot.bytes == old @snapshot.bytes
+  }
+
   contents = @encoding.encode(chars).into_bytes()
   if overwrites {
     io.update(path, _ => copy contents)
