@@ -5,7 +5,7 @@
 // if another has all of its words.
 part proofs/groups
 
-import ./sounds { sound_alike, sound_of, sound_of_matches_the_rule }
+import ./sounds { match_in_a_name, sound_of, sound_of_matches_the_rule }
 import ./words { Word, is_whole_word, words_of }
 
 // A lone letter is an initial or the label of a list's item, as in ሀ, ለ, ሐ, and not a name.
@@ -119,7 +119,7 @@ spec fn is_grouped(groups: [Group], one: Int, other: Int) -> Bool {
 }
 
 // So two words of one group have names that match letter by letter, apart from rows that sound the
-// same.
+// same and the sets of ሀ and አ.
 pub proof fn grouped_names_sound_alike(
   chars: [Char],
   prefixes: [Letters],
@@ -132,7 +132,7 @@ pub proof fn grouped_names_sound_alike(
   require at < one.end - one.name_start
 
   claim one.end - one.name_start == other.end - other.name_start
-  claim sound_alike(chars[one.name_start + at], chars[other.name_start + at])
+  claim match_in_a_name(chars[one.name_start + at], chars[other.name_start + at])
 
   sound_of_matches_the_rule(chars[one.name_start + at], chars[other.name_start + at])
 }

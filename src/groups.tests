@@ -22,9 +22,16 @@ test grouped {
   "ፀሐይ ዓለም ጸሀይ ኣለም ሥላሴ ስላሤ" => ["ፀሐይ ጸሀይ", "ዓለም ኣለም", "ሥላሴ ስላሤ"]
   "የሐረር በሀረር"               => ["የ.ሐረር በ.ሀረር"]
 
+  // The first and fourth letters match in the rows of ሀ and አ, and in no others.
+  "ሀይሉ ሃይሉ ሐይሉ ሓይሉ ኀይሉ ኃይሉ" => ["ሀይሉ ሃይሉ ሐይሉ ሓይሉ ኀይሉ ኃይሉ"]
+  "አለም ኣለም ዐለም የዓለም"        => ["አለም ኣለም ዐለም የ.ዓለም"]
+  "ሰዓት ውሃ ሰአት ውሀ"           => ["ሰዓት ሰአት", "ውሃ ውሀ"]
+  "ሐረር ሃረር"                 => ["ሐረር ሃረር"]
+  "ጸጋ ፃጋ ኸገር ኻገር በኋላ በሃላ"   => []
+
   // One spelling, another vowel, a suffix, an unlisted prefix, two prefixes, and lone letters.
   "ሐረር የሐረር"                => []
-  "ሐረር ሃረር"                 => []
+  "ሐረር ሁረር"                 => []
   "ሐረር ሀረርጌ"                => []
   "ሐረር መሀረር"                => []
   "ሐረር በከሀረር"               => []
@@ -71,6 +78,7 @@ table Name | text: Str {
   hha      | "ሐሰ"
   hasz     | "ሀሠ"
   haa      | "ሃሰ"
+  hu       | "ሁሰ"
   short    | "ሐ"
   ye       | "የሠ"
 }
@@ -83,7 +91,9 @@ fn model_names(word: Str) -> List<Text> {
     .filter(name => name.char_count() >= 2)
 }
 
-fn model_sound(name: Str) -> Text { name.replace("ሐ", "ሀ").replace("ሠ", "ሰ").replace("ሥ", "ስ") }
+fn model_sound(name: Str) -> Text {
+  name.replace("ሐ", "ሀ").replace("ሃ", "ሀ").replace("ሠ", "ሰ").replace("ሥ", "ስ")
+}
 
 test "words are grouped only if they match, and always if they're spelled differently" (
   report: Report,

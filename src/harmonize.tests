@@ -12,7 +12,8 @@ fn harmonized(report: Str, spelling: Str) -> Text {
 
 test harmonized {
   "ሐረር፣ በሀረር ወደኀረር።", "ሐረር"       => "ሐረር፣ በሐረር ወደሐረር።"
-  "ሀረር ሀረርጌ የሐረር መሀረር ሃረር", "ሐረር" => "ሐረር ሀረርጌ የሐረር መሀረር ሃረር"
+  "ሀረር ሀረርጌ የሐረር መሀረር ሁረር", "ሐረር" => "ሐረር ሀረርጌ የሐረር መሀረር ሁረር"
+  "ሀይሉ ለሃይሉ ኃይሉ", "ኃይሉ"           => "ኃይሉ ለኃይሉ ኃይሉ"
   "ሥላሴ ስለስላሤ ፀሐይ ጸሀይ", "ሥላሴ"      => "ሥላሴ ስለሥላሴ ፀሐይ ጸሀይ"
   "ከሚሴ በከሚሤ ሚሤ", "ከሚሴ"            => "ከሚሴ በከሚሴ ሚሤ"
 
@@ -21,4 +22,16 @@ test harmonized {
   "ስለሐረር ሥለሀረር ሐረር", "ስለሐረር"      => "ስለሐረር ስለሐረር ሐረር"
   "እስከሐረር ዕሥከሐረር", "ዕሥከሐረር"       => "እስከሐረር ዕሥከሐረር"
   "ስለሺ ሥለሺ", "ሥለሺ"                => "ሥለሺ ሥለሺ"
+}
+
+test "a listed prefix keeps its own letter, though that matches the picked one" {
+  listed: List<Letters> = ["አል".char_list()]
+  var document = Document.new("አልሀሰን ዓልሃሰን".char_list())
+  harmonize(
+    edit document,
+    listed,
+    find_groups(document.chars, listed)[0].occurrences,
+    "ዓልሃሰን".char_list(),
+  )
+  expect text_of(document.chars) == "አልሃሰን ዓልሃሰን"
 }

@@ -50,6 +50,11 @@ test "the backtick leaves a letter alone if no other sounds like it" {
   expect driver.report() == "ለ|" and driver.shows("No other letter sounds like this one")
 }
 
+test "the backtick keeps the vowel, though ሃ matches ሀ in a name" {
+  expect [0, 1, 2, 3].map(count => typed("ha" + "`".repeat(count))) == ["ሃ", "ሓ", "ኃ", "ሃ"]
+  expect [0, 1, 2].map(count => typed("ha``` a" + "`".repeat(count))) == ["ሃ አ", "ሃ ዐ", "ሃ አ"]
+}
+
 test "the keys that the screen lists type their letters" {
   letter = Letter { consonant: each(Consonant.all), vowel: each(Vowel.all) }
   if letter.char() is some(char) and letter.consonant is not :glottal | :pharyngeal {

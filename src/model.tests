@@ -11,8 +11,15 @@ const alike_rows: List<Text> = [
 
 const alike_sets: List<List<Char>> = alike_rows.join(" ").words().map(set => set.char_list())
 
-// The letters that sound like `char`, including itself.
+// The letters that the backtick steps `char` through, including itself.
 pub fn alike(char: Char) -> List<Char> { alike_sets.first_where(set => set.has(char)) else [char] }
+
+const wider_sets: List<List<Char>> = "ሀሃሐሓኀኃ አኣዐዓ".words().map(set => set.char_list())
+
+// The letters that match `char` in a name, including itself.
+pub fn matching(char: Char) -> List<Char> {
+  wider_sets.first_where(set => set.has(char)) else alike(char)
+}
 
 // These only have to be right for the characters that the tests use.
 pub fn is_letter(char: Char) -> Bool { char is 'ሀ'..='ፚ' | 'a'..='z' | 'A'..='Z' | '中' }
@@ -47,7 +54,9 @@ pub fn uses_in(chars: [Char], prefixes: [List<Char>]) -> List<Use> {
 
 // The groups that should be listed, in order.
 pub fn groups_in(chars: [Char], prefixes: [List<Char>]) -> List<List<Use>> {
-  all = uses_in(chars, prefixes).group_by(found => found.name.map(char => alike(char)[0])).values()
+  all = uses_in(chars, prefixes)
+    .group_by(found => found.name.map(char => matching(char)[0]))
+    .values()
   all.filter(
     group => group.any(found => found.name != group[0].name)
       and not all.any(other => hides(other, group))
@@ -87,7 +96,7 @@ const fronts: List<Text> = [
 // These have each set of rows. Some differ by a vowel or a suffix, or begin like a prefix.
 const names: List<Text> = [
   "ሐረር",
-  "ሃረር",
+  "ሁረር",
   "ሐረርጌ",
   "ሐረር\u{200d}ጌ",
   "ሐረር\u{200e}ጌ",
@@ -99,6 +108,7 @@ const names: List<Text> = [
   "ስለሺ",
   "ፀሐይ",
   "ዓጼ",
+  "ዕጼ",
   "ኋሷ",
   "ሶHIV",
 ]
@@ -126,7 +136,9 @@ pub fn report(seed: u64) -> Text {
     if index > 0 { text.add(gaps[rng.below(gaps.size)]) }
     front = if rng.below(2) == 0 { "" } else { fronts[(first_front + rng.below(3)) % fronts.size] }
     word = front + names[(first_name + rng.below(2)) % names.size]
-    for char in word.chars { text.push_char(alike(char)[rng.below(alike(char).size)]) }
+    for char in word.chars {
+      text.push_char(matching(char)[rng.below(matching(char).size)])
+    }
   }
 
   text

@@ -23,6 +23,30 @@ test "Enter harmonizes one name after another" {
   expect driver.shows("Every name is spelled in one way.")
 }
 
+test "ሀ and ሃ are spellings of one name, and a pick gives each use just the picked letters" {
+  var driver = Driver.new("ሐዋሳ የሃዋሳ በሀዋሳ ሐዋሳ")
+  driver.press(names)
+  expect driver.review().groups.value.size == 1 and driver.shows("ሐዋሳ ×2   ሃዋሳ ×1   ሀዋሳ ×1")
+  driver.press(right + "\r")
+  expect driver.report() == "|ሃዋሳ የሃዋሳ በሃዋሳ ሃዋሳ"
+  driver.press(ctrl('z'))
+  expect driver.report() == "|ሐዋሳ የሃዋሳ በሀዋሳ ሐዋሳ"
+}
+
+test "አ matches ዓ after a prefix, and ሐ matches ሃ inside a name" {
+  var driver = Driver.new("አለም የዓለም ፀሐይ ጸሃይ")
+  driver.press(names)
+  expect driver.review().groups.value.size == 2
+  driver.press("\r\r")
+  expect driver.report() == "|አለም የአለም ፀሐይ ፀሐይ"
+}
+
+test "other vowels, the row of ኸ and lone letters make no name" {
+  var driver = Driver.new("ሰላም ሳላም ሀገር ሁገር ኻገር አለም እለም ሀ ሃ")
+  driver.press(names)
+  expect driver.review().groups.value.is_empty()
+}
+
 test "a name can be passed over" {
   expect report_after(report, names + down + "\r") == "|ሐረር የሀረር በሐረር። ሥላሴ ወደሥላሴ"
 }

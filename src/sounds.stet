@@ -1,5 +1,5 @@
-// The consonant rows that sound the same in Amharic.
-import ./letters { Consonant, Letter, letter_of }
+// The consonant rows that sound the same in Amharic, and the letters that match in a name.
+import ./letters { Consonant, Letter, Vowel, letter_of }
 
 // The row that stands for all that sound like it. It's the one with the most rounded letters, so
 // that it has a letter for each of theirs.
@@ -11,16 +11,21 @@ table standard_row(consonant: Consonant) -> Consonant {
   else        => consonant
 }
 
-// Returns one character for all those that sound like `char`.
+// Returns one character for all those that match `char` in a name.
 pub fn sound_of(char: Char) -> Char {
   claim never panics
 
   letter = letter_of(char) else return char
-  Letter { ..letter, consonant: standard_row(letter.consonant) }.char()
+  consonant = standard_row(letter.consonant)
+
+  // In the rows that sound like ሀ or አ, the first letter is read as the fourth.
+  vowel: Vowel = if consonant is :x | :glottal and letter.vowel is :e { :a } else { letter.vowel }
+  Letter { consonant, vowel }.char()
     else panic("a standard row has every vowel of the rows that it stands for")
 }
 
-// The letters that sound like `char`, including itself, in the order of the alphabet.
+// The letters with the vowel of `char` in the rows that sound like its own, including itself, in
+// the order of the alphabet.
 pub fn same_sounding(char: Char) -> List<Char> {
   claim every other: Char { result.has(other) == sound_alike(char, other) }
   claim result.all_distinct(other => other)
@@ -45,8 +50,15 @@ pub fn same_sounding(char: Char) -> List<Char> {
   alike
 }
 
-// The rule in the officer's words: two characters are the same, or are letters with the same vowel
-// from rows that sound the same. It shares nothing with `standard_row`.
+// The rule for names, in the officer's words. It shares nothing with `sound_of`.
+pub spec fn match_in_a_name(a: Char, b: Char) -> Bool {
+  sound_alike(a, b)
+    or (a is 'ሀ' | 'ሃ' | 'ሐ' | 'ሓ' | 'ኀ' | 'ኃ' and b is 'ሀ' | 'ሃ' | 'ሐ' | 'ሓ' | 'ኀ' | 'ኃ')
+    or (a is 'አ' | 'ኣ' | 'ዐ' | 'ዓ' and b is 'አ' | 'ኣ' | 'ዐ' | 'ዓ')
+}
+
+// The rule for the backtick: two characters are the same, or are letters with the same vowel from
+// rows that sound the same. It shares nothing with `standard_row`.
 pub spec fn sound_alike(a: Char, b: Char) -> Bool {
   a == b
     or letter_of(a) is some(one)
@@ -63,5 +75,5 @@ spec fn rows_sound_alike(a: Char, b: Char) -> Bool {
 }
 
 pub proof fn sound_of_matches_the_rule(a: Char, b: Char) {
-  claim (sound_of(a) == sound_of(b)) == sound_alike(a, b)
+  claim (sound_of(a) == sound_of(b)) == match_in_a_name(a, b)
 }

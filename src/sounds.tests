@@ -20,6 +20,7 @@ test "a letter has the sound of just those that are listed with it" {
   for at, char in block {
     expect same_sounding(char).all(other => sound_of(other) == sounds[at])
     expect same_sounding(char) == model.alike(char).sorted()
-    expect sounds.count(sound => sound == sounds[at]) == same_sounding(char).size
+    expect model.matching(char).all(other => sound_of(other) == sounds[at])
+    expect sounds.count(sound => sound == sounds[at]) == model.matching(char).size
   }
 }
