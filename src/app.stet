@@ -107,8 +107,13 @@ pub fn App.move(edit self, motion: Motion) {
 }
 
 pub fn App.type_key(edit self, key: Char) {
-  // A key that adds no character leaves the letter its consonant, unless it's the backtick.
-  claim if @document.chars.size == old @document.chars.size and key != keyboard.next_row_key {
+  // A key that adds no character leaves the letter its consonant, unless it's the backtick or the
+  // W of hW.
+  claim if not @types_latin
+      and keyboard.completes_hw(key, (old @document).char_before_cursor(), old @pending) {
+    chart.only_current_letter_differs(old @document, @document)
+      and @document.char_before_cursor() == some('ኋ')
+  } else if @document.chars.size == old @document.chars.size and key != keyboard.next_row_key {
     chart.only_current_letter_differs(old @document, @document)
       and (chart.current_letter(old @document) is none
         or chart.keeps_consonant(old @document, @document))

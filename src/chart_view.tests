@@ -23,6 +23,13 @@ test "a Latin key changes the half that it stands for" {
   expect changed("Wy") == "ሐሯ|ር"
 }
 
+test "W is refused on the row of ሀ, even if the letter has just been typed" {
+  (report, keys) = each(("ህ", right), ("", "h"))
+  var driver = Driver.new(report)
+  driver.press(keys + ctrl('e') + each("W", "hW"))
+  expect driver.report() == "ህ|" and driver.shows("Amharic has no letter with")
+}
+
 test "each row is reached by the keys that the chart lists" {
   consonant = each(Consonant.all)
   expect changed(keyboard.consonant_keys(consonant)) == "ሐ{consonant.first}|ር"

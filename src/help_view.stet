@@ -11,6 +11,7 @@ const other_typing = """
   A vowel alone: a አ  u ኡ  i ኢ  A ኣ  E ኤ  e እ  o ኦ
   Punctuation:   : ፡  :: ።  , ፣  ; ፤
   ` steps the last letter through the rows that sound the same: a` is ዐ.
+  hW types the rounded letters of ኀ: hWa is ኋ, as in behWala, በኋላ.
   ' ends a letter, so that a vowel can follow it: mel'ak is መልአክ.
   """
 

@@ -129,9 +129,18 @@ pub type Stroke = insert(Char) | replace(Char) | end_letter | no_such_letter
 
 // Returns what `key` does after the character `before`, and what's pending afterward.
 pub fn press(key: Char, before: Char?, pending: Pending) -> (Stroke, Pending) {
-  // Whatever is typed, a letter that's already in the report keeps its consonant.
-  claim if result.0 is :replace(changed) and before is some(char) and letter_of(char) is some(was) {
+  // Whatever is typed but hW, a letter that's already in the report keeps its consonant.
+  claim if completes_hw(key, before, pending) {
+    result.0 is :replace('ኋ') and result.1 is :rounded_consonant
+  } else if result.0 is :replace(changed)
+      and before is some(char)
+      and letter_of(char) is some(was) {
     letter_of(changed) is some(now) and now.consonant == was.consonant
+  }
+
+  // The row of ሀ has no rounded letters, so hW keys the row of ኀ.
+  if before == 'ህ' and pending is :consonant and key == 'W' {
+    return (:replace('ኋ'), :rounded_consonant)
   }
 
   if before is some(char) and pending is not :nothing {
@@ -149,6 +158,11 @@ pub fn press(key: Char, before: Char?, pending: Pending) -> (Stroke, Pending) {
   }
 
   (punctuation(key, before), :nothing)
+}
+
+// The key is a W after a ህ that was just typed, and still waits for its vowel.
+pub spec fn completes_hw(key: Char, before: Char?, pending: Pending) -> Bool {
+  key == 'W' and before == some('ህ') and pending is :consonant
 }
 
 // A mark that follows a digit stays Latin, as in 1,200 and 10:30.

@@ -35,6 +35,21 @@ test "a letter that doesn't exist is refused, and another vowel can follow" {
   expect driver.report() == "ያ|" and not driver.shows("has no letter with")
 }
 
+test "hW keys the consonant of ኀ" {
+  expect typed("behWala hW hWe hWi hWE hWI HWa ha") == "በኋላ ኋ ኈ ኊ ኌ ኍ ሗ ሃ"
+}
+
+test "any key does after hW what it does after H`W" {
+  key = Char(u8(each(32..=126)))
+  expect typed("hW{key}") == typed("H`W{key}")
+}
+
+test "W leaves a ህ alone unless it's waiting for its vowel" {
+  expect report_after("ህ", right + "W") == "ህኧ|"
+  expect typed("h" + each("I", "'", left + right, "l" + backspace) + "W") == "ህኧ"
+  expect typed("h" + ctrl('t') + "W") == "ህW"
+}
+
 test "Ctrl-T switches to Latin and back" {
   expect typed("y" + ctrl('t') + "HIV, a" + ctrl('t') + "a") == "ይHIV, aአ"
 }

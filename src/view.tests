@@ -55,6 +55,7 @@ test "F1 shows all of the help, and typing there doesn't change the report" {
   var driver = Driver.new("ሐረር")
   driver.press(f1 + "sa")
   expect driver.shows("s` ሥ") and driver.shows("kWa ኳ") and driver.shows("Ctrl-Q  quit")
+  expect driver.shows("hWa is ኋ")
   driver.press("\x1b")
   expect driver.report() == "|ሐረር" and driver.app.screen is :report
 }
