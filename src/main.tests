@@ -260,3 +260,33 @@ test "two editors that are stopped at once each keep a copy" with scenarios {
     expect kept.sorted() == ["በሐረር", "የሐረር"]
   })
 }
+
+// Something else has rewritten the file by the time the officer chooses to save and quit.
+fn start_with_refused_quit() -> HostProcess {
+  app = start_on("ጤና")
+  press(app, "selam ", "not saved")
+  write_file("report.txt", "ደሴ")
+  press(app, ctrl('q') + ctrl('s'), "Something else has changed the file")
+  app
+}
+
+test "save and quit quits once its overwrite succeeds, and takes no more keys" with scenarios {
+  on_machine(() => {
+    app = start_with_refused_quit()
+    app.type_text(ctrl('o') + each("", "be" + ctrl('s')))
+    expect app.wait_for_exit(1s) == 0 and read_file("report.txt") == "ሰላም ጤና"
+  })
+}
+
+test "Esc, keeping a copy or a failed overwrite calls off the quitting" with scenarios {
+  on_machine(() => {
+    app = start_with_refused_quit()
+    answer = each("\x1b", ctrl('k'), ctrl('o') + "\x1b")
+    if answer.starts_with(ctrl('o')) { set_disk_fault(:full) }
+    app.type_text(answer)
+    expect app.wait_for_exit(1s) is none and read_file("report.txt") == "ደሴ"
+    set_disk_fault(:ok)
+    press(app, ctrl('s') + ctrl('o'), "Saved.")
+    expect app.wait_for_exit(1s) is none and read_file("report.txt") == "ሰላም ጤና"
+  })
+}
