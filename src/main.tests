@@ -1,4 +1,5 @@
 // These tests run the real main on a simulated machine.
+import random
 import extra/tui
 import server/scenarios {
   HostProcess, becomes_true, read_file, set_disk_fault, power_loss, run_command, start_command,
@@ -288,5 +289,82 @@ test "Esc, keeping a copy or a failed overwrite calls off the quitting" with sce
     set_disk_fault(:ok)
     press(app, ctrl('s') + ctrl('o'), "Saved.")
     expect app.wait_for_exit(1s) is none and read_file("report.txt") == "ሰላም ጤና"
+  })
+}
+
+// A model of saving and quitting, written from NOTES.md.
+type Asked = nothing | to_quit | to_overwrite | about_failure
+
+data Sitting {
+  report: Text = "",
+  saved: Text = "",
+  on_disk: Text = "",
+  asked: Asked = :nothing,
+  wants_to_quit: Bool = false,
+  has_quit: Bool = false,
+}
+
+// x is typed, and e is Esc. Any other key is pressed with Ctrl.
+fn Sitting.press(edit self, key: Char, is_disk_full: Bool) {
+  match (@asked, key) {
+    (:nothing, 'x') => @report.add("ሽ")
+    (:nothing, 'q') if @report == @saved => @has_quit = true
+    (:nothing, 'q') => (@asked, @wants_to_quit) = (:to_quit, true)
+    (:to_quit, 'd') => @has_quit = true
+    (:nothing | :to_quit, 's') if @on_disk != @saved => @asked = :to_overwrite
+    (:nothing | :to_quit, 's') | (:to_overwrite, 'o') => {
+      if not is_disk_full {
+        (@saved, @on_disk, @has_quit) = (@report, @report, @wants_to_quit)
+      }
+
+      @end_question(has_failed: is_disk_full)
+    }
+    (:to_overwrite | :about_failure, 'k') => @end_question(has_failed: is_disk_full)
+    (_, 'e') => @end_question(has_failed: false)
+    else => {}
+  }
+}
+
+fn Sitting.end_question(edit self, has_failed: Bool) {
+  @asked = if has_failed { :about_failure } else { :nothing }
+  @wants_to_quit = false
+}
+
+// Any key may come at any time, but those that lead on to another question are likelier.
+table likely_keys(asked: Asked) -> Str {
+  :nothing       => "xxxxxqqqssdoke"
+  :to_quit       => "xqsssssssssdoke"
+  :to_overwrite  => "xqsdooookkee"
+  :about_failure => "xqsdokkeee"
+}
+
+test "whatever is asked and answered, it quits and saves just when the model does" (seed: u64)
+    with scenarios {
+  on_machine(() => {
+    app = start_on("")
+    press(app, "x", "not saved")
+    var model = Sitting { report: "ሽ" }, rng = random.new(seed)
+    for step in 0..20 {
+      if rng.below(3) == 0 {
+        model.on_disk = "ደሴ {step}"
+        write_file("report.txt", model.on_disk)
+      }
+
+      keys = likely_keys(model.asked).char_list()
+      (key, is_disk_full) = (keys[rng.below(keys.size)], rng.below(4) == 0)
+      model.press(key, is_disk_full)
+      if is_disk_full { set_disk_fault(:full) }
+      app.type_text(match key {
+        'x' => "x"
+        'e' => "\x1b"
+        else => ctrl(key)
+      })
+
+      exit_code = app.wait_for_exit(1s)
+      set_disk_fault(:ok)
+      expect read_file("report.txt") == model.on_disk
+      expect if model.has_quit { exit_code == 0 } else { exit_code is none }
+      if model.has_quit { break }
+    }
   })
 }
