@@ -27,10 +27,11 @@ pub data App {
 
 pub type Screen = report | chart | review(Review) | help
 
-pub type Question = quit_unsaved | file_changed | save_failed(Text)
+// Only the question remembers that she was quitting, so closing it calls that off.
+pub type Question = quit_unsaved | file_changed(is_quitting: Bool) | save_failed(Text)
 
 // Work on the file, which main does as soon as the key has been handled.
-pub type Request = save | save_and_quit | overwrite | keep_copy
+pub type Request = save | save_and_quit | overwrite | overwrite_and_quit | keep_copy
 
 const no_such_letter = "Amharic has no letter with that consonant and that vowel."
 

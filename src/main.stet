@@ -30,7 +30,7 @@ fn carry_out(edit state: State, request: Request, path: Path) {
   claim before ReportFile.save(_, saved_to, saved, overwrites) {
     saved_to == path
       and saved == old state.app.document.chars
-      and overwrites == (request is :overwrite)
+      and overwrites == (request is :overwrite | :overwrite_and_quit)
   }
 
   // The report counts as saved, and the program quits, only once the save has succeeded.
@@ -38,6 +38,9 @@ fn carry_out(edit state: State, request: Request, path: Path) {
       or state.app.has_quit != old state.app.has_quit {
     ReportFile.save returned _
   }
+
+  claim state.app.has_quit
+    == (old state.app.has_quit or (succeeds and request is :save_and_quit | :overwrite_and_quit))
 
   claim state.app.saved.value
     == if succeeds and request is not :keep_copy {
@@ -51,10 +54,10 @@ fn carry_out(edit state: State, request: Request, path: Path) {
   chars = state.app.document.chars
   match request {
     :keep_copy => state.app.notice = :info("A copy is in {state.file.keep_copy(chars)}.")
-    :save | :save_and_quit | :overwrite => {
-      state.file.save(path, chars, overwrites: request is :overwrite)
+    :save | :save_and_quit | :overwrite | :overwrite_and_quit => {
+      state.file.save(path, chars, overwrites: request is :overwrite | :overwrite_and_quit)
       state.app.mark_saved()
-      if request is :save_and_quit { state.app.has_quit = true }
+      if request is :save_and_quit | :overwrite_and_quit { state.app.has_quit = true }
     }
   }
 }
@@ -63,7 +66,11 @@ fn show(edit state: State, path: Path, name: Str) {
   view.show(edit state.app, name)
   request = state.app.request.take() else return
   carry_out(edit state, request, path) catch e {
-    state.app.question = if e.reason is :changed { :file_changed } else { :save_failed("{e}") }
+    state.app.question = if e.reason is :changed {
+      :file_changed(is_quitting: request is :save_and_quit)
+    } else {
+      :save_failed("{e}")
+    }
   }
 }
 

@@ -10,9 +10,11 @@ pub fn show(edit app: App, question: Question) {
         if is_answered('s', "save and quit") { app.ask_to(:save_and_quit) }
         if is_answered('d', "discard them") { app.has_quit = true }
       }
-      :file_changed => {
+      :file_changed(is_quitting) => {
         ui.text("Something else has changed the file. Saving over it would lose those changes.")
-        if is_answered('o', "overwrite") { app.ask_to(:overwrite) }
+        if is_answered('o', if is_quitting { "overwrite and quit" } else { "overwrite" }) {
+          app.ask_to(if is_quitting { :overwrite_and_quit } else { :overwrite })
+        }
       }
       :save_failed(reason) => ui.text(reason)
     }
@@ -31,6 +33,6 @@ pub fn show(edit app: App, question: Question) {
 fn is_answered(key: Char, help: Str) -> Bool { ui.is_pressed(:char(key), mods: :ctrl, help: help) }
 
 table title(question: Question) -> Str {
-  :quit_unsaved                    => "Quit?"
-  :file_changed or :save_failed(_) => "Not saved"
+  :quit_unsaved                       => "Quit?"
+  :file_changed(_) or :save_failed(_) => "Not saved"
 }

@@ -2,7 +2,12 @@ import ./driver { Driver, backspace, pasted }
 
 // A question can appear while the officer is typing, with her eyes on the keyboard.
 test "nothing that's typed or pasted answers a question" {
-  question: Question = each(:quit_unsaved, :file_changed, :save_failed("The disk is full."))
+  question: Question = each(
+    :quit_unsaved,
+    :file_changed(false),
+    :file_changed(true),
+    :save_failed("The disk is full."),
+  )
   var driver = Driver.new("ሐረር")
   driver.press("be")
   driver.app.question = question
@@ -13,4 +18,13 @@ test "nothing that's typed or pasted answers a question" {
     expect driver.app.question == question and driver.app.request is none
     expect not driver.session.has_quit() and driver.report() == "በ|ሐረር"
   }
+}
+
+test "an overwrite that will quit says so, beside the other answers" {
+  is_quitting = each(false, true)
+  var driver = Driver.new("ሐረር")
+  driver.app.question = :file_changed(is_quitting)
+  driver.press("")
+  expect driver.shows("overwrite and quit") == is_quitting
+  expect driver.shows("overwrite") and driver.shows("keep a copy") and driver.shows("go back")
 }
