@@ -60,6 +60,15 @@ test "F1 shows all of the help, and typing there doesn't change the report" {
   expect driver.report() == "|ሐረር" and driver.app.screen is :report
 }
 
+const not_pasted = "Nothing was pasted. Go back to the report first."
+
+test "a paste in the list, the chart or the help changes nothing, and warns" {
+  (keys, heading) = each((ctrl('g'), "ሐረር / ሀረር"), (ctrl('e'), "← → vowel"), (f1, "Commands"))
+  var driver = Driver.new("ሐረር ሀረር")
+  driver.press(end + keys + pasted("ጎንደር\r"))
+  expect driver.report() == "ሐረር ሀረር|" and driver.shows(heading) and driver.shows(not_pasted)
+}
+
 // Presses keys, and after each compares the editor with a model of undo and of the list of names.
 data Checker {
   driver: Driver,
