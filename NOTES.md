@@ -31,5 +31,6 @@ None.
 - A control character is shown as ?, and so is a carriage return that no line feed follows.
 - Ctrl-C quits as Ctrl-Q does, and both ask about unsaved changes.
 - If "save and quit" finds that the file has changed, it quits once the overwrite succeeds. Esc, keeping a copy or a failed save calls off the quitting, and no later save quits because of it.
-- A question is answered by a Ctrl key or Esc, and never by typing, which it ignores.
+- A question is answered by a Ctrl key or Esc, and never by typing or a paste, which it ignores.
+- In the list of names, the chart and the help, a paste changes nothing, and warns: "Nothing was pasted. Go back to the report first."
 - If a signal or a lost terminal ends the program, unsaved work goes to a new file in harmonizer-unsaved/, in the working folder, which only its owner can read. A failed save offers the same.

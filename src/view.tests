@@ -201,6 +201,21 @@ test "whatever is pressed on any size of screen, each pick, undo and redo is the
   expect text_of(checker.driver.app.document.chars) == report
 }
 
+test "wherever the keys lead, a paste lands or warns, unless a question is open" (choices: Keys) {
+  var driver = Driver.new("ሐረር የሀረር", (60, 24))
+  for choice in choices {
+    driver.press(any_keys[choice % any_keys.size])
+    if driver.app.has_quit { break }
+    var after = copy driver
+    after.press(pasted("ጎንደር\r"))
+    is_asking = driver.app.question is not none
+    lands = driver.app.screen is :report and not is_asking
+    expect after.report() == driver.report().replace("|", if lands { "ጎንደር\n|" } else { "|" })
+    expect after.shows(not_pasted) == not (lands or is_asking)
+    expect after.app.screen == driver.app.screen and after.app.question == driver.app.question
+  }
+}
+
 // Keys that are drawn evenly seldom leave a word out and then pick, or undo and then redo.
 const review_keys: List<Text> = [
   "\r",
