@@ -217,6 +217,11 @@ pub fn App.next_same_sounding_row(edit self) {
 // A terminal sends a pasted line break as CR, LF or both, and a copied file may bring its
 // byte-order mark.
 pub fn App.paste(edit self, text: Str) {
+  if @screen is not :report {
+    @notice = :warning("Nothing was pasted. Go back to the report first.")
+    return
+  }
+
   lines = text.trim_prefix(byte_order_mark).replace("\r\n", "\n").replace("\r", "\n")
   @document.insert(lines.char_list())
 }

@@ -30,7 +30,6 @@ pub fn handle_keys(edit app: App) {
       :key(:tab, :plain) => app.type_key('\t')
       :key(:backspace, :plain) | :key(:char('h'), :ctrl) => app.document.delete_before_cursor()
       :key(:delete, :plain) => app.document.delete_after_cursor()
-      :paste(text) => app.paste(text)
       else => return false
     }
 

@@ -32,6 +32,12 @@ pub fn show(edit app: App, file_name: Str) {
 
   notice_line(app)
 
+  ui.on_event(event => {
+    :paste(text) = event else return false
+    app.paste(text)
+    true
+  })
+
   // Even the help has to take Ctrl-Z, which would otherwise suspend the program.
   if ui.is_pressed(:char('z'), mods: :ctrl) and app.screen is not :help { app.undo() }
   if ui.is_pressed(:char('y'), mods: :ctrl) and app.screen is not :help { app.redo() }
