@@ -3,7 +3,7 @@ import extra/term_ui as ui
 import ./app { App, Question }
 
 pub fn show(edit app: App, question: Question) {
-  ui.dialog("question", title(question), width: :fixed(64), gap: 1, () => {
+  ui.dialog("question", title(question), width: :fixed(66), gap: 1, () => {
     match question {
       :quit_unsaved => {
         ui.text("The report has changes that aren't saved.")

@@ -26,5 +26,9 @@ test "an overwrite that will quit says so, beside the other answers" {
   driver.app.question = :file_changed(is_quitting)
   driver.press("")
   expect driver.shows("overwrite and quit") == is_quitting
-  expect driver.shows("overwrite") and driver.shows("keep a copy") and driver.shows("go back")
+  expect driver.frame.text()
+    .lines()
+    .any(
+      line => line.contains("│ ctrl+o overwrite") and line.contains("keep a copy  escape go back")
+    )
 }
