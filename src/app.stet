@@ -1,4 +1,5 @@
 // The state of the editor, and what the officer can do to it.
+import ./affixes { Affixes }
 import ./chart
 import ./document { Document }
 import ./encoding { byte_order_mark, text_of }
@@ -13,7 +14,7 @@ import ./sounds
 pub data App {
   document: Document,
   saved: Frozen<List<Char>>,  // the report as it was last opened or saved
-  prefixes: List<Letters>,
+  affixes: Affixes,
   screen: Screen = :report,
   question: Question? = none,
   request: Request? = none,
@@ -37,18 +38,18 @@ const no_such_letter = "Amharic has no letter with that consonant and that vowel
 
 pub type Notice = info(Text) | warning(Text)
 
-pub fn App.new(take chars: List<Char>, take prefixes: List<Letters>) -> App {
+pub fn App.new(take chars: List<Char>, take affixes: Affixes) -> App {
   claim result.document.chars == old chars and result.document.original == old chars
   claim result.saved.value == old chars
 
-  var app = App { document: Document.new(chars), saved: Frozen.of(chars), prefixes }
+  var app = App { document: Document.new(chars), saved: Frozen.of(chars), affixes }
   app.notice =
     :info(app.names_left() else "Type Amharic with Latin keys, as in selam. F1 lists them.")
   app
 }
 
 fn App.names_left(self) -> Text? {
-  count = find_groups(@document.chars, @prefixes).size
+  count = find_groups(@document.chars, @affixes).size
   if count == 0 { return none }
   "{count.with_noun("name is", "names are")} spelled in more than one way. Press Ctrl-G to choose."
 }
@@ -100,7 +101,7 @@ pub fn App.redo(edit self) {
 // Brings the screen in line with a report that has changed under it.
 fn App.refresh_screen(edit self) {
   if @screen is :chart and chart.current_letter(@document) is none { @screen = :report }
-  if edit @screen is :review(review) { review.refresh(@document.chars, @prefixes) }
+  if edit @screen is :review(review) { review.refresh(@document.chars, @affixes) }
 }
 
 pub fn App.move(edit self, motion: Motion) {
@@ -226,7 +227,7 @@ pub fn App.paste(edit self, text: Str) {
   @document.insert(lines.char_list())
 }
 
-pub fn App.open_review(edit self) { @screen = :review(Review.new(@document.chars, @prefixes)) }
+pub fn App.open_review(edit self) { @screen = :review(Review.new(@document.chars, @affixes)) }
 
 // Gives the selected name the selected spelling, and goes on to the next name.
 pub fn App.pick_spelling(edit self) {
@@ -234,8 +235,8 @@ pub fn App.pick_spelling(edit self) {
   claim if old @screen is :review(shown)
       and shown.group() is some(selected)
       and selected.spellings.get(shown.spelling) is some(picked) {
-    changes_only_the_name(before, @document.chars, @prefixes, shown, selected, picked.letters)
-      and respells_each_use(before, @document.chars, @prefixes, shown, selected, picked.letters)
+    changes_only_the_name(before, @document.chars, @affixes, shown, selected, picked.letters)
+      and respells_each_use(before, @document.chars, @affixes, shown, selected, picked.letters)
   } else {
     @document.chars == old @document.chars
   }
@@ -246,9 +247,9 @@ pub fn App.pick_spelling(edit self) {
   group = copy (review.group() else return)
   spelling = group.spellings[review.spelling].letters
   included = group.occurrences.filter(found => not review.is_left_out(found))
-  @notice = describe_pick(@document.chars, @prefixes, included, spelling)
+  @notice = describe_pick(@document.chars, @affixes, included, spelling)
   cursor = @document.cursor
-  harmonize(edit @document, @prefixes, included, spelling)
+  harmonize(edit @document, @affixes, included, spelling)
 
   // Only the included names changed, and none of those is left out.
   prove every found in included {
@@ -256,11 +257,11 @@ pub fn App.pick_spelling(edit self) {
   }
 
   // Refreshing the list doesn't touch the report, so the claim is settled here.
-  prove changes_only_the_name(before, @document.chars, @prefixes, review, group, spelling)
+  prove changes_only_the_name(before, @document.chars, @affixes, review, group, spelling)
 
   @document.move_to(cursor)
   review.remember_pick(group, spelling)
-  review.refresh(@document.chars, @prefixes)
+  review.refresh(@document.chars, @affixes)
   review.select_after(group)
 }
 
@@ -269,7 +270,7 @@ pub fn App.pick_spelling(edit self) {
 spec fn changes_only_the_name(
   before: [Char],
   after: [Char],
-  prefixes: [Letters],
+  affixes: Affixes,
   review: Review,
   group: Group,
   spelling: [Char],
@@ -279,9 +280,9 @@ spec fn changes_only_the_name(
       or sounds.sound_of(after[at]) == sounds.sound_of(before[at])
         and any found in group.occurrences {
           found.name_start <= at < found.end
-            and is_reading(before, prefixes, found, spelling.map(char => sounds.sound_of(char)))
+            and is_reading(before, affixes, found, spelling.map(char => sounds.sound_of(char)))
             and not review.is_left_out(found)
-            and not is_in_prefix(before, prefixes, found, at)
+            and not is_in_prefix(before, affixes, found, at)
         }
   }
 }
@@ -289,14 +290,14 @@ spec fn changes_only_the_name(
 spec fn respells_each_use(
   before: [Char],
   after: [Char],
-  prefixes: [Letters],
+  affixes: Affixes,
   review: Review,
   group: Group,
   spelling: [Char],
 ) -> Bool {
   every found in group.occurrences {
     review.is_left_out(found) or every at in found.name_start..found.end {
-      is_in_prefix(before, prefixes, found, at)
+      is_in_prefix(before, affixes, found, at)
         or after.get(at) == spelling.get(at - found.name_start)
     }
   }
@@ -304,13 +305,13 @@ spec fn respells_each_use(
 
 fn describe_pick(
   chars: [Char],
-  prefixes: [Letters],
+  affixes: Affixes,
   included: [Occurrence],
   spelling: [Char],
 ) -> Notice {
   var changed = 0, held_back = 0
   for found in included {
-    name = respelled(chars, prefixes, found, spelling)
+    name = respelled(chars, affixes, found, spelling)
     if name != chars[found.name_start..found.end] { changed += 1 }
     if name != spelling { held_back += 1 }
   }

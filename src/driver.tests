@@ -1,9 +1,9 @@
 // Runs the view with no terminal, for the tests of each screen.
 import extra/term_ui as ui
 import extra/tui { Frame }
+import ./affixes { Affixes }
 import ./app { App }
 import ./encoding { text_of }
-import ./prefixes { usual_prefixes }
 import ./view
 
 pub const up = "\x1b[A"
@@ -27,7 +27,7 @@ pub data Driver { app: App, session: ui.Session, frame: Frame }
 
 pub fn Driver.new(report: Str, size: (Int, Int) = (80, 24)) -> Driver {
   var driver = Driver {
-    app: App.new(report.char_list(), usual_prefixes),
+    app: App.new(report.char_list(), Affixes {}),
     session: ui.Session.new(size),
     frame: Frame.new(size),
   }

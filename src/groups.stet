@@ -5,6 +5,7 @@
 // if another has all of its words.
 part proofs/groups
 
+import ./affixes { Affixes }
 import ./sounds { match_in_a_name, sound_of, sound_of_matches_the_rule }
 import ./words { Word, is_whole_word, words_of }
 
@@ -23,29 +24,29 @@ pub data Group { sound: Letters, occurrences: List<Occurrence>, spellings: List<
 
 // The occurrence is a whole word of the report: a listed prefix or none, and then a name that has
 // this sound.
-pub fn is_reading(chars: [Char], prefixes: [Letters], found: Occurrence, sound: [Char]) -> Bool {
-  is_split(chars, prefixes, found)
+pub fn is_reading(chars: [Char], affixes: Affixes, found: Occurrence, sound: [Char]) -> Bool {
+  is_split(chars, affixes, found)
     and found.name_start + sound.size == found.end
     and every at in 0..sound.size { sound_of(chars[found.name_start + at]) == sound[at] }
 }
 
-fn is_split(chars: [Char], prefixes: [Letters], found: Occurrence) -> Bool {
+fn is_split(chars: [Char], affixes: Affixes, found: Occurrence) -> Bool {
   is_whole_word(chars, found.start, found.end)
     and found.start <= found.name_start < found.end
     and (found.name_start == found.start
-      or prefixes.any(prefix => prefix == chars[found.start..found.name_start]))
+      or affixes.prefixes.any(prefix => prefix == chars[found.start..found.name_start]))
 }
 
 // Returns the names that are spelled in more than one way, in the order that they first appear.
-pub fn find_groups(chars: [Char], prefixes: [Letters]) -> List<Group> {
+pub fn find_groups(chars: [Char], affixes: Affixes) -> List<Group> {
   claim every group in result {
-    every found in group.occurrences { is_reading(chars, prefixes, found, group.sound) }
+    every found in group.occurrences { is_reading(chars, affixes, found, group.sound) }
   }
 
   // A group has every use of its name.
   claim every group in result {
     every found: Occurrence {
-      if is_reading(chars, prefixes, found, group.sound) { group.occurrences.has(found) }
+      if is_reading(chars, affixes, found, group.sound) { group.occurrences.has(found) }
     }
   }
 
@@ -55,10 +56,10 @@ pub fn find_groups(chars: [Char], prefixes: [Letters]) -> List<Group> {
 
   // No two words that spell a name differently are missed.
   claim every clash: Clash {
-    if is_clash(chars, prefixes, clash) { is_grouped(result, clash.one.start, clash.other.start) }
+    if is_clash(chars, affixes, clash) { is_grouped(result, clash.one.start, clash.other.start) }
   }
 
-  by_sound = file_by_sound(chars, prefixes)
+  by_sound = file_by_sound(chars, affixes)
   var groups = List<Group>()
   for sound, occurrences in by_sound {
     invariant every done, filed in by_sound {
@@ -69,17 +70,17 @@ pub fn find_groups(chars: [Char], prefixes: [Letters]) -> List<Group> {
     }
 
     spellings = count_spellings(chars, occurrences)
-    if spellings.size > 1 and not is_covered(chars, prefixes, by_sound, occurrences) {
+    if spellings.size > 1 and not is_covered(chars, affixes, by_sound, occurrences) {
       groups.push(Group { sound, occurrences, spellings })
     }
   }
 
   prove every clash: Clash {
-    if is_clash(chars, prefixes, clash) { is_grouped(groups, clash.one.start, clash.other.start) }
+    if is_clash(chars, affixes, clash) { is_grouped(groups, clash.one.start, clash.other.start) }
   } by {
     prove name_sound(chars, clash.one) == clash.sound
       and name_sound(chars, clash.other) == clash.sound
-    clash_is_grouped(chars, prefixes, by_sound, groups, clash)
+    clash_is_grouped(chars, affixes, by_sound, groups, clash)
   }
 
   groups
@@ -90,21 +91,21 @@ data Clash { one: Occurrence, other: Occurrence, sound: Letters, from_end: Size 
 // Two words have a name with this sound, and differ in the letter that's `from_end` before its end.
 // That doesn't count if the letter is in a listed prefix of both, as when ስለ and ሥለ are both
 // listed.
-spec fn is_clash(chars: [Char], prefixes: [Letters], clash: Clash) -> Bool {
+spec fn is_clash(chars: [Char], affixes: Affixes, clash: Clash) -> Bool {
   Clash { one, other, sound, from_end } = clash
-  is_reading(chars, prefixes, one, sound)
-    and is_reading(chars, prefixes, other, sound)
+  is_reading(chars, affixes, one, sound)
+    and is_reading(chars, affixes, other, sound)
     and sound.size >= 2
     and 1 <= from_end <= sound.size
     and chars[one.end - from_end] != chars[other.end - from_end]
-    and not (is_in_prefix(chars, prefixes, one, one.end - from_end)
-      and is_in_prefix(chars, prefixes, other, other.end - from_end))
+    and not (is_in_prefix(chars, affixes, one, one.end - from_end)
+      and is_in_prefix(chars, affixes, other, other.end - from_end))
 }
 
 // The word begins with a listed prefix that has the position `at`, and leaves two letters or more
 // for a name. It doesn't matter where `found` says that the name starts.
-pub spec fn is_in_prefix(chars: [Char], prefixes: [Letters], found: Occurrence, at: Int) -> Bool {
-  found.end <= chars.size and any prefix in prefixes {
+pub spec fn is_in_prefix(chars: [Char], affixes: Affixes, found: Occurrence, at: Int) -> Bool {
+  found.end <= chars.size and any prefix in affixes.prefixes {
     found.start <= at < found.start + prefix.size <= found.end - 2
       and prefix == chars[found.start..found.start + prefix.size]
   }
@@ -122,13 +123,13 @@ spec fn is_grouped(groups: [Group], one: Int, other: Int) -> Bool {
 // same and the sets of ሀ and አ.
 pub proof fn grouped_names_sound_alike(
   chars: [Char],
-  prefixes: [Letters],
+  affixes: Affixes,
   sound: [Char],
   one: Occurrence,
   other: Occurrence,
   at: Size,
 ) {
-  require is_reading(chars, prefixes, one, sound), is_reading(chars, prefixes, other, sound)
+  require is_reading(chars, affixes, one, sound), is_reading(chars, affixes, other, sound)
   require at < one.end - one.name_start
 
   claim one.end - one.name_start == other.end - other.name_start
@@ -139,27 +140,27 @@ pub proof fn grouped_names_sound_alike(
 
 type BySound = Map<Letters, List<Occurrence>>
 
-fn file_by_sound(chars: [Char], prefixes: [Letters]) -> BySound {
-  claim has_only_readings(chars, prefixes, result)
+fn file_by_sound(chars: [Char], affixes: Affixes) -> BySound {
+  claim has_only_readings(chars, affixes, result)
   claim every found: Occurrence {
-    if has_name(chars, prefixes, found) { is_filed(chars, result, found) }
+    if has_name(chars, affixes, found) { is_filed(chars, result, found) }
   }
 
   var by_sound = BySound()
   words = words_of(chars)
   for words_done, word in words {
-    invariant has_only_readings(chars, prefixes, by_sound)
+    invariant has_only_readings(chars, affixes, by_sound)
     invariant every filed: Occurrence {
-      if has_name(chars, prefixes, filed)
+      if has_name(chars, affixes, filed)
           and words[..words_done].has(Word { start: filed.start, end: filed.end }) {
         is_filed(chars, by_sound, filed)
       }
     }
 
     spec earlier = by_sound
-    ways = readings(chars, prefixes, word)
+    ways = readings(chars, affixes, word)
     for ways_done, found in ways {
-      invariant has_only_readings(chars, prefixes, by_sound)
+      invariant has_only_readings(chars, affixes, by_sound)
       invariant every filed: Occurrence {
         if is_filed(chars, earlier, filed) { is_filed(chars, by_sound, filed) }
       }
@@ -173,14 +174,14 @@ fn file_by_sound(chars: [Char], prefixes: [Letters]) -> BySound {
   by_sound
 }
 
-spec fn has_only_readings(chars: [Char], prefixes: [Letters], by_sound: BySound) -> Bool {
+spec fn has_only_readings(chars: [Char], affixes: Affixes, by_sound: BySound) -> Bool {
   every sound, occurrences in by_sound {
-    sound.size >= 2 and every found in occurrences { is_reading(chars, prefixes, found, sound) }
+    sound.size >= 2 and every found in occurrences { is_reading(chars, affixes, found, sound) }
   }
 }
 
-spec fn has_name(chars: [Char], prefixes: [Letters], found: Occurrence) -> Bool {
-  is_split(chars, prefixes, found) and found.end - found.name_start >= 2
+spec fn has_name(chars: [Char], affixes: Affixes, found: Occurrence) -> Bool {
+  is_split(chars, affixes, found) and found.end - found.name_start >= 2
 }
 
 spec fn is_filed(chars: [Char], by_sound: BySound, found: Occurrence) -> Bool {
@@ -190,15 +191,15 @@ spec fn is_filed(chars: [Char], by_sound: BySound, found: Occurrence) -> Bool {
 }
 
 // Returns each way to read a word, starting with the one that has no prefix.
-fn readings(chars: [Char], prefixes: [Letters], word: Word) -> List<Occurrence> {
+fn readings(chars: [Char], affixes: Affixes, word: Word) -> List<Occurrence> {
   require is_whole_word(chars, word.start, word.end)
 
   claim every reading in result {
-    has_name(chars, prefixes, reading) and reading.start == word.start and reading.end == word.end
+    has_name(chars, affixes, reading) and reading.start == word.start and reading.end == word.end
   }
 
   claim every reading: Occurrence {
-    if has_name(chars, prefixes, reading)
+    if has_name(chars, affixes, reading)
         and reading.start == word.start
         and reading.end == word.end {
       result.has(reading)
@@ -206,10 +207,10 @@ fn readings(chars: [Char], prefixes: [Letters], word: Word) -> List<Occurrence> 
   }
 
   var found = List<Occurrence>()
-  longest = prefixes.map(prefix => prefix.size).max() else 0
+  longest = affixes.prefixes.map(prefix => prefix.size).max() else 0
   for name_start in word.start..=min(word.start + longest, word.end - min_name_size) {
     invariant every reading: Occurrence {
-      if has_name(chars, prefixes, reading)
+      if has_name(chars, affixes, reading)
           and reading.start == word.start
           and reading.end == word.end
           and reading.name_start < name_start {
@@ -217,7 +218,8 @@ fn readings(chars: [Char], prefixes: [Letters], word: Word) -> List<Occurrence> 
       }
     }
 
-    if name_start == word.start or prefixes.any(prefix => prefix == chars[word.start..name_start]) {
+    if name_start == word.start
+        or affixes.prefixes.any(prefix => prefix == chars[word.start..name_start]) {
       found.push(Occurrence { start: word.start, name_start, end: word.end })
     }
   }
@@ -279,7 +281,7 @@ fn count_spellings(chars: [Char], occurrences: [Occurrence]) -> List<Spelling> {
 // the one with the shorter name stays, so that what may be a prefix isn't respelled.
 fn is_covered(
   chars: [Char],
-  prefixes: [Letters],
+  affixes: Affixes,
   by_sound: BySound,
   occurrences: [Occurrence],
 ) -> Bool {
@@ -288,7 +290,7 @@ fn is_covered(
   }
 
   first = occurrences[0]
-  readings(chars, prefixes, Word { start: first.start, end: first.end }).any(other => {
+  readings(chars, affixes, Word { start: first.start, end: first.end }).any(other => {
     rivals = by_sound.get(name_sound(chars, other)) else panic("every reading has been filed")
     (rivals.size, other.name_start) > (occurrences.size, first.name_start)
       and occurrences.all(found => has_word(rivals, found.start))

@@ -1,11 +1,10 @@
 import ./encoding { text_of }
 import ./model
-import ./prefixes { usual_prefixes }
 
 // Each group's words, with a dot after the prefix.
 fn grouped(report: Str) -> List<Text> {
   chars = report.char_list()
-  find_groups(chars, usual_prefixes).map(group => {
+  find_groups(chars, Affixes {}).map(group => {
     group.occurrences
       .map(found => {
         prefix = text_of(chars[found.start..found.name_start])
@@ -47,17 +46,17 @@ test grouped {
 test "the prefixes that README.md lists are looked past, and no others are listed" {
   listed = "የ በ ለ ከ ወደ ስለ እንደ እስከ በየ ለየ ከየ የየ".words().list()
   for prefix in listed { expect grouped("ሐረር {prefix}ሀረር") == ["ሐረር {prefix}.ሀረር"] }
-  expect usual_prefixes.size == listed.size
+  expect Affixes {}.prefixes.size == listed.size
 }
 
 test "the commonest spelling is first" {
-  [group] = find_groups("ሐረር ኀረር የሀረር ሀረር".char_list(), usual_prefixes) else panic("one group")
+  [group] = find_groups("ሐረር ኀረር የሀረር ሀረር".char_list(), Affixes {}) else panic("one group")
   expect group.spellings.map(spelling => (text_of(spelling.letters), spelling.count))
     == [("ሀረር", 2), ("ሐረር", 1), ("ኀረር", 1)]
 }
 
 test "of two spellings that are as common, the one that appears first is first" {
-  groups = find_groups("ኀረር ሀረር ሐረር ሐረር ሀረር ኀረር".char_list(), usual_prefixes)
+  groups = find_groups("ኀረር ሀረር ሐረር ሐረር ሀረር ኀረር".char_list(), Affixes {})
   expect groups[0].spellings.map(spelling => text_of(spelling.letters)) == ["ኀረር", "ሀረር", "ሐረር"]
 }
 
@@ -100,7 +99,8 @@ test "words are grouped only if they match, and always if they're spelled differ
 ) {
   texts = report.map(((front, name)) => front.text + name.text)
   chars = texts.join(" ").char_list()
-  groups = find_groups(chars, model_prefixes.map(prefix => prefix.char_list()))
+  groups =
+    find_groups(chars, Affixes { prefixes: model_prefixes.map(prefix => prefix.char_list()) })
   members = groups.map(
     group => group.occurrences.map(found => chars[..found.start].count(char => char == ' '))
   )
@@ -121,7 +121,9 @@ test "words are grouped only if they match, and always if they're spelled differ
 }
 
 test "with no prefixes listed, only whole words match" {
-  expect find_groups("ሐረር የሀረር ኀረር".char_list(), []).map(group => group.occurrences.size) == [2]
+  expect find_groups("ሐረር የሀረር ኀረር".char_list(), Affixes { prefixes: [] })
+      .map(group => group.occurrences.size)
+    == [2]
 }
 
 // The officer's own list may have prefixes that sound the same, or that begin with each other.
@@ -129,8 +131,9 @@ const own_prefixes: List<Letters> = "እነ ዕነ ስለ ሥለ እ ከ በከ 
 
 test "the groups are exactly the model's, for every row, prefix and gap between words" (seed: u64) {
   chars = model.report(seed).char_list()
-  lists: List<List<Letters>> = [usual_prefixes, own_prefixes, []]
-  for listed in lists {
+  lists: List<List<Letters>> = [Affixes {}.prefixes, own_prefixes, []]
+  for prefixes in lists {
+    listed = Affixes { prefixes }
     groups = find_groups(chars, listed).map(group => group.occurrences.map(found => model.Use {
       start: found.start,
       prefix: copy chars[found.start..found.name_start],
@@ -142,5 +145,5 @@ test "the groups are exactly the model's, for every row, prefix and gap between 
 }
 
 test "words that differ only in their listed prefixes spell the name in one way" {
-  expect find_groups("ስለሐረር ሥለሐረር".char_list(), own_prefixes).is_empty()
+  expect find_groups("ስለሐረር ሥለሐረር".char_list(), Affixes { prefixes: own_prefixes }).is_empty()
 }

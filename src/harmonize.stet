@@ -1,4 +1,5 @@
 // Gives the occurrences of a name one spelling.
+import ./affixes { Affixes }
 import ./document { Document }
 import ./groups { Letters, Occurrence, is_in_prefix, is_reading, min_name_size }
 import ./sounds { sound_of }
@@ -6,12 +7,12 @@ import ./sounds { sound_of }
 // The occurrences are checked against the report as it is now, so a stale list can't damage it.
 pub fn harmonize(
   edit document: Document,
-  prefixes: [Letters],
+  affixes: Affixes,
   occurrences: [Occurrence],
   spelling: [Char],
 ) {
   require every found in occurrences {
-    is_reading(document.chars, prefixes, found, spelling.map(char => sound_of(char)))
+    is_reading(document.chars, affixes, found, spelling.map(char => sound_of(char)))
   }
 
   require every i in 1..occurrences.size { occurrences[i - 1].end <= occurrences[i].start }
@@ -23,7 +24,7 @@ pub fn harmonize(
   claim every found in occurrences {
     every at in found.name_start..found.end {
       document.chars[at]
-        == if is_in_prefix(old document.chars, prefixes, found, at) {
+        == if is_in_prefix(old document.chars, affixes, found, at) {
           (old document.chars)[at]
         } else {
           spelling[at - found.name_start]
@@ -46,7 +47,7 @@ pub fn harmonize(
     sound_of(document.chars[at]) == sound_of((old document.chars)[at])
   }
 
-  names = occurrences.map(found => respelled(document.chars, prefixes, found, spelling))
+  names = occurrences.map(found => respelled(document.chars, affixes, found, spelling))
   for index, found in occurrences {
     invariant every done in 0..index { occurrences[done].end <= occurrences[index - 1].end }
     invariant every done in 0..index {
@@ -63,39 +64,34 @@ pub fn harmonize(
 
 // What an occurrence's name becomes. ስለሐረር and ሥለሀረር match only as whole words, but the first one's
 // ስለ may be a prefix all the same, so it stays.
-pub fn respelled(
-  chars: [Char],
-  prefixes: [Letters],
-  found: Occurrence,
-  spelling: [Char],
-) -> Letters {
+pub fn respelled(chars: [Char], affixes: Affixes, found: Occurrence, spelling: [Char]) -> Letters {
   require found.start <= found.name_start
     and found.name_start + spelling.size == found.end <= chars.size
 
   claim result.size == spelling.size
   claim every at in found.name_start..found.end {
     result[at - found.name_start]
-      == if is_in_prefix(chars, prefixes, found, at) {
+      == if is_in_prefix(chars, affixes, found, at) {
         chars[at]
       } else {
         spelling[at - found.name_start]
       }
   }
 
-  kept_end = max(found.name_start, prefix_end(chars, prefixes, found))
+  kept_end = max(found.name_start, prefix_end(chars, affixes, found))
   chars[found.name_start..kept_end] + spelling[kept_end - found.name_start..]
 }
 
 // Where the word's longest listed prefix ends, or else where the word starts.
-fn prefix_end(chars: [Char], prefixes: [Letters], found: Occurrence) -> Size {
+fn prefix_end(chars: [Char], affixes: Affixes, found: Occurrence) -> Size {
   claim found.start <= result <= found.end
   claim every at in found.start..found.end {
-    is_in_prefix(chars, prefixes, found, at) == (at < result)
+    is_in_prefix(chars, affixes, found, at) == (at < result)
   }
 
   word = chars[found.start..found.end]
   var longest: Size = 0
-  for prefix in prefixes {
+  for prefix in affixes.prefixes {
     if prefix.size + min_name_size <= word.size and word.starts_with(prefix) {
       longest = max(longest, prefix.size)
     }

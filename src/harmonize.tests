@@ -1,12 +1,11 @@
 import ./encoding { text_of }
 import ./groups { find_groups }
-import ./prefixes { usual_prefixes }
 
 // Gives the report's first group this spelling.
 fn harmonized(report: Str, spelling: Str) -> Text {
   var document = Document.new(report.char_list())
-  group = find_groups(document.chars, usual_prefixes)[0]
-  harmonize(edit document, usual_prefixes, group.occurrences, spelling.char_list())
+  group = find_groups(document.chars, Affixes {})[0]
+  harmonize(edit document, Affixes {}, group.occurrences, spelling.char_list())
   text_of(document.chars)
 }
 
@@ -25,7 +24,7 @@ test harmonized {
 }
 
 test "a listed prefix keeps its own letter, though that matches the picked one" {
-  listed: List<Letters> = ["አል".char_list()]
+  listed = Affixes { prefixes: ["አል".char_list()] }
   var document = Document.new("አልሀሰን ዓልሃሰን".char_list())
   harmonize(
     edit document,

@@ -6,9 +6,8 @@ import io
 import screen_io { ScreenIo }
 import terminal
 import extra/term_ui as ui
+import ./affixes { Affixes, NotAPrefix }
 import ./app { App, Request }
-import ./groups { Letters }
-import ./prefixes { NotAPrefix, usual_prefixes }
 import ./report_file { ReportFile }
 import ./view
 
@@ -98,14 +97,15 @@ fn run_on_screen(edit state: State, path: Path, name: Str) -> ui.Ending {
   ending
 }
 
-fn read_prefixes(list: cli.File?) -> List<Letters> {
-  file = list else return usual_prefixes
-  prefixes.parse(io.read_text(file.path()))
+fn read_affixes(options: Options) -> Affixes {
+  var listed = Affixes {}
+  if options.prefixes is some(file) { listed.prefixes = affixes.parse(io.read_text(file.path())) }
+  listed
 }
 
 fn main() -> u8 {
   options = cli.read<Options>("harmonizer") catch e { return cli.report(e) }
-  listed = read_prefixes(options.prefixes) catch e {
+  listed = read_affixes(options) catch e {
     return match e {
       io.Error(reason) => io.report(1, "harmonizer: {reason}")
       NotAPrefix(bad) => io.report(1, "harmonizer: a prefix has only letters, unlike {bad.entry}")

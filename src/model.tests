@@ -1,6 +1,7 @@
 // A slow, plain version of grouping and picking, written from README.md and NOTES.md,
 // and reports to try it on. It shares no code or table with the program.
 import random
+import ./affixes { Affixes }
 
 const alike_rows: List<Text> = [
   "ሀሐኀ ሁሑኁ ሂሒኂ ሃሓኃ ሄሔኄ ህሕኅ ሆሖኆ ሗኋ",
@@ -33,7 +34,7 @@ fn is_gap(char: Char) -> Bool {
 // A word that starts at `start`, read as a prefix and a name.
 pub data Use { start: Size, prefix: List<Char>, name: List<Char> }
 
-pub fn uses_in(chars: [Char], prefixes: [List<Char>]) -> List<Use> {
+pub fn uses_in(chars: [Char], affixes: Affixes) -> List<Use> {
   var found = List<Use>(), run_start: Size = 0
   for run in chars.split_where(char => is_gap(char)) {
     var word = copy run
@@ -41,7 +42,7 @@ pub fn uses_in(chars: [Char], prefixes: [List<Char>]) -> List<Use> {
     start = run_start + run.size - word.size
     while word.last() is some(char) and is_invisible(char) { _ = word.pop() }
     for cut in 0..word.size - 1 {
-      if cut == 0 or prefixes.any(prefix => prefix == word[..cut]) {
+      if cut == 0 or affixes.prefixes.any(prefix => prefix == word[..cut]) {
         found.push(Use { start, prefix: copy word[..cut], name: copy word[cut..] })
       }
     }
@@ -53,8 +54,8 @@ pub fn uses_in(chars: [Char], prefixes: [List<Char>]) -> List<Use> {
 }
 
 // The groups that should be listed, in order.
-pub fn groups_in(chars: [Char], prefixes: [List<Char>]) -> List<List<Use>> {
-  all = uses_in(chars, prefixes)
+pub fn groups_in(chars: [Char], affixes: Affixes) -> List<List<Use>> {
+  all = uses_in(chars, affixes)
     .group_by(found => found.name.map(char => matching(char)[0]))
     .values()
   all.filter(
@@ -69,19 +70,14 @@ fn hides(other: [Use], group: [Use]) -> Bool {
 }
 
 // The report once these uses have been given the spelling.
-pub fn after_pick(
-  chars: [Char],
-  prefixes: [List<Char>],
-  picked: [Use],
-  spelling: [Char],
-) -> List<Char> {
+pub fn after_pick(chars: [Char], affixes: Affixes, picked: [Use], spelling: [Char]) -> List<Char> {
   var after = copy chars
   for found in picked {
     for at, char in spelling { after[found.start + found.prefix.size + at] = char }
   }
 
   // Whatever can be read as a prefix is put back.
-  for found in uses_in(chars, prefixes) {
+  for found in uses_in(chars, affixes) {
     for at, char in found.prefix { after[found.start + at] = char }
   }
 

@@ -1,4 +1,5 @@
 // The officer's way through the names that are spelled in more than one way.
+import ./affixes { Affixes }
 import ./groups { Group, Letters, Occurrence, find_groups }
 import ./harmonize { respelled }
 
@@ -14,18 +15,18 @@ pub type Review {
   report_size: Size,
 }
 
-pub fn Review.new(chars: [Char], prefixes: [Letters]) -> Review {
-  Review { groups: Frozen.of(find_groups(chars, prefixes)), report_size: chars.size }
+pub fn Review.new(chars: [Char], affixes: Affixes) -> Review {
+  Review { groups: Frozen.of(find_groups(chars, affixes)), report_size: chars.size }
 }
 
 // Call this whenever the report changes. Respelling moves no word, but undoing other changes does.
-pub fn Review.refresh(edit self, chars: [Char], prefixes: [Letters]) {
-  claim @groups.value == find_groups(chars, prefixes)
+pub fn Review.refresh(edit self, chars: [Char], affixes: Affixes) {
+  claim @groups.value == find_groups(chars, affixes)
   claim every found: Occurrence {
     @is_left_out(found) == ((old self).is_left_out(found) and chars.size == old @report_size)
   }
 
-  var fresh = Review.new(chars, prefixes)
+  var fresh = Review.new(chars, affixes)
   fresh.picks = @picks
   fresh.start_on(max(min(@selected, fresh.groups.value.size - 1), 0))
   if chars.size == @report_size { fresh.left_out = @left_out }
@@ -85,11 +86,11 @@ pub fn Review.toggle_left_out(edit self, found: Occurrence) {
 pub fn Review.new_name(
   self,
   chars: [Char],
-  prefixes: [Letters],
+  affixes: Affixes,
   found: Occurrence,
   spelling: [Char],
 ) -> Letters? {
   if @is_left_out(found) { return none }
-  name = respelled(chars, prefixes, found, spelling)
+  name = respelled(chars, affixes, found, spelling)
   if name == chars[found.name_start..found.end] { none } else { name }
 }

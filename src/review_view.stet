@@ -2,6 +2,7 @@
 import unicode
 import extra/term_ui as ui
 import extra/tui { Run, Style }
+import ./affixes { Affixes }
 import ./app { App }
 import ./encoding { text_of }
 import ./groups { Group, Letters, Occurrence }
@@ -24,7 +25,7 @@ pub fn show(edit app: App) {
         }))
       })
 
-      show_group(edit review, groups.value[review.selected], app.document.chars, app.prefixes)
+      show_group(edit review, groups.value[review.selected], app.document.chars, app.affixes)
     })
 
     if ui.is_pressed(:left) { review.step_spelling(-1) }
@@ -33,20 +34,23 @@ pub fn show(edit app: App) {
     if ui.is_pressed(:char('g'), help: "go to") { app.go_to_occurrence() }
   }
 
-  ui.label("Prefixes: {app.prefixes.map(prefix => text_of(prefix)).join(" ")}", style: muted)
+  ui.label(
+    "Prefixes: {app.affixes.prefixes.map(prefix => text_of(prefix)).join(" ")}",
+    style: muted,
+  )
   if ui.is_pressed(:escape, help: "back") or ui.is_pressed(:char('g'), mods: :ctrl) {
     app.screen = :report
   }
 }
 
-fn show_group(edit review: Review, group: Group, chars: [Char], prefixes: [Letters]) {
+fn show_group(edit review: Review, group: Group, chars: [Char], affixes: Affixes) {
   spelling = group.spellings[review.spelling].letters
   ui.column(width: :fill, () => {
     ui.panel("← → Spelling", () => ui.styled_text(spelling_runs(group, review.spelling)))
     ui.panel("Tab: where it's used", height: :fill, () => {
       review.row = ui.list("occurrences", group.occurrences.size, review.row, row => {
         ui.styled_text(
-          occurrence_runs(review, chars, prefixes, group.occurrences[row], spelling),
+          occurrence_runs(review, chars, affixes, group.occurrences[row], spelling),
           wraps: false,
         )
       })
@@ -73,13 +77,13 @@ fn spelling_runs(group: Group, chosen: Size) -> List<Run> {
 fn occurrence_runs(
   review: Review,
   chars: [Char],
-  prefixes: [Letters],
+  affixes: Affixes,
   found: Occurrence,
   spelling: [Char],
 ) -> List<Run> {
   before = one_line(chars[..found.start].last_items(context_before))
   prefix = text_of(chars[found.start..found.name_start])
-  new_name = review.new_name(chars, prefixes, found, spelling)
+  new_name = review.new_name(chars, affixes, found, spelling)
   [
     Run { text: if review.is_left_out(found) { "[ ] " } else { "[x] " } },
     Run { text: unicode.pad_start(before, context_before), style: muted },

@@ -1,10 +1,10 @@
 import random
+import ./affixes { Affixes }
 import ./driver {
   Driver, backspace, ctrl, delete, down, end, f1, left, page_down, pasted, report_after, right, up,
 }
 import ./encoding { text_of }
 import ./model
-import ./prefixes { usual_prefixes }
 import ./review { Review }
 import ./sounds { sound_of }
 
@@ -111,10 +111,9 @@ fn travel(now: [Char], edit from: List<List<Char>>, edit to: List<List<Char>>) -
 fn Checker.check_review_key(edit self, review: Review, was: [Char], key: Str) {
   var expected = copy was
   if key == "\r" and review.group() is some(group) {
-    uses_of_name = model.groups_in(was, usual_prefixes)[review.selected]
+    uses_of_name = model.groups_in(was, Affixes {})[review.selected]
     picked = uses_of_name.filter(found => not @left_out.has(found.start))
-    expected =
-      model.after_pick(was, usual_prefixes, picked, group.spellings[review.spelling].letters)
+    expected = model.after_pick(was, Affixes {}, picked, group.spellings[review.spelling].letters)
   }
 
   expect text_of(@driver.app.document.chars) == text_of(expected)
@@ -141,7 +140,7 @@ fn Checker.check_list(edit self, was: [Char]) {
   listed = review.groups.value.map(
     group => group.occurrences.map(found => (Int(found.name_start), review.is_left_out(found)))
   )
-  expect listed == model.groups_in(now, usual_prefixes)
+  expect listed == model.groups_in(now, Affixes {})
     .map(group => group.map(found => (found.start + found.prefix.size, @left_out.has(found.start))))
 }
 

@@ -5,19 +5,19 @@ part of groups
 // outranks the last, so the chain ends in a group that's kept.
 proof fn clash_is_grouped(
   chars: [Char],
-  prefixes: [Letters],
+  affixes: Affixes,
   by_sound: BySound,
   groups: [Group],
   clash: Clash,
 ) {
-  require has_only_readings(chars, prefixes, by_sound)
+  require has_only_readings(chars, affixes, by_sound)
   require every sound, occurrences in by_sound {
     has_one_spelling(chars, occurrences)
       or has_rival(by_sound, sound.size, occurrences)
       or any group in groups { group.occurrences == occurrences }
   }
 
-  require is_clash(chars, prefixes, clash)
+  require is_clash(chars, affixes, clash)
   require by_sound.get(clash.sound) is some(filed)
     and filed.has(clash.one)
     and filed.has(clash.other)
@@ -33,18 +33,18 @@ proof fn clash_is_grouped(
     if rival.value.first_where(found => found.start == clash.one.start) is some(one)
         and rival.value.first_where(found => found.start == clash.other.start) is some(other) {
       next = Clash { one, other, sound: rival.key, from_end: clash.from_end }
-      clash_is_in_every_reading(chars, prefixes, clash, next)
-      clash_is_grouped(chars, prefixes, by_sound, groups, next)
+      clash_is_in_every_reading(chars, affixes, clash, next)
+      clash_is_grouped(chars, affixes, by_sound, groups, next)
     }
   }
 }
 
-proof fn clash_is_in_every_reading(chars: [Char], prefixes: [Letters], clash: Clash, next: Clash) {
-  require is_clash(chars, prefixes, clash), next.from_end == clash.from_end, next.sound.size >= 2
-  require next.one.start == clash.one.start, is_reading(chars, prefixes, next.one, next.sound)
-  require next.other.start == clash.other.start, is_reading(chars, prefixes, next.other, next.sound)
+proof fn clash_is_in_every_reading(chars: [Char], affixes: Affixes, clash: Clash, next: Clash) {
+  require is_clash(chars, affixes, clash), next.from_end == clash.from_end, next.sound.size >= 2
+  require next.one.start == clash.one.start, is_reading(chars, affixes, next.one, next.sound)
+  require next.other.start == clash.other.start, is_reading(chars, affixes, next.other, next.sound)
 
-  claim is_clash(chars, prefixes, next)
+  claim is_clash(chars, affixes, next)
 
   prove next.one.end == clash.one.end and next.other.end == clash.other.end
 }

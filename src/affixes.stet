@@ -3,8 +3,10 @@ import ./encoding { byte_order_mark }
 import ./groups { Letters }
 import ./words { is_whole_word }
 
+pub data Affixes { prefixes: List<Letters> = usual_prefixes }
+
 // The prepositions that are written as part of the next word, and their forms with የ for "each".
-pub const usual_prefixes: List<Letters> =
+const usual_prefixes: List<Letters> =
   "የ በ ለ ከ ወደ ስለ እንደ እስከ በየ ለየ ከየ የየ".words().map(word => word.char_list())
 
 pub data NotAPrefix { entry: Text }
