@@ -1,13 +1,22 @@
-// The prefixes that grouping looks past.
+// The prefixes and suffixes that grouping looks past.
 import ./encoding { byte_order_mark }
 import ./groups { Letters }
 import ./words { is_whole_word }
 
-pub data Affixes { prefixes: List<Letters> = usual_prefixes }
+pub data Affixes {
+  prefixes: List<Letters> = usual_prefixes,
+  suffixes: List<Letters> = usual_suffixes,
+  uses_suffixes: Bool = false,  // the officer's switch
+}
 
 // The prepositions that are written as part of the next word, and their forms with የ for "each".
 const usual_prefixes: List<Letters> =
   "የ በ ለ ከ ወደ ስለ እንደ እስከ በየ ለየ ከየ የየ".words().map(word => word.char_list())
+
+// The endings for an object, "and" and "also", alone and after those for "the" and the plural.
+const usual_suffixes: List<Letters> =
+  "ን ና ም ንና ንም ው ውን ውና ውም ዎች ዎችን ዎችና ዎችም ኡ ኡን ኡና ኡም ኦች ኦችን ኦችና ኦችም".words()
+    .map(word => word.char_list())
 
 pub data NotAPrefix { entry: Text }
 
