@@ -1,12 +1,14 @@
 // Gathers the words that are one name in different spellings.
 //
 // A word that begins like a prefix can be read in two ways. ከሚሴ is a town, and could also be "from
-// ሚሴ". So every reading of every word is filed under the sound of its name, and a group is dropped
-// if another has all of its words.
+// ሚሴ". So can one that ends like a suffix. Every reading of every word is filed under the sound of
+// its name, and a group is dropped if another has all of its words.
 part proofs/groups
 
 import ./affixes { Affixes }
+import ./letters { with_vowel }
 import ./sounds { match_in_a_name, sound_of, sound_of_matches_the_rule }
+import ./suffixes { Ending, endings, has_suffix, min_size_before_suffix }
 import ./words { Word, is_whole_word, words_of }
 
 // A lone letter is an initial or the label of a list's item, as in ሀ, ለ, ሐ, and not a name.
@@ -14,27 +16,54 @@ pub const min_name_size = 2
 
 pub type Letters = List<Char>
 
-// A word, read as a prefix from `start` to `name_start` and a name from there to `end`.
-pub data Occurrence { start: Size, name_start: Size, end: Size }
+// A word, read as a prefix from `start` to `name_start`, a name from there to `name_end`, and a
+// suffix from there to `end`. A suffix that has merged also has the vowel of the name's last
+// letter.
+pub data Occurrence { start: Size, name_start: Size, name_end: Size, end: Size, is_merged: Bool }
+
+pub fn Occurrence.word(self) -> Word { Word { start: @start, end: @end } }
+
+fn Occurrence.ending(self) -> Ending { Ending { name_end: @name_end, is_merged: @is_merged } }
 
 pub data Spelling { letters: Letters, count: Size }
 
 // The occurrences are in the report's order, and the commonest spelling is first.
 pub data Group { sound: Letters, occurrences: List<Occurrence>, spellings: List<Spelling> }
 
-// The occurrence is a whole word of the report: a listed prefix or none, and then a name that has
-// this sound.
+// The occurrence is a whole word of the report: a listed prefix or none, a name that has this
+// sound, and a listed suffix or none.
 pub fn is_reading(chars: [Char], affixes: Affixes, found: Occurrence, sound: [Char]) -> Bool {
   is_split(chars, affixes, found)
-    and found.name_start + sound.size == found.end
-    and every at in 0..sound.size { sound_of(chars[found.name_start + at]) == sound[at] }
+    and found.name_start + sound.size == found.name_end
+    and every at in 0..sound.size { sound_of(name_letter(chars, found, at)) == sound[at] }
 }
 
 fn is_split(chars: [Char], affixes: Affixes, found: Occurrence) -> Bool {
   is_whole_word(chars, found.start, found.end)
-    and found.start <= found.name_start < found.end
+    and found.start <= found.name_start < found.name_end <= found.end
     and (found.name_start == found.start
       or affixes.prefixes.any(prefix => prefix == chars[found.start..found.name_start]))
+    and (found.ending() == Ending { name_end: found.end }
+      or (found.name_start + 3 <= found.name_end
+        and has_suffix(chars, affixes, found.word(), found.ending())))
+}
+
+// A letter of the name, by its position there. One that a suffix has merged with is given in its
+// sixth form.
+pub fn name_letter(chars: [Char], found: Occurrence, at: Size) -> Char {
+  char = chars[found.name_start + at]
+  if not (found.is_merged and found.name_start + at == found.name_end - 1) { return char }
+  with_vowel(char, :silent) else panic("a suffix merges only with a letter of the chart")
+}
+
+// A word is one use of a name at most. If it has the name in two places, which takes a prefix that
+// sounds like a suffix, the reading with the longer prefix counts.
+spec fn is_use(chars: [Char], affixes: Affixes, found: Occurrence, sound: [Char]) -> Bool {
+  is_reading(chars, affixes, found, sound) and every other: Occurrence {
+    if other.word() == found.word() and is_reading(chars, affixes, other, sound) {
+      other.name_start <= found.name_start
+    }
+  }
 }
 
 // Returns the names that are spelled in more than one way, in the order that they first appear.
@@ -46,7 +75,7 @@ pub fn find_groups(chars: [Char], affixes: Affixes) -> List<Group> {
   // A group has every use of its name.
   claim every group in result {
     every found: Occurrence {
-      if is_reading(chars, affixes, found, group.sound) { group.occurrences.has(found) }
+      if is_use(chars, affixes, found, group.sound) { group.occurrences.has(found) }
     }
   }
 
@@ -130,12 +159,12 @@ pub proof fn grouped_names_sound_alike(
   at: Size,
 ) {
   require is_reading(chars, affixes, one, sound), is_reading(chars, affixes, other, sound)
-  require at < one.end - one.name_start
+  require at < one.name_end - one.name_start
 
-  claim one.end - one.name_start == other.end - other.name_start
-  claim match_in_a_name(chars[one.name_start + at], chars[other.name_start + at])
+  claim one.name_end - one.name_start == other.name_end - other.name_start
+  claim match_in_a_name(name_letter(chars, one, at), name_letter(chars, other, at))
 
-  sound_of_matches_the_rule(chars[one.name_start + at], chars[other.name_start + at])
+  sound_of_matches_the_rule(name_letter(chars, one, at), name_letter(chars, other, at))
 }
 
 type BySound = Map<Letters, List<Occurrence>>
@@ -181,7 +210,7 @@ spec fn has_only_readings(chars: [Char], affixes: Affixes, by_sound: BySound) ->
 }
 
 spec fn has_name(chars: [Char], affixes: Affixes, found: Occurrence) -> Bool {
-  is_split(chars, affixes, found) and found.end - found.name_start >= 2
+  is_split(chars, affixes, found) and found.name_end - found.name_start >= 2
 }
 
 spec fn is_filed(chars: [Char], by_sound: BySound, found: Occurrence) -> Bool {
@@ -190,7 +219,7 @@ spec fn is_filed(chars: [Char], by_sound: BySound, found: Occurrence) -> Bool {
     and occurrences.has(found)
 }
 
-// Returns each way to read a word, starting with the one that has no prefix.
+// Returns each way to read a word, by the shorter prefix and then the shorter suffix.
 fn readings(chars: [Char], affixes: Affixes, word: Word) -> List<Occurrence> {
   require is_whole_word(chars, word.start, word.end)
 
@@ -207,6 +236,7 @@ fn readings(chars: [Char], affixes: Affixes, word: Word) -> List<Occurrence> {
   }
 
   var found = List<Occurrence>()
+  word_endings = endings(chars, affixes, word)
   longest = affixes.prefixes.map(prefix => prefix.size).max() else 0
   for name_start in word.start..=min(word.start + longest, word.end - min_name_size) {
     invariant every reading: Occurrence {
@@ -220,19 +250,39 @@ fn readings(chars: [Char], affixes: Affixes, word: Word) -> List<Occurrence> {
 
     if name_start == word.start
         or affixes.prefixes.any(prefix => prefix == chars[word.start..name_start]) {
-      found.push(Occurrence { start: word.start, name_start, end: word.end })
+      for Ending { name_end, is_merged } in word_endings {
+        if (name_end == word.end and not is_merged)
+            or name_start + min_size_before_suffix <= name_end {
+          found.push(Occurrence {
+            start: word.start,
+            name_start,
+            name_end,
+            end: word.end,
+            is_merged,
+          })
+        }
+      }
     }
   }
 
-  found
+  found.filter(reading => not found.any(later => {
+    later.name_start > reading.name_start and has_same_sound(chars, reading, later)
+  }))
+}
+
+fn has_same_sound(chars: [Char], one: Occurrence, other: Occurrence) -> Bool {
+  size = one.name_end - one.name_start
+  size == other.name_end - other.name_start and every at in 0..size {
+    sound_of(name_letter(chars, one, at)) == sound_of(name_letter(chars, other, at))
+  }
+}
+
+fn name_of(chars: [Char], found: Occurrence) -> Letters {
+  List.filled_by(found.name_end - found.name_start, at => name_letter(chars, found, at))
 }
 
 fn name_sound(chars: [Char], found: Occurrence) -> Letters {
-  require found.name_start <= found.end <= chars.size
-
-  claim never panics
-
-  chars[found.name_start..found.end].map(char => sound_of(char))
+  List.filled_by(found.name_end - found.name_start, at => sound_of(name_letter(chars, found, at)))
 }
 
 pub spec fn is_spelled(chars: [Char], found: Occurrence, letters: [Char]) -> Bool {
@@ -271,14 +321,13 @@ fn count_spellings(chars: [Char], occurrences: [Occurrence]) -> List<Spelling> {
       seen.name_start <= seen.end <= chars.size and counts.has(chars[seen.name_start..seen.end])
     }
 
-    counts.increment(chars[found.name_start..found.end])
+    counts.increment(name_of(chars, found))
   }
 
   counts.map((letters, count) => Spelling { letters, count }).sorted_by(spelling => -spelling.count)
 }
 
-// Whether another reading gathers all of these words, and more. Of two that gather the same words,
-// the one with the shorter name stays, so that what may be a prefix isn't respelled.
+// Whether another reading gathers all of these words, and outranks them.
 fn is_covered(
   chars: [Char],
   affixes: Affixes,
@@ -290,11 +339,17 @@ fn is_covered(
   }
 
   first = occurrences[0]
-  readings(chars, affixes, Word { start: first.start, end: first.end }).any(other => {
+  readings(chars, affixes, first.word()).any(other => {
     rivals = by_sound.get(name_sound(chars, other)) else panic("every reading has been filed")
-    (rivals.size, other.name_start) > (occurrences.size, first.name_start)
-      and occurrences.all(found => has_word(rivals, found.start))
+    rank(rivals) > rank(occurrences) and occurrences.all(found => has_word(rivals, found.start))
   })
+}
+
+// Of two groups with the same words, the one that takes the longer prefix from the first word ranks
+// higher, and then the one whose suffix takes less of it.
+fn rank(occurrences: [Occurrence]) -> (Size, Size, Size, Bool) {
+  first = occurrences[0]
+  (occurrences.size, first.name_start, first.name_end, not first.is_merged)
 }
 
 fn has_word(occurrences: [Occurrence], start: Size) -> Bool {

@@ -1,19 +1,38 @@
 import ./encoding { text_of }
+import ./letters { with_consonant }
 import ./model
 
-// Each group's words, with a dot after the prefix.
-fn grouped(report: Str) -> List<Text> {
-  chars = report.char_list()
-  find_groups(chars, Affixes {}).map(group => {
-    group.occurrences
+fn as_in_model(chars: [Char], found: Occurrence) -> model.Use {
+  var suffix = copy chars[found.name_end..found.end]
+  if found.is_merged {
+    suffix.insert(
+      0,
+      with_consonant(chars[found.name_end - 1], :glottal) else panic("it has a chart"),
+    )
+  }
+
+  prefix = copy chars[found.start..found.name_start]
+  model.Use { start: found.start, prefix, name: name_of(chars, found), suffix }
+}
+
+fn groups_in(chars: [Char], affixes: Affixes) -> List<List<model.Use>> {
+  find_groups(chars, affixes)
+    .map(group => group.occurrences.map(found => as_in_model(chars, found)))
+}
+
+// Each group's words, with a dot after the prefix and a dash before the suffix.
+fn grouped_by(report: Str, affixes: Affixes) -> List<Text> {
+  groups_in(report.char_list(), affixes).map(group => {
+    group
       .map(found => {
-        prefix = text_of(chars[found.start..found.name_start])
-        name = text_of(chars[found.name_start..found.end])
-        if prefix.is_empty() { name } else { "{prefix}.{name}" }
+        word = "{text_of(found.prefix)}.{text_of(found.name)}-{text_of(found.suffix)}"
+        copy word.trim_prefix(".").trim_suffix("-")
       })
       .join(" ")
   })
 }
+
+fn grouped(report: Str) -> List<Text> { grouped_by(report, Affixes {}) }
 
 test grouped {
   ""                        => []
@@ -134,16 +153,63 @@ test "the groups are exactly the model's, for every row, prefix and gap between 
   lists: List<List<Letters>> = [Affixes {}.prefixes, own_prefixes, []]
   for prefixes in lists {
     listed = Affixes { prefixes }
-    groups = find_groups(chars, listed).map(group => group.occurrences.map(found => model.Use {
-      start: found.start,
-      prefix: copy chars[found.start..found.name_start],
-      name: copy chars[found.name_start..found.end],
-    }))
-
-    expect groups == model.groups_in(chars, listed)
+    expect groups_in(chars, listed) == model.groups_in(chars, listed)
   }
 }
 
 test "words that differ only in their listed prefixes spell the name in one way" {
   expect find_groups("ስለሐረር ሥለሐረር".char_list(), Affixes { prefixes: own_prefixes }).is_empty()
+}
+
+const with_suffixes = Affixes { uses_suffixes: true }
+
+fn grouped_past_suffixes(report: Str) -> List<Text> { grouped_by(report, with_suffixes) }
+
+test grouped_past_suffixes {
+  ""                             => []
+  "ሐይቅ በሀይቅና ሃይቅንም የሐይቁ ሀይቅነት"   => ["ሐይቅ በ.ሀይቅ-ና ሃይቅ-ንም የ.ሐይቅ-ኡ"]
+  "ንጉሥ ንጉሱን የንጉሶች ንጉሳ"           => ["ንጉሥ ንጉስ-ኡን የ.ንጉስ-ኦች"]
+  "ንጉሡ ንጉሶች"                     => ["ንጉሥ-ኡ ንጉስ-ኦች"]
+  "ሆሳዕና በሆሣዕና ዓለም አለም አለ ደሴ ደሤን" => ["ሆሳዕና በ.ሆሣዕና", "ዓለም አለም"]
+
+  // One spelling, two suffixes, a suffix that hasn't merged, and two letters after a prefix.
+  "ሐይቅ ሐይቁ የሐይቆችን"               => []
+  "ሐረር ሀረርምን"                    => []
+  "ሐረር ሀረርኡ"                     => []
+  "ደሴ የደሤን"                      => []
+
+  // The same words can be read in several ways.
+  "የሐረርን የሀረርን"                  => ["የ.ሐረርን የ.ሀረርን"]
+  "ንጉሡ ንጉሱ"                      => ["ንጉሡ ንጉሱ"]
+  "ንጉሡን ንጉሱም"                    => ["ንጉሡ-ን ንጉሱ-ም"]
+  "የዓለም የአለም"                    => ["የ.ዓለም የ.አለም"]
+}
+
+test "the suffixes that README.md lists are looked past once they're on, and no others are listed" {
+  listed = "ን ና ም ንና ንም ው ውን ውና ውም ዎች ዎችን ዎችና ዎችም ኡ ኡን ኡና ኡም ኦች ኦችን ኦችና ኦችም".words().list()
+  for suffix in listed {
+    report = "ሐረር ሀረር{suffix}".replace("ርኡ", "ሩ").replace("ርኦ", "ሮ")
+    expect grouped_past_suffixes(report) == ["ሐረር ሀረር-{suffix}"] and grouped(report).is_empty()
+  }
+
+  expect with_suffixes.suffixes.size == listed.size
+}
+
+test "a word that has a name in two places is in its group once, with the longer prefix" {
+  listed = Affixes { prefixes: [['ሰ']], suffixes: [['ሰ']], uses_suffixes: true }
+  expect grouped_by("ሰሠሰሰ ሰሰሠ", listed) == ["ሰ.ሠሰሰ ሰሰሠ"]
+}
+
+test "with suffixes on or off, the groups of words with suffixes are exactly the model's" (
+  seed: u64,
+) {
+  for report in [model.report_with_suffixes(seed), model.report(seed)] {
+    chars = report.char_list()
+    for listed in [with_suffixes, model.own_affixes] {
+      off = Affixes { ..listed, uses_suffixes: false }
+      expect groups_in(chars, listed) == model.groups_in(chars, listed)
+      expect groups_in(chars, off) == model.groups_in(chars, off)
+      expect find_groups(chars, Affixes { ..listed, suffixes: [] }) == find_groups(chars, off)
+    }
+  }
 }

@@ -31,8 +31,33 @@ fn is_gap(char: Char) -> Bool {
   not (is_letter(char) or is_invisible(char) or char == '\u{135f}')
 }
 
-// A word that starts at `start`, read as a prefix and a name.
-pub data Use { start: Size, prefix: List<Char>, name: List<Char> }
+// The second, seventh and sixth forms of each row that the tests merge a suffix with.
+const merging_rows: List<List<Char>> =
+  "ሁሆህ ሑሖሕ ኁኆኅ ሱሶስ ሡሦሥ ኡኦእ ዑዖዕ ጹጾጽ ፁፆፅ ሩሮር ቁቆቅ ዩዮይ".words().map(row => row.char_list())
+
+// A word that starts at `start`, read as a prefix, a name and a suffix as the list spells it.
+pub data Use { start: Size, prefix: List<Char>, name: List<Char>, suffix: List<Char> = [] }
+
+fn merges(suffix: [Char]) -> Bool { suffix.first() is some('ኡ' | 'ኦ') }
+
+// Writes a name with its suffix.
+fn joined(name: [Char], suffix: [Char]) -> List<Char>? {
+  if not merges(suffix) { return name + suffix }
+  row = try merging_rows.first_where(forms => forms[2] == name[name.size - 1])
+  name[..name.size - 1] + [if suffix[0] == 'ኡ' { row[0] } else { row[1] }] + suffix[1..]
+}
+
+// The name that's written as `text` when it has this suffix.
+fn name_before(text: [Char], suffix: [Char]) -> List<Char>? {
+  size = text.size - suffix.size + if merges(suffix) { 1 } else { 0 }
+  if size < 3 { return none }
+  var name = copy text[..size]
+  if merges(suffix) {
+    name[size - 1] = (try merging_rows.first_where(forms => forms.has(text[size - 1])))[2]
+  }
+
+  if (try joined(name, suffix)) == text { name } else { none }
+}
 
 pub fn uses_in(chars: [Char], affixes: Affixes) -> List<Use> {
   var found = List<Use>(), run_start: Size = 0
@@ -43,7 +68,13 @@ pub fn uses_in(chars: [Char], affixes: Affixes) -> List<Use> {
     while word.last() is some(char) and is_invisible(char) { _ = word.pop() }
     for cut in 0..word.size - 1 {
       if cut == 0 or affixes.prefixes.any(prefix => prefix == word[..cut]) {
-        found.push(Use { start, prefix: copy word[..cut], name: copy word[cut..] })
+        whole = Use { start, prefix: copy word[..cut], name: copy word[cut..] }
+        found.push(whole)
+        for suffix in affixes.suffixes {
+          if affixes.uses_suffixes and name_before(whole.name, suffix) is some(name) {
+            found.push(Use { ..whole, name, suffix })
+          }
+        }
       }
     }
 
@@ -55,8 +86,14 @@ pub fn uses_in(chars: [Char], affixes: Affixes) -> List<Use> {
 
 // The groups that should be listed, in order.
 pub fn groups_in(chars: [Char], affixes: Affixes) -> List<List<Use>> {
-  all = uses_in(chars, affixes)
-    .group_by(found => found.name.map(char => matching(char)[0]))
+  ways = uses_in(chars, affixes)
+  all = ways
+    .filter(found => not ways.any(other => {
+      other.start == found.start
+        and other.prefix.size > found.prefix.size
+        and sound(other) == sound(found)
+    }))
+    .group_by(found => sound(found))
     .values()
   all.filter(
     group => group.any(found => found.name != group[0].name)
@@ -64,9 +101,17 @@ pub fn groups_in(chars: [Char], affixes: Affixes) -> List<List<Use>> {
   )
 }
 
+fn sound(found: Use) -> List<Char> { found.name.map(char => matching(char)[0]) }
+
 fn hides(other: [Use], group: [Use]) -> Bool {
-  group.all(found => other.any(rival => rival.start == found.start))
-    and (other.size > group.size or other[0].name.size < group[0].name.size)
+  if not group.all(found => other.any(rival => rival.start == found.start)) { return false }
+  if other.size > group.size { return true }
+  if other[0].prefix != group[0].prefix { return other[0].prefix.size > group[0].prefix.size }
+  half_letters(other[0].suffix) < half_letters(group[0].suffix)
+}
+
+fn half_letters(suffix: [Char]) -> Int {
+  2 * suffix.size - if merges(suffix) { 1 } else { 0 }
 }
 
 // The report once these uses have been given the spelling.
@@ -124,15 +169,40 @@ const gaps: List<Text> = [
   "\u{200d} \u{135f}",
 ]
 
-// A report of up to ten words. It has few names and prefixes, so that words often match.
-pub fn report(seed: u64) -> Text {
+// Some of these end in a row that sounds like another, end like a suffix, or repeat themselves.
+const names_for_suffixes: List<Text> =
+  "ንጉሥ ሐይቅ ዮሐንስ ዮሐን ሆሳዕና ዓለም ዓለ ስለሺ ገጽ ስስስ ስስስስ ብጹዕ".words().map(name => copy name)
+
+// Most are usual suffixes. A few are unlisted, or are in `own_affixes`.
+const backs: List<List<Char>> =
+  "ን ኡ ኡን ንም ም ኦች ኦችና ና ነት ዎችን ስ ስ ሱ ኡስ".words().map(back => back.char_list())
+
+// The officer's own suffixes may sound like each other or like a prefix, or end with each other.
+pub const own_affixes = Affixes {
+  prefixes: "የ ስለ ሥለ ስ".words().map(word => word.char_list()),
+  suffixes: "ስ ሥ ንስ ኡ ሱ ኡስ ኦች ን".words().map(word => word.char_list()),
+  uses_suffixes: true,
+}
+
+pub fn report(seed: u64) -> Text { report_of(seed, names, []) }
+
+pub fn report_with_suffixes(seed: u64) -> Text { report_of(seed, names_for_suffixes, backs) }
+
+// A report of up to ten words. It has few names, prefixes and suffixes, so that words often match.
+fn report_of(seed: u64, stems: [Text], suffixes: [List<Char>]) -> Text {
   var rng = random.new(seed), text = ""
-  (first_name, first_front) = (rng.below(names.size), rng.below(fronts.size))
+  (first_name, first_front) = (rng.below(stems.size), rng.below(fronts.size))
+  first_back = if suffixes.is_empty() { 0 } else { rng.below(suffixes.size) }
   for index in 0..2 + rng.below(9) {
     if index > 0 { text.add(gaps[rng.below(gaps.size)]) }
     front = if rng.below(2) == 0 { "" } else { fronts[(first_front + rng.below(3)) % fronts.size] }
-    word = front + names[(first_name + rng.below(2)) % names.size]
-    for char in word.chars {
+    var word = (front + stems[(first_name + rng.below(2)) % stems.size]).char_list()
+    if not suffixes.is_empty() and rng.below(3) > 0 {
+      back = suffixes[(first_back + rng.below(3)) % suffixes.size]
+      word = joined(word, back) else (word + back)
+    }
+
+    for char in word {
       text.push_char(matching(char)[rng.below(matching(char).size)])
     }
   }
