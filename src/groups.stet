@@ -2,7 +2,7 @@
 //
 // A word that begins like a prefix can be read in two ways. ከሚሴ is a town, and could also be "from
 // ሚሴ". So can one that ends like a suffix. Every reading of every word is filed under the sound of
-// its name, and a group is dropped if another has all of its words.
+// its name, and a group is dropped if another has all of its words and shows how they differ.
 part proofs/groups
 
 import ./affixes { Affixes }
@@ -138,6 +138,24 @@ pub spec fn is_in_prefix(chars: [Char], affixes: Affixes, found: Occurrence, at:
     found.start <= at < found.start + prefix.size <= found.end - 2
       and prefix == chars[found.start..found.start + prefix.size]
   }
+}
+
+// Where the word's longest listed prefix ends, or else where the word starts.
+pub fn prefix_end(chars: [Char], affixes: Affixes, found: Occurrence) -> Size {
+  claim found.start <= result <= found.end
+  claim every at in found.start..found.end {
+    is_in_prefix(chars, affixes, found, at) == (at < result)
+  }
+
+  word = chars[found.start..found.end]
+  var longest: Size = 0
+  for prefix in affixes.prefixes {
+    if prefix.size + min_name_size <= word.size and word.starts_with(prefix) {
+      longest = max(longest, prefix.size)
+    }
+  }
+
+  found.start + longest
 }
 
 // A group has the words that start at both of these positions.
@@ -327,7 +345,7 @@ fn count_spellings(chars: [Char], occurrences: [Occurrence]) -> List<Spelling> {
   counts.map((letters, count) => Spelling { letters, count }).sorted_by(spelling => -spelling.count)
 }
 
-// Whether another reading gathers all of these words, and outranks them.
+// Whether another reading gathers all of these words, outranks them, and loses no difference.
 fn is_covered(
   chars: [Char],
   affixes: Affixes,
@@ -341,8 +359,42 @@ fn is_covered(
   first = occurrences[0]
   readings(chars, affixes, first.word()).any(other => {
     rivals = by_sound.get(name_sound(chars, other)) else panic("every reading has been filed")
-    rank(rivals) > rank(occurrences) and occurrences.all(found => has_word(rivals, found.start))
+    if rank(rivals) <= rank(occurrences) { return false }
+    reread = occurrences.filter_map(found => find_word(rivals, found.start))
+    reread.size == occurrences.size
+      and keeps_differences(
+        past_prefixes(chars, affixes, occurrences),
+        past_prefixes(chars, affixes, reread),
+      )
   })
+}
+
+// The names, without any letters that are in a listed prefix of every one of these words.
+fn past_prefixes(chars: [Char], affixes: Affixes, occurrences: [Occurrence]) -> List<Letters> {
+  skipped = occurrences
+      .map(
+        found => prefix_end(chars, affixes, found).clamp(found.name_start, found.name_end)
+          - found.name_start
+      )
+      .min()
+    else 0
+  occurrences.map(found => name_of(chars, Occurrence {
+    ..found,
+    name_start: found.name_start + skipped,
+  }))
+}
+
+// Whether any two words that differ in `names` also differ in `reread`. They may not if two listed
+// suffixes sound the same: ዮሐንስ and ዮሐንሥ would both be ዮሐን.
+fn keeps_differences(names: [Letters], reread: [Letters]) -> Bool {
+  require names.size == reread.size
+
+  var first_at = Map<Letters, Size>()
+  for at, name in names {
+    if names[first_at.get_or_insert(reread[at], at)] != name { return false }
+  }
+
+  true
 }
 
 // Of two groups with the same words, the one that takes the longer prefix from the first word ranks
@@ -352,6 +404,7 @@ fn rank(occurrences: [Occurrence]) -> (Size, Size, Size, Bool) {
   (occurrences.size, first.name_start, first.name_end, not first.is_merged)
 }
 
-fn has_word(occurrences: [Occurrence], start: Size) -> Bool {
-  occurrences.get(occurrences.partition_point(found => found.start < start))?.start == some(start)
+fn find_word(occurrences: [Occurrence], start: Size) -> Occurrence? {
+  found = try occurrences.get(occurrences.partition_point(earlier => earlier.start < start))
+  if found.start == start { found } else { none }
 }

@@ -213,3 +213,41 @@ test "with suffixes on or off, the groups of words with suffixes are exactly the
     }
   }
 }
+
+fn grouped_by_own(report: Str) -> List<Text> { grouped_by(report, model.own_affixes) }
+
+// ስ and ሥ are both listed as suffixes, so the name ዮሐን has every word of ዮሐንስ.
+test grouped_by_own {
+  "ዮሐንስ ዮሐንሥ ዮሐን"       => ["ዮሐንስ ዮሐንሥ"]
+  "የዮሐንስ የዮሐንሥ ዮሐን"     => ["የ.ዮሐንስ የ.ዮሐንሥ"]
+  "ዮሐንስ ዮሐንሥ ዮሀን"       => ["ዮሐንስ ዮሐንሥ", "ዮሐን-ስ ዮሐን-ሥ ዮሀን"]
+  "ዮሐንስ ዮሀንሥ ዮሐን"       => ["ዮሐን-ስ ዮሀን-ሥ ዮሐን"]
+  "ስለዮሐንስ ሥለዮሐንሥ ስለዮሐን" => ["ስለ.ዮሐንስ ሥለ.ዮሐንሥ"]
+  "ስለሐረር ሥለሐረርን"        => []
+}
+
+// This knows nothing of which group hides which.
+test "two words that spell a name differently are always shown with different spellings" (
+  seed: u64,
+) {
+  chars = model.report_with_suffixes(seed).char_list()
+  for listed in [with_suffixes, model.own_affixes] {
+    (groups, ways) = (groups_in(chars, listed), model.counted_uses(chars, listed))
+    for one in ways {
+      for other in ways.filter(way => model.sound(way) == model.sound(one)) {
+        skipped = min(prefixed_letters(ways, one), prefixed_letters(ways, other))
+        if one.name[skipped..] == other.name[skipped..] { continue }
+        expect groups.any(group => {
+          shown = group.filter(found => found.start == one.start or found.start == other.start)
+          shown.size == 2 and shown[0].name != shown[1].name
+        })
+      }
+    }
+  }
+}
+
+// How many letters of the name can also be read as a prefix.
+fn prefixed_letters(ways: [model.Use], found: model.Use) -> Int {
+  sizes = ways.filter(way => way.start == found.start).map(way => way.prefix.size)
+  min((sizes.max() else panic("it's one of the ways")) - found.prefix.size, found.name.size)
+}

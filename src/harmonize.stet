@@ -1,7 +1,7 @@
 // Gives the occurrences of a name one spelling.
 import ./affixes { Affixes }
 import ./document { Document }
-import ./groups { Letters, Occurrence, is_in_prefix, is_reading, min_name_size }
+import ./groups { Letters, Occurrence, is_in_prefix, is_reading, prefix_end }
 import ./sounds { sound_of }
 
 // The occurrences are checked against the report as it is now, so a stale list can't damage it.
@@ -80,22 +80,4 @@ pub fn respelled(chars: [Char], affixes: Affixes, found: Occurrence, spelling: [
 
   kept_end = max(found.name_start, prefix_end(chars, affixes, found))
   chars[found.name_start..kept_end] + spelling[kept_end - found.name_start..]
-}
-
-// Where the word's longest listed prefix ends, or else where the word starts.
-fn prefix_end(chars: [Char], affixes: Affixes, found: Occurrence) -> Size {
-  claim found.start <= result <= found.end
-  claim every at in found.start..found.end {
-    is_in_prefix(chars, affixes, found, at) == (at < result)
-  }
-
-  word = chars[found.start..found.end]
-  var longest: Size = 0
-  for prefix in affixes.prefixes {
-    if prefix.size + min_name_size <= word.size and word.starts_with(prefix) {
-      longest = max(longest, prefix.size)
-    }
-  }
-
-  found.start + longest
 }

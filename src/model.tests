@@ -70,7 +70,7 @@ pub fn uses_in(chars: [Char], affixes: Affixes) -> List<Use> {
       if cut == 0 or affixes.prefixes.any(prefix => prefix == word[..cut]) {
         whole = Use { start, prefix: copy word[..cut], name: copy word[cut..] }
         found.push(whole)
-        for suffix in affixes.suffixes {
+        for suffix in affixes.suffixes.sorted_by(listed => half_letters(listed)) {
           if affixes.uses_suffixes and name_before(whole.name, suffix) is some(name) {
             found.push(Use { ..whole, name, suffix })
           }
@@ -84,30 +84,54 @@ pub fn uses_in(chars: [Char], affixes: Affixes) -> List<Use> {
   found
 }
 
+// A word that has a name in two places counts once, with the longer prefix.
+pub fn counted_uses(chars: [Char], affixes: Affixes) -> List<Use> {
+  ways = uses_in(chars, affixes)
+  ways.filter(found => not ways.any(other => {
+    other.start == found.start
+      and other.prefix.size > found.prefix.size
+      and sound(other) == sound(found)
+  }))
+}
+
 // The groups that should be listed, in order.
 pub fn groups_in(chars: [Char], affixes: Affixes) -> List<List<Use>> {
-  ways = uses_in(chars, affixes)
-  all = ways
-    .filter(found => not ways.any(other => {
-      other.start == found.start
-        and other.prefix.size > found.prefix.size
-        and sound(other) == sound(found)
-    }))
-    .group_by(found => sound(found))
-    .values()
+  all = counted_uses(chars, affixes).group_by(found => sound(found)).values()
   all.filter(
     group => group.any(found => found.name != group[0].name)
-      and not all.any(other => hides(other, group))
+      and not all.any(
+        other => outranks(other, group) and not loses_difference(affixes, other, group)
+      )
   )
 }
 
-fn sound(found: Use) -> List<Char> { found.name.map(char => matching(char)[0]) }
+pub fn sound(found: Use) -> List<Char> { found.name.map(char => matching(char)[0]) }
 
-fn hides(other: [Use], group: [Use]) -> Bool {
+fn outranks(other: [Use], group: [Use]) -> Bool {
   if not group.all(found => other.any(rival => rival.start == found.start)) { return false }
   if other.size > group.size { return true }
   if other[0].prefix != group[0].prefix { return other[0].prefix.size > group[0].prefix.size }
   half_letters(other[0].suffix) < half_letters(group[0].suffix)
+}
+
+// Whether `other` spells two words alike that `group` doesn't. That's no matter with suffixes off.
+fn loses_difference(affixes: Affixes, other: [Use], group: [Use]) -> Bool {
+  reread = other.filter(rival => group.any(found => found.start == rival.start))
+  (here, there) = (past_prefixes(affixes, group), past_prefixes(affixes, reread))
+  affixes.uses_suffixes and any one in 0..group.size {
+    any two in 0..one { here[one] != here[two] and there[one] == there[two] }
+  }
+}
+
+fn past_prefixes(affixes: Affixes, group: [Use]) -> List<List<Char>> {
+  var skipped = group[0].name.size
+  for found in group {
+    word = found.prefix + (joined(found.name, found.suffix) else panic("it was read from a word"))
+    ways = uses_in(word, affixes)
+    skipped = min(skipped, ways[ways.size - 1].prefix.size - found.prefix.size)
+  }
+
+  group.map(found => copy found.name[skipped..])
 }
 
 fn half_letters(suffix: [Char]) -> Int {
