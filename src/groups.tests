@@ -203,7 +203,7 @@ test "a word that has a name in two places is in its group once, with the longer
 test "with suffixes on or off, the groups of words with suffixes are exactly the model's" (
   seed: u64,
 ) {
-  for report in [model.report_with_suffixes(seed), model.report(seed)] {
+  for report in [model.report_with_suffixes(seed), model.tangled_report(seed), model.report(seed)] {
     chars = report.char_list()
     for listed in [with_suffixes, model.own_affixes] {
       off = Affixes { ..listed, uses_suffixes: false }
@@ -230,7 +230,7 @@ test grouped_by_own {
 test "two words that spell a name differently are always shown with different spellings" (
   seed: u64,
 ) {
-  chars = model.report_with_suffixes(seed).char_list()
+  chars = "{model.tangled_report(seed)}{model.report_with_suffixes(seed)}".char_list()
   for listed in [with_suffixes, model.own_affixes] {
     (groups, ways) = (groups_in(chars, listed), model.counted_uses(chars, listed))
     for one in ways {

@@ -212,6 +212,21 @@ pub fn report(seed: u64) -> Text { report_of(seed, names, []) }
 
 pub fn report_with_suffixes(seed: u64) -> Text { report_of(seed, names_for_suffixes, backs) }
 
+// Words that `own_affixes` can split in many ways, so that their groups often overlap.
+pub fn tangled_report(seed: u64) -> Text {
+  var rng = random.new(seed), text = ""
+  for _ in 0..3 + rng.below(6) {
+    for choices in ["|||ስ|ስለ|ሥለ", "ስስስ|ስስስ|ስሥስ|ስስን", "||ስ|ሥ|ሱ|ሡ|ንስ"] {
+      parts = choices.split('|').list()
+      text.add(parts[rng.below(parts.size)])
+    }
+
+    text.add(" ")
+  }
+
+  text
+}
+
 // A report of up to ten words. It has few names, prefixes and suffixes, so that words often match.
 fn report_of(seed: u64, stems: [Text], suffixes: [List<Char>]) -> Text {
   var rng = random.new(seed), text = ""
