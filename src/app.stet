@@ -4,12 +4,13 @@ import ./chart
 import ./document { Document }
 import ./encoding { byte_order_mark, text_of }
 import ./groups { Group, Letters, Occurrence, find_groups, is_in_prefix, is_reading }
-import ./harmonize { harmonize, respelled }
+import ./harmonize { harmonize, is_held_by_prefix, is_held_by_suffix, is_respelled, respelled }
 import ./keyboard { Pending }
 import ./letters { Letter }
 import ./page { Motion, Page }
 import ./review { Review }
 import ./sounds
+import ./suffixes { is_in_suffix }
 
 pub data App {
   document: Document,
@@ -266,7 +267,7 @@ pub fn App.pick_spelling(edit self) {
 }
 
 // A character changes only into one that sounds the same. It's in the name of a word of the group
-// that isn't left out, and in no listed prefix of that word.
+// that isn't left out, and in no listed prefix or suffix of that word.
 spec fn changes_only_the_name(
   before: [Char],
   after: [Char],
@@ -279,10 +280,11 @@ spec fn changes_only_the_name(
     after[at] == before[at]
       or sounds.sound_of(after[at]) == sounds.sound_of(before[at])
         and any found in group.occurrences {
-          found.name_start <= at < found.end
+          found.name_start <= at < found.name_end
             and is_reading(before, affixes, found, spelling.map(char => sounds.sound_of(char)))
             and not review.is_left_out(found)
             and not is_in_prefix(before, affixes, found, at)
+            and not is_in_suffix(before, affixes, found.word(), at)
         }
   }
 }
@@ -296,9 +298,8 @@ spec fn respells_each_use(
   spelling: [Char],
 ) -> Bool {
   every found in group.occurrences {
-    review.is_left_out(found) or every at in found.name_start..found.end {
-      is_in_prefix(before, affixes, found, at)
-        or after.get(at) == spelling.get(at - found.name_start)
+    review.is_left_out(found) or every at in found.name_start..found.name_end {
+      after.get(at) is some(now) and is_respelled(before, affixes, found, spelling, at, now)
     }
   }
 }
@@ -309,17 +310,23 @@ fn describe_pick(
   included: [Occurrence],
   spelling: [Char],
 ) -> Notice {
-  var changed = 0, held_back = 0
-  for found in included {
-    name = respelled(chars, affixes, found, spelling)
-    if name != chars[found.name_start..found.end] { changed += 1 }
-    if name != spelling { held_back += 1 }
-  }
+  changed = included.count(
+    found => respelled(chars, affixes, found, spelling) != chars[found.name_start..found.name_end]
+  )
+  by_prefix = included.count(found => is_held_by_prefix(chars, affixes, found, spelling))
+  by_suffix = included.count(found => is_held_by_suffix(chars, affixes, found, spelling))
 
   var text = "{text_of(spelling)}: {changed.with_noun("word", "words")} respelled."
   if changed > 0 { text.add(" Ctrl-Z undoes it.") }
-  if held_back == 0 { return :info(text) }
-  :warning("{text} {held_back.with_noun("word keeps", "words keep")} a listed prefix.")
+  if by_prefix > 0 {
+    text.add(" {by_prefix.with_noun("word keeps", "words keep")} a listed prefix.")
+  }
+
+  if by_suffix > 0 {
+    text.add(" {by_suffix.with_noun("word keeps", "words keep")} a listed suffix.")
+  }
+
+  if by_prefix + by_suffix == 0 { :info(text) } else { :warning(text) }
 }
 
 pub fn App.go_to_occurrence(edit self) {

@@ -142,12 +142,16 @@ fn half_letters(suffix: [Char]) -> Int {
 pub fn after_pick(chars: [Char], affixes: Affixes, picked: [Use], spelling: [Char]) -> List<Char> {
   var after = copy chars
   for found in picked {
-    for at, char in spelling { after[found.start + found.prefix.size + at] = char }
+    written = joined(spelling, found.suffix) else panic("the name took this suffix before")
+    for at, char in written { after[found.start + found.prefix.size + at] = char }
   }
 
-  // Whatever can be read as a prefix is put back.
+  // Whatever can be read as a prefix or a suffix is put back.
   for found in uses_in(chars, affixes) {
     for at, char in found.prefix { after[found.start + at] = char }
+    name_end = found.start + found.prefix.size + found.name.size
+    whole_letters = if merges(found.suffix) { found.suffix[1..] } else { found.suffix[..] }
+    for at, char in whole_letters { after[name_end + at] = char }
   }
 
   after

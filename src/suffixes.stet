@@ -80,3 +80,20 @@ pub fn endings(chars: [Char], affixes: Affixes, word: Word) -> List<Ending> {
   found.sort_by(ending => (-ending.name_end, ending.is_merged))
   found
 }
+
+// The word ends in a listed suffix that has the whole letter at `at`.
+pub spec fn is_in_suffix(chars: [Char], affixes: Affixes, word: Word, at: Int) -> Bool {
+  any ending: Ending {
+    has_suffix(chars, affixes, word, ending) and ending.name_end <= at < word.end
+  }
+}
+
+// Where the whole letters of the word's longest listed suffix start, or else where the word ends.
+pub fn suffix_start(chars: [Char], affixes: Affixes, word: Word) -> Size {
+  claim every at in word.start..word.end {
+    is_in_suffix(chars, affixes, word, at) == (at >= result)
+  }
+
+  endings(chars, affixes, word).map(ending => ending.name_end).min()
+    else panic("any word can be read with no suffix")
+}
