@@ -230,6 +230,21 @@ pub fn App.paste(edit self, text: Str) {
 
 pub fn App.open_review(edit self) { @screen = :review(Review.new(@document.chars, @affixes)) }
 
+// Turns suffixes on or off, from the list of names.
+pub fn App.switch_suffixes(edit self) {
+  claim identical(@document, old @document)
+  claim if old @screen is :review(_) {
+    @affixes == Affixes { ..old @affixes, uses_suffixes: not old @affixes.uses_suffixes }
+      and @screen is :review(now)
+      and now.groups.value == find_groups(@document.chars, @affixes)
+  }
+
+  :review(review) = edit @screen else return
+  @affixes.uses_suffixes = not @affixes.uses_suffixes
+  review.refresh(@document.chars, @affixes)
+  review.select(0)
+}
+
 // Gives the selected name the selected spelling, and goes on to the next name.
 pub fn App.pick_spelling(edit self) {
   spec before = old @document.chars

@@ -25,9 +25,13 @@ pub fn pasted(text: Str) -> Text { "\x1b[200~{text}\x1b[201~" }
 
 pub data Driver { app: App, session: ui.Session, frame: Frame }
 
-pub fn Driver.new(report: Str, size: (Int, Int) = (80, 24)) -> Driver {
+pub fn Driver.new(
+  report: Str,
+  size: (Int, Int) = (80, 24),
+  affixes: Affixes = Affixes {},
+) -> Driver {
   var driver = Driver {
-    app: App.new(report.char_list(), Affixes {}),
+    app: App.new(report.char_list(), affixes),
     session: ui.Session.new(size),
     frame: Frame.new(size),
   }

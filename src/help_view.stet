@@ -17,6 +17,7 @@ const other_typing = """
 
 const commands = """
   Ctrl-G  list the names that are spelled in more than one way
+          s there turns suffixes on or off: on, ሐይቁ and ሀይቅን are one name
   Ctrl-E  change the vowel or the consonant of the letter before the cursor
   Ctrl-T  switch between typing Amharic and Latin
   Ctrl-Z  undo    Ctrl-Y  redo    Ctrl-S  save    Ctrl-Q  quit

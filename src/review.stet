@@ -59,7 +59,11 @@ pub fn Review.select_after(edit self, picked: Group) {
   @select(next else max(@groups.value.size - 1, 0))
 }
 
-fn first_use(group: Group) -> Size { group.occurrences[0].name_start }
+// Two names can start at the same letter, and then the one with the shorter suffix is listed first.
+fn first_use(group: Group) -> (Size, Int, Bool) {
+  first = group.occurrences[0]
+  (first.name_start, first.end - first.name_end, first.is_merged)
+}
 
 pub fn Review.step_spelling(edit self, distance: Int) {
   if @group() is some(group) {
@@ -92,5 +96,5 @@ pub fn Review.new_name(
 ) -> Letters? {
   if @is_left_out(found) { return none }
   name = respelled(chars, affixes, found, spelling)
-  if name == chars[found.name_start..found.end] { none } else { name }
+  if name == chars[found.name_start..found.name_end] { none } else { name }
 }

@@ -34,14 +34,20 @@ pub fn show(edit app: App) {
     if ui.is_pressed(:char('g'), help: "go to") { app.go_to_occurrence() }
   }
 
-  ui.label(
-    "Prefixes: {app.affixes.prefixes.map(prefix => text_of(prefix)).join(" ")}",
-    style: muted,
-  )
+  show_affixes(app.affixes)
+  if ui.is_pressed(:char('s'), help: "suffixes") { app.switch_suffixes() }
   if ui.is_pressed(:escape, help: "back") or ui.is_pressed(:char('g'), mods: :ctrl) {
     app.screen = :report
   }
 }
+
+fn show_affixes(affixes: Affixes) {
+  ui.label("Prefixes: {spaced(affixes.prefixes)}", style: muted)
+  listed = if affixes.suffixes.is_empty() { "none listed" } else { spaced(affixes.suffixes) }
+  ui.label("Suffixes (s): {if affixes.uses_suffixes { listed } else { "off" }}", style: muted)
+}
+
+fn spaced(entries: [Letters]) -> Text { entries.map(entry => text_of(entry)).join(" ") }
 
 fn show_group(edit review: Review, group: Group, chars: [Char], affixes: Affixes) {
   spelling = group.spellings[review.spelling].letters
@@ -83,17 +89,19 @@ fn occurrence_runs(
 ) -> List<Run> {
   before = one_line(chars[..found.start].last_items(context_before))
   prefix = text_of(chars[found.start..found.name_start])
+  suffix = text_of(chars[found.name_end..found.end])
   new_name = review.new_name(chars, affixes, found, spelling)
   [
     Run { text: if review.is_left_out(found) { "[ ] " } else { "[x] " } },
     Run { text: unicode.pad_start(before, context_before), style: muted },
     Run { text: prefix, style: Style { color: :cyan } },
     Run {
-      text: text_of(chars[found.name_start..found.end]),
+      text: text_of(chars[found.name_start..found.name_end]),
       style: Style { color: if new_name is none { :usual } else { :yellow }, bold: true },
     },
+    Run { text: suffix, style: Style { color: :cyan } },
     Run {
-      text: if new_name is some(name) { " → {prefix}{text_of(name)}" } else { "" },
+      text: if new_name is some(name) { " → {prefix}{text_of(name)}{suffix}" } else { "" },
       style: Style { color: :green, bold: true },
     },
     Run { text: one_line(chars[found.end..].first_items(context_after)), style: muted },

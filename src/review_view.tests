@@ -154,8 +154,13 @@ fn Driver.review(self) -> Review {
 test "whatever was left out and picked, Enter changes nothing on coming back to that name" (
   seed: u64,
 ) {
-  var opened = Driver.new(model.report(seed) + " ሐዋሳ ሀዋሳ ሀዋሳ", (40, 16)), rng = random.new(~seed)
-  opened.press(names)
+  pick_each_name_twice(model.report(seed), names, seed)
+  pick_each_name_twice(model.report_with_suffixes(seed), names + "s", seed)
+}
+
+fn pick_each_name_twice(text: Str, opening_keys: Str, seed: u64) {
+  var opened = Driver.new(text + " ሐዋሳ ሀዋሳ ሀዋሳ", (40, 16)), rng = random.new(~seed)
+  opened.press(opening_keys)
   for index, group in opened.review().groups.value {
     var driver = copy opened
     driver.press(down.repeat(index) + "\t")
@@ -170,4 +175,66 @@ test "whatever was left out and picked, Enter changes nothing on coming back to 
     driver.press((if distance < 0 { up } else { down }).repeat(distance.abs()) + "\r")
     expect driver.report() == picked
   }
+}
+
+test "s turns suffixes on, and an undo leaves them on" {
+  text = "ሐይቅ በሀይቅና ሃይቅንም የሐይቁ ሀይቅነት"
+  var driver = Driver.new(text)
+  driver.press(names)
+  expect driver.review().groups.value.is_empty() and driver.shows("Suffixes (s): off")
+  driver.press("s")
+  expect driver.review().groups.value.size == 1 and driver.shows("ሐይቅ ×2   ሀይቅ ×1   ሃይቅ ×1")
+  expect driver.shows("Suffixes (s): ን ና ም") and driver.shows("ኦችና ኦችም") and driver.shows("quit")
+  (keys, picked) =
+    each((right + "\r", "|ሀይቅ በሀይቅና ሀይቅንም የሀይቁ ሀይቅነት"), ("\r", "|ሐይቅ በሐይቅና ሐይቅንም የሐይቁ ሀይቅነት"))
+  driver.press(keys)
+  expect driver.report() == picked and not driver.shows("a listed")
+  driver.press(ctrl('z'))
+  expect driver.report() == "|{text}" and driver.shows("ሐይቅ / ሀይቅ / ሃይቅ")
+}
+
+test "a merged suffix keeps its vowel, and the preview shows the whole word" {
+  var driver = Driver.new("ንጉሥ ንጉሱን የንጉሶች ንጉሳ")
+  driver.press(names + "s")
+  expect driver.review().groups.value.size == 1 and driver.shows("ንጉስ ×2   ንጉሥ ×1")
+  driver.press(right)
+  expect driver.shows("ንጉሱን → ንጉሡን") and driver.shows("የንጉሶች → የንጉሦች")
+  driver.press("\r")
+  expect driver.report() == "|ንጉሥ ንጉሡን የንጉሦች ንጉሳ"
+}
+
+test "a name that never stands alone is shown in the sixth form" {
+  var driver = Driver.new("ንጉሡ ንጉሶች")
+  driver.press(names + "s")
+  expect driver.shows("ንጉሥ ×1   ንጉስ ×1")
+  driver.press("\r")
+  expect driver.report() == "|ንጉሡ ንጉሦች" and driver.shows("1 word respelled")
+}
+
+test "names that only end like a suffix are shown whole, with suffixes on or off" {
+  var driver = Driver.new("ሆሳዕና በሆሣዕና ዓለም አለም አለ ደሴ ደሤን")
+  driver.press(names + each("", "s"))
+  expect driver.review().groups.value.size == 2
+  expect driver.shows("ሆሳዕና / ሆሣዕና") and driver.shows("ዓለም / አለም")
+  driver.press("\r\r")
+  expect driver.report() == "|ሆሳዕና በሆሳዕና ዓለም ዓለም አለ ደሴ ደሤን"
+}
+
+test "a word stays left out when suffixes are switched, even if no name is listed in between" {
+  expect report_after("ሐረር ሀረር ሐረር ኀረርን", names + "\t" + down + " s\r") == "|ሐረር ሀረር ሐረር ሐረርን"
+  expect report_after("ሐረር ሀረርም ኀረርን", names + "s\t" + down + " ss\r") == "|ሐረር ሀረርም ሐረርን"
+}
+
+test "Enter goes on to the next name, though it starts at the same letter as this one" {
+  var driver = Driver.new("ሐረሩን ሀረሩው ኀረር ፀሐይ ጸሐይ")
+  driver.press(names + "s\r\r")
+  expect driver.report() == "|ሐረሩን ሐረሩው ሐረር ፀሐይ ጸሐይ"
+}
+
+test "the notice tells of both a prefix and a suffix that were kept" {
+  var driver = Driver.new("ስለዮሐንስ ሥለዮሀንሥ", affixes: Affixes { suffixes: [['ስ']] })
+  driver.press(names + "s" + right)
+  expect driver.shows("ስለዮሐንስ → ስለዮሀንስ")
+  driver.press("\r")
+  expect driver.shows("1 word keeps a listed prefix.") and driver.shows("a listed suffix.")
 }

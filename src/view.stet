@@ -67,7 +67,8 @@ table kind_of(event: Event) -> KeyKind {
 fn notice_line(app: App) {
   match app.notice {
     some(:info(text)) => ui.label(text, style: Style { color: :green })
-    some(:warning(text)) => ui.label(text, style: Style { color: :red, bold: true })
+    // A warning wraps, since one about both a prefix and a suffix is longer than a line.
+    some(:warning(text)) => ui.text(text, style: Style { color: :red, bold: true })
     none => ui.label("")
   }
 }

@@ -55,7 +55,7 @@ test "F1 shows all of the help, and typing there doesn't change the report" {
   var driver = Driver.new("ሐረር")
   driver.press(f1 + "sa")
   expect driver.shows("s` ሥ") and driver.shows("kWa ኳ") and driver.shows("Ctrl-Q  quit")
-  expect driver.shows("hWa is ኋ")
+  expect driver.shows("hWa is ኋ") and driver.shows("s there turns suffixes on or off")
   driver.press("\x1b")
   expect driver.report() == "|ሐረር" and driver.app.screen is :report
 }
@@ -76,6 +76,7 @@ data Checker {
   future: List<List<Char>> = [],
   is_mid_word: Bool = false,  // whether more typing joins the last step
   left_out: Set<Size> = Set(),
+  affixes: Affixes = Affixes {},
 }
 
 fn Checker.press(edit self, key: Str) {
@@ -99,6 +100,7 @@ fn Checker.press(edit self, key: Str) {
     }
   }
 
+  expect @driver.app.affixes == @affixes
   @check_list(was)
 }
 
@@ -111,12 +113,17 @@ fn travel(now: [Char], edit from: List<List<Char>>, edit to: List<List<Char>>) -
 fn Checker.check_review_key(edit self, review: Review, was: [Char], key: Str) {
   var expected = copy was
   if key == "\r" and review.group() is some(group) {
-    uses_of_name = model.groups_in(was, Affixes {})[review.selected]
+    uses_of_name = model.groups_in(was, @affixes)[review.selected]
     picked = uses_of_name.filter(found => not @left_out.has(found.start))
-    expected = model.after_pick(was, Affixes {}, picked, group.spellings[review.spelling].letters)
+    expected = model.after_pick(was, @affixes, picked, group.spellings[review.spelling].letters)
   }
 
   expect text_of(@driver.app.document.chars) == text_of(expected)
+
+  if key == "s" {
+    @affixes.uses_suffixes = not @affixes.uses_suffixes
+    expect @driver.app.screen is :review(rebuilt) and rebuilt.selected == 0
+  }
 
   // Space works only while the words have the focus, which the model doesn't follow.
   if key == " " and review.group() is some(group) and @driver.app.screen is :review(after) {
@@ -140,7 +147,7 @@ fn Checker.check_list(edit self, was: [Char]) {
   listed = review.groups.value.map(
     group => group.occurrences.map(found => (Int(found.name_start), review.is_left_out(found)))
   )
-  expect listed == model.groups_in(now, Affixes {})
+  expect listed == model.groups_in(now, @affixes)
     .map(group => group.map(found => (found.start + found.prefix.size, @left_out.has(found.start))))
 }
 
@@ -257,6 +264,24 @@ test "in a busy session on any report, each pick, undo and redo is the model's" 
   var rng = random.new(~seed)
   for _ in 0..50 {
     keys = if checker.driver.app.screen is :review(_) { review_keys } else { editing_keys }
+    checker.press(keys[rng.below(keys.size)])
+  }
+}
+
+test "in a busy session that switches suffixes, each pick, undo and redo is the model's" (
+  seed: u64,
+) {
+  (report, affixes) = if seed % 2 == 0 {
+    (model.report_with_suffixes(seed), Affixes {})
+  } else {
+    (model.tangled_report(seed), model.own_affixes)
+  }
+
+  var checker = Checker { driver: Driver.new(report, (40, 12), affixes), affixes }
+  var rng = random.new(~seed)
+  list_keys = review_keys + ["s", "s"]
+  for _ in 0..50 {
+    keys = if checker.driver.app.screen is :review(_) { list_keys } else { editing_keys }
     checker.press(keys[rng.below(keys.size)])
   }
 }
