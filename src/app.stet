@@ -8,7 +8,7 @@ import ./harmonize { harmonize, is_held_by_prefix, is_held_by_suffix, is_respell
 import ./keyboard { Pending }
 import ./letters { Letter }
 import ./page { Motion, Page }
-import ./review { Review }
+import ./review { Review, no_names_message }
 import ./sounds
 import ./suffixes { is_in_suffix }
 
@@ -74,7 +74,7 @@ pub fn App.ask_to(edit self, request: Request) {
 
 pub fn App.mark_saved(edit self) {
   @saved = Frozen.of(@document.chars)
-  @notice = :info("Saved. {@names_left() else "Every name is spelled in one way."}")
+  @notice = :info("Saved. {@names_left() else no_names_message(@document.chars, @affixes)}")
 }
 
 // What a key is about to do, as far as the keys before it are concerned.

@@ -148,6 +148,22 @@ test "a list of prefixes that's missing or has punctuation is refused" with scen
   })
 }
 
+test "a save tells of names that differ before a suffix, and counts them once suffixes are on"
+    with scenarios {
+  on_machine(() => {
+    app = start_on("ሐረር ሀረርን ፀሐይ ጸሀይም")
+    press(app, ctrl('s'), "Saved. Some names differ before a suffix. Press s in the list of names.")
+    press(app, ctrl('g') + "s", "ሐረር / ሀረር")
+    press(app, "\x1b" + ctrl('s'), "Saved. 2 names are spelled in more than one way.")
+    press(
+      app,
+      ctrl('g') + "\r\r" + each("", "s") + ctrl('s'),
+      "Saved. Every name is spelled in one way.",
+    )
+    expect read_file("report.txt") == "ሐረር ሐረርን ፀሐይ ፀሐይም"
+  })
+}
+
 test "unsaved work is kept when the program is stopped, and no earlier copy is replaced"
     with scenarios {
   on_machine(() => {

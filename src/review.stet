@@ -5,6 +5,7 @@ import ./harmonize { respelled }
 
 pub type Review {
   pub readonly groups: Frozen<List<Group>>,
+  pub readonly empty_message: Text?,  // shown in place of the list if there are no groups
   pub readonly selected: Size = 0,
   pub readonly spelling: Size = 0,  // the one that she would pick, among the selected group's
   pub row: Size = 0,                // the selected occurrence
@@ -16,7 +17,24 @@ pub type Review {
 }
 
 pub fn Review.new(chars: [Char], affixes: Affixes) -> Review {
-  Review { groups: Frozen.of(find_groups(chars, affixes)), report_size: chars.size }
+  groups = Frozen.of(find_groups(chars, affixes))
+  empty_message: Text? = if groups.value.is_empty() {
+    no_names_message(chars, affixes)
+  } else {
+    none
+  }
+
+  Review { groups, empty_message, report_size: chars.size }
+}
+
+// What to say of a report that has no names to list. It may group the report again.
+pub fn no_names_message(chars: [Char], affixes: Affixes) -> Text {
+  if affixes.uses_suffixes
+      or find_groups(chars, Affixes { ..affixes, uses_suffixes: true }).is_empty() {
+    return "Every name is spelled in one way."
+  }
+
+  "Some names differ before a suffix. Press s in the list of names."
 }
 
 // Call this whenever the report changes. Respelling moves no word, but undoing other changes does.

@@ -182,6 +182,7 @@ test "s turns suffixes on, and an undo leaves them on" {
   var driver = Driver.new(text)
   driver.press(names)
   expect driver.review().groups.value.is_empty() and driver.shows("Suffixes (s): off")
+  expect driver.shows("Some names differ before a suffix. Press s in the list of names.")
   driver.press("s")
   expect driver.review().groups.value.size == 1 and driver.shows("ሐይቅ ×2   ሀይቅ ×1   ሃይቅ ×1")
   expect driver.shows("Suffixes (s): ን ና ም") and driver.shows("ኦችና ኦችም") and driver.shows("quit")
@@ -237,4 +238,12 @@ test "the notice tells of both a prefix and a suffix that were kept" {
   expect driver.shows("ስለዮሐንስ → ስለዮሀንስ")
   driver.press("\r")
   expect driver.shows("1 word keeps a listed prefix.") and driver.shows("a listed suffix.")
+}
+
+test "after the last pick, the list says whether names still differ before a suffix" {
+  var driver = Driver.new("ሐረር ሀረር ሐይቅ ሃይቅን በኃይቅና")
+  driver.press(names + "\r")
+  expect driver.shows("Some names differ before a suffix.")
+  driver.press("s\r" + each("", "s"))
+  expect driver.shows("Every name is spelled in one way.")
 }

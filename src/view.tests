@@ -149,6 +149,12 @@ fn Checker.check_list(edit self, was: [Char]) {
   )
   expect listed == model.groups_in(now, @affixes)
     .map(group => group.map(found => (found.start + found.prefix.size, @left_out.has(found.start))))
+
+  expect (review.empty_message is not none) == listed.is_empty()
+  if review.empty_message is some(message) {
+    past_suffixes = model.groups_in(now, Affixes { ..@affixes, uses_suffixes: true })
+    expect message.starts_with(if past_suffixes.is_empty() { "Every name" } else { "Some names" })
+  }
 }
 
 const any_keys: List<Text> = [
