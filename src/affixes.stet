@@ -18,21 +18,22 @@ const usual_suffixes: List<Letters> =
   "ን ና ም ንና ንም ው ውን ውና ውም ዎች ዎችን ዎችና ዎችም ኡ ኡን ኡና ኡም ኦች ኦችን ኦችና ኦችም".words()
     .map(word => word.char_list())
 
-pub data NotAPrefix { entry: Text }
+pub type Kind = prefix | suffix
+pub data NotAnAffix { kind: Kind, entry: Text }
 
-// Reads a list of prefixes that are separated by spaces or line breaks.
-pub fn parse(list: Str) -> List<Letters> {
-  var prefixes = List<Letters>()
+// Reads a list of prefixes or suffixes that are separated by spaces or line breaks.
+pub fn parse(list: Str, kind: Kind) -> List<Letters> {
+  var entries = List<Letters>()
   for entry in list.trim_prefix(byte_order_mark).words() {
     letters = entry.char_list()
-    if not is_whole_word(letters, 0, letters.size) { fail NotAPrefix { entry } }
-    prefixes.push_unique(letters)
+    if not is_whole_word(letters, 0, letters.size) { fail NotAnAffix { kind, entry } }
+    entries.push_unique(letters)
   }
 
-  prefixes
+  entries
 }
 
-expect parse("\u{feff}የ በ\r\nእነ\n\nየ") == [['የ'], ['በ'], ['እ', 'ነ']]
-expect parse("").is_empty()
-expect parse("የ, በ") fails NotAPrefix { entry: "የ," }
-expect parse(each("የ\u{200e}", "\u{200c}የ")) fails NotAPrefix { .. }
+expect parse("\u{feff}የ በ\r\nእነ\n\nየ", :prefix) == [['የ'], ['በ'], ['እ', 'ነ']]
+expect parse("", :prefix).is_empty()
+expect parse("የ, በ", :prefix) fails NotAnAffix { kind: :prefix, entry: "የ," }
+expect parse(each("የ\u{200e}", "\u{200c}የ"), :prefix) fails NotAnAffix { .. }

@@ -39,7 +39,10 @@ test "a listed prefix keeps its own letter, though that matches the picked one" 
 }
 
 fn harmonized_past(suffixes: Str, report: Str, spelling: Str) -> Text {
-  harmonized_by(report, spelling, Affixes { suffixes: parse(suffixes), uses_suffixes: true })
+  harmonized_by(report, spelling, Affixes {
+    suffixes: parse(suffixes, :suffix),
+    uses_suffixes: true,
+  })
 }
 
 test harmonized_past {
@@ -61,7 +64,12 @@ test "a listed suffix is respelled like any other letters while suffixes are off
 }
 
 test "a word's prefix and suffix can overlap, and reach past either end of its name" {
-  listed = Affixes { prefixes: parse("ሀሰሀሰ"), suffixes: parse("ሰሀሰ"), uses_suffixes: true }
+  listed = Affixes {
+    prefixes: parse("ሀሰሀሰ", :prefix),
+    suffixes: parse("ሰሀሰ", :suffix),
+    uses_suffixes: true,
+  }
+
   expect harmonized_by("ሀሰሀሰሀሰ ሐሠሐ", "ሐሠሐ", listed) == "ሀሰሀሰሀሰ ሐሠሐ"
   expect harmonized_by("ሀሰሀሰሀሰ ሐሠ", "ሐሠ", listed) == "ሀሰሀሰሀሰ ሐሠ"
 }

@@ -1,4 +1,4 @@
-// harmonizer [--prefixes FILE] REPORT
+// harmonizer [--prefixes FILE] [--suffixes FILE] REPORT
 //
 // Edits an Amharic report on the terminal, and makes the spellings of its names consistent.
 import cli
@@ -6,7 +6,7 @@ import io
 import screen_io { ScreenIo }
 import terminal
 import extra/term_ui as ui
-import ./affixes { Affixes, NotAPrefix }
+import ./affixes { Affixes, NotAnAffix }
 import ./app { App, Request }
 import ./report_file { ReportFile }
 import ./view
@@ -15,9 +15,12 @@ import ./view
 data Options {
   report: cli.File,
   prefixes: cli.File?,  // look past the prefixes that FILE lists, in place of the usual ones
+  suffixes: cli.File?,  // start with suffixes on, and use those that FILE lists
 }
 
-Options is cli.Cli { report as "REPORT", prefixes as "--prefixes FILE" }
+Options is cli.Cli {
+  report as "REPORT", prefixes as "--prefixes FILE", suffixes as "--suffixes FILE"
+}
 
 // How long the program has to finish after a signal such as SIGTERM.
 const time_to_stop = 5s
@@ -99,7 +102,15 @@ fn run_on_screen(edit state: State, path: Path, name: Str) -> ui.Ending {
 
 fn read_affixes(options: Options) -> Affixes {
   var listed = Affixes {}
-  if options.prefixes is some(file) { listed.prefixes = affixes.parse(io.read_text(file.path())) }
+  if options.prefixes is some(file) {
+    listed.prefixes = affixes.parse(io.read_text(file.path()), :prefix)
+  }
+
+  if options.suffixes is some(file) {
+    listed.suffixes = affixes.parse(io.read_text(file.path()), :suffix)
+    listed.uses_suffixes = true
+  }
+
   listed
 }
 
@@ -108,7 +119,8 @@ fn main() -> u8 {
   listed = read_affixes(options) catch e {
     return match e {
       io.Error(reason) => io.report(1, "harmonizer: {reason}")
-      NotAPrefix(bad) => io.report(1, "harmonizer: a prefix has only letters, unlike {bad.entry}")
+      NotAnAffix(bad) =>
+        io.report(1, "harmonizer: a {bad.kind.name} has only letters, unlike {bad.entry}")
     }
   }
 

@@ -5,7 +5,7 @@ import server/scenarios {
   HostProcess, becomes_true, read_file, set_disk_fault, power_loss, run_command, start_command,
   write_file,
 }
-import ./driver { ctrl, end, f1 }
+import ./driver { ctrl, end, f1, right }
 
 fn screen(app: HostProcess) -> Text {
   var pane = tui.Pane.new(80, 24, 0)
@@ -145,6 +145,55 @@ test "a list of prefixes that's missing or has punctuation is refused" with scen
     write_file("list.txt", "የ፣በ")
     result = run_command("--prefixes list.txt report.txt")
     expect result.exit_code == 1 and result.stderr.contains("a prefix has only letters")
+  })
+}
+
+test "a list of suffixes replaces the usual ones, and starts with them on" with scenarios {
+  on_machine(() => {
+    write_file("report.txt", "ሐረር ሀረርጌ ሀረርን ዮሐንስ ዮሀንሥ")
+    write_file("list.txt", "ጌ ስ")
+    app = start_command("--suffixes list.txt report.txt", has_terminal: true)
+    press(app, "", "2 names are spelled in more than one way")
+    press(app, ctrl('g'), "Suffixes (s): ጌ ስ")
+    press(app, "\r" + right + "\r", "1 word keeps a listed suffix.")
+    press(app, ctrl('s'), "Saved.")
+    expect read_file("report.txt") == "ሐረር ሐረርጌ ሀረርን ዮሀንስ ዮሀንሥ"
+  })
+}
+
+test "both lists can be given, and the switch keeps the officer's own suffixes" with scenarios {
+  on_machine(() => {
+    write_file("report.txt", "ሐረር እነሀረርጌ የሀረርጌ")
+    write_file("front.txt", "እነ")
+    write_file("back.txt", "\u{feff}ጌ\r\n")
+    app = start_command("--prefixes front.txt --suffixes back.txt report.txt", has_terminal: true)
+    press(app, ctrl('g') + "s", "Some names differ before a suffix.")
+    press(app, "s\r" + ctrl('s'), "Saved.")
+    expect read_file("report.txt") == "ሐረር እነሐረርጌ የሀረርጌ"
+  })
+}
+
+test "a list of suffixes that's missing or has digits is refused before the report is opened"
+    with scenarios {
+  on_machine(() => {
+    write_file("report.txt", [0xff])
+    missing = run_command("--suffixes list.txt report.txt")
+    expect missing.exit_code == 1 and missing.stderr.contains("no such file")
+    write_file("list.txt", "ን 12")
+    result = run_command("--suffixes list.txt report.txt")
+    expect result.exit_code == 1
+    expect result.stderr == "harmonizer: a suffix has only letters, unlike 12\n"
+  })
+}
+
+test "an empty list of suffixes groups as if they were off" with scenarios {
+  on_machine(() => {
+    write_file("report.txt", "ሐረር የሀረር ሀረርን")
+    write_file("list.txt", "")
+    app = start_command("--suffixes list.txt report.txt", has_terminal: true)
+    press(app, ctrl('g'), "Suffixes (s): none listed")
+    press(app, "\r" + ctrl('s'), "Saved. Every name is spelled in one way.")
+    expect read_file("report.txt") == "ሐረር የሐረር ሀረርን"
   })
 }
 
