@@ -98,6 +98,8 @@ pub fn find_groups(chars: [Char], affixes: Affixes) -> List<Group> {
         or any group in groups { group.occurrences == filed }
     }
 
+    // Most readings match no other, and counting their one spelling would be slow.
+    if occurrences.size == 1 { continue }
     spellings = count_spellings(chars, occurrences)
     if spellings.size > 1 and not is_covered(chars, affixes, by_sound, occurrences) {
       groups.push(Group { sound, occurrences, spellings })
@@ -283,6 +285,8 @@ fn readings(chars: [Char], affixes: Affixes, word: Word) -> List<Occurrence> {
     }
   }
 
+  // With no suffix, the names all have different sizes.
+  if word_endings.size == 1 { return found }
   found.filter(reading => not found.any(later => {
     later.name_start > reading.name_start and has_same_sound(chars, reading, later)
   }))
@@ -358,6 +362,7 @@ fn is_covered(
 
   first = occurrences[0]
   readings(chars, affixes, first.word()).any(other => {
+    if other == first { return false }
     rivals = by_sound.get(name_sound(chars, other)) else panic("every reading has been filed")
     if rank(rivals) <= rank(occurrences) { return false }
     reread = occurrences.filter_map(found => find_word(rivals, found.start))

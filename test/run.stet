@@ -1,5 +1,5 @@
-// Types into the built program, PROGRAM, on a terminal of its own. The report is 5 MB, which is far
-// more than a district's reports for a year, and half of it is a single paragraph.
+// Types into the built program, PROGRAM, on a terminal of its own. The report is over 5 MB, which
+// is far more than a district's reports for a year, and half of it is a single paragraph.
 import exec
 import io
 import net
@@ -26,7 +26,7 @@ fn report(sentence: Str) -> Text {
 }
 
 fn main() {
-  io.save("report.txt", report("በሐረር ከተማ 12 ሰዎች፣ የሀረር ሀረርጌ ወደኀረር።"))
+  io.save("report.txt", report("በሐረር ከተማ 12 ሰዎች፣ የሀረር ሀረርጌ ወደኀረር ንጉሡ የንጉሶች።"))
   program = settings.program("PROGRAM") else panic("PROGRAM isn't set")
   options = exec.Start {
     input: :terminal,
@@ -44,6 +44,9 @@ fn main() {
   press(terminal, edit screen, "\x1b[1;5FHerer", "። ሐረር")
   press(terminal, edit screen, "\x07", "ሐረር / ሀረር / ኀረር")
   press(terminal, edit screen, "\r", "{(repeats * 4).with_commas()} words respelled")
+  press(terminal, edit screen, "\x13", "Saved. Some names differ before a suffix.")
+  press(terminal, edit screen, "s", "ንጉሥ / ንጉስ")
+  press(terminal, edit screen, "\r", "{(repeats * 2).with_commas()} words respelled")
   press(terminal, edit screen, "\x13", "Saved. Every name is spelled in one way.")
   terminal.add("\x11".bytes)
 
@@ -51,6 +54,6 @@ fn main() {
   while tasks.limit_waits(30s, () => terminal.next()) is not none {}
   if not exec.wait_for_end(child) is :exited(0) { panic("it didn't end cleanly") }
 
-  expected = "ሰላም {report("በሐረር ከተማ 12 ሰዎች፣ የሐረር ሀረርጌ ወደሐረር።")}ሐረር"
+  expected = "ሰላም {report("በሐረር ከተማ 12 ሰዎች፣ የሐረር ሀረርጌ ወደሐረር ንጉሡ የንጉሦች።")}ሐረር"
   if io.read_text("report.txt") != expected { panic("the saved report isn't the harmonized one") }
 }
