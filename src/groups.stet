@@ -6,9 +6,9 @@
 part proofs/groups
 
 import ./affixes { Affixes }
-import ./letters { with_vowel }
+import ./letters { sixth_form }
 import ./sounds { match_in_a_name, sound_of, sound_of_matches_the_rule }
-import ./suffixes { Ending, endings, has_suffix, min_size_before_suffix }
+import ./suffixes { Ending, endings, has_suffix, is_in_suffix, min_size_before_suffix }
 import ./words { Word, is_whole_word, words_of }
 
 // A lone letter is an initial or the label of a list's item, as in ሀ, ለ, ሐ, and not a name.
@@ -51,9 +51,16 @@ fn is_split(chars: [Char], affixes: Affixes, found: Occurrence) -> Bool {
 // A letter of the name, by its position there. One that a suffix has merged with is given in its
 // sixth form.
 pub fn name_letter(chars: [Char], found: Occurrence, at: Size) -> Char {
+  require found.name_start + at < chars.size
+
+  claim never panics
+
   char = chars[found.name_start + at]
-  if not (found.is_merged and found.name_start + at == found.name_end - 1) { return char }
-  with_vowel(char, :silent) else panic("a suffix merges only with a letter of the chart")
+  if found.is_merged and found.name_start + at == found.name_end - 1 {
+    sixth_form(char)
+  } else {
+    char
+  }
 }
 
 // A word is one use of a name at most. If it has the name in two places, which takes a prefix that
@@ -69,7 +76,7 @@ spec fn is_use(chars: [Char], affixes: Affixes, found: Occurrence, sound: [Char]
 // Returns the names that are spelled in more than one way, in the order that they first appear.
 pub fn find_groups(chars: [Char], affixes: Affixes) -> List<Group> {
   claim every group in result {
-    every found in group.occurrences { is_reading(chars, affixes, found, group.sound) }
+    every found in group.occurrences { is_use(chars, affixes, found, group.sound) }
   }
 
   // A group has every use of its name.
@@ -85,7 +92,9 @@ pub fn find_groups(chars: [Char], affixes: Affixes) -> List<Group> {
 
   // No two words that spell a name differently are missed.
   claim every clash: Clash {
-    if is_clash(chars, affixes, clash) { is_grouped(result, clash.one.start, clash.other.start) }
+    if is_clash(chars, affixes, clash) {
+      is_grouped(chars, affixes, result, clash.one.start, clash.other.start)
+    }
   }
 
   by_sound = file_by_sound(chars, affixes)
@@ -94,7 +103,7 @@ pub fn find_groups(chars: [Char], affixes: Affixes) -> List<Group> {
     invariant every done, filed in by_sound {
       _rest.has(done)
         or has_one_spelling(chars, filed)
-        or has_rival(by_sound, done.size, filed)
+        or has_rival(chars, affixes, by_sound, filed)
         or any group in groups { group.occurrences == filed }
     }
 
@@ -107,7 +116,9 @@ pub fn find_groups(chars: [Char], affixes: Affixes) -> List<Group> {
   }
 
   prove every clash: Clash {
-    if is_clash(chars, affixes, clash) { is_grouped(groups, clash.one.start, clash.other.start) }
+    if is_clash(chars, affixes, clash) {
+      is_grouped(chars, affixes, groups, clash.one.start, clash.other.start)
+    }
   } by {
     prove name_sound(chars, clash.one) == clash.sound
       and name_sound(chars, clash.other) == clash.sound
@@ -117,20 +128,24 @@ pub fn find_groups(chars: [Char], affixes: Affixes) -> List<Group> {
   groups
 }
 
-data Clash { one: Occurrence, other: Occurrence, sound: Letters, from_end: Size }
+data Clash { one: Occurrence, other: Occurrence, sound: Letters, at: Size }
 
-// Two words have a name with this sound, and differ in the letter that's `from_end` before its end.
-// That doesn't count if the letter is in a listed prefix of both, as when ስለ and ሥለ are both
-// listed.
+// Two words have a name with this sound, and differ in its letter at `at`. That doesn't count if
+// the letter is in a listed prefix of both, as when ስለ and ሥለ are both listed.
 spec fn is_clash(chars: [Char], affixes: Affixes, clash: Clash) -> Bool {
-  Clash { one, other, sound, from_end } = clash
-  is_reading(chars, affixes, one, sound)
-    and is_reading(chars, affixes, other, sound)
+  Clash { one, other, sound, at } = clash
+  is_use(chars, affixes, one, sound)
+    and is_use(chars, affixes, other, sound)
     and sound.size >= 2
-    and 1 <= from_end <= sound.size
-    and chars[one.end - from_end] != chars[other.end - from_end]
-    and not (is_in_prefix(chars, affixes, one, one.end - from_end)
-      and is_in_prefix(chars, affixes, other, other.end - from_end))
+    and differ_at(chars, one, other, at)
+    and not (is_in_prefix(chars, affixes, one, one.name_start + at)
+      and is_in_prefix(chars, affixes, other, other.name_start + at))
+}
+
+spec fn differ_at(chars: [Char], one: Occurrence, other: Occurrence, at: Size) -> Bool {
+  one.name_start + at < one.name_end <= chars.size
+    and other.name_start + at < other.name_end <= chars.size
+    and name_letter(chars, one, at) != name_letter(chars, other, at)
 }
 
 // The word begins with a listed prefix that has the position `at`, and leaves two letters or more
@@ -160,12 +175,73 @@ pub fn prefix_end(chars: [Char], affixes: Affixes, found: Occurrence) -> Size {
   found.start + longest
 }
 
-// A group has the words that start at both of these positions.
-spec fn is_grouped(groups: [Group], one: Int, other: Int) -> Bool {
-  any group in groups {
-    (any found in group.occurrences { found.start == one })
-      and (any found in group.occurrences { found.start == other })
+spec fn is_grouped(
+  chars: [Char],
+  affixes: Affixes,
+  groups: [Group],
+  one: Size,
+  other: Size,
+) -> Bool {
+  any group in groups { tells_apart(chars, affixes, group.occurrences, one, other) }
+}
+
+// These occurrences have the words that start at both positions, and spell them differently.
+spec fn tells_apart(
+  chars: [Char],
+  affixes: Affixes,
+  occurrences: [Occurrence],
+  one_start: Size,
+  other_start: Size,
+) -> Bool {
+  opaque
+  any one in occurrences {
+    any other in occurrences {
+      one.start == one_start
+        and other.start == other_start
+        and differ_among(chars, affixes, occurrences, one, other)
+    }
   }
+}
+
+// The two names differ in a letter that isn't in a listed prefix of every one of the occurrences.
+spec fn differ_among(
+  chars: [Char],
+  affixes: Affixes,
+  occurrences: [Occurrence],
+  one: Occurrence,
+  other: Occurrence,
+) -> Bool {
+  opaque
+  any at in 0..chars.size {
+    differ_at(chars, one, other, at) and not is_in_every_prefix(chars, affixes, occurrences, at)
+  }
+}
+
+spec fn is_in_every_prefix(
+  chars: [Char],
+  affixes: Affixes,
+  occurrences: [Occurrence],
+  at: Int,
+) -> Bool {
+  every found in occurrences { is_in_prefix(chars, affixes, found, found.name_start + at) }
+}
+
+// While suffixes are off, every reading counts as a use, and its name is the rest of the word just
+// as it's written. So no claim about groups or picks then makes an exception for a suffix.
+pub proof fn no_suffix_counts_while_off(
+  chars: [Char],
+  affixes: Affixes,
+  found: Occurrence,
+  sound: [Char],
+) {
+  require not affixes.uses_suffixes, is_reading(chars, affixes, found, sound)
+
+  claim is_use(chars, affixes, found, sound) and found.name_end == found.end and not found.is_merged
+  claim every at in 0..sound.size {
+    name_letter(chars, found, at) == chars[found.name_start + at]
+  }
+
+  claim every at in 0..chars.size { not is_in_suffix(chars, affixes, found.word(), at) }
 }
 
 // So two words of one group have names that match letter by letter, apart from rows that sound the
@@ -190,17 +266,17 @@ pub proof fn grouped_names_sound_alike(
 type BySound = Map<Letters, List<Occurrence>>
 
 fn file_by_sound(chars: [Char], affixes: Affixes) -> BySound {
-  claim has_only_readings(chars, affixes, result)
+  claim has_only_uses(chars, affixes, result)
   claim every found: Occurrence {
-    if has_name(chars, affixes, found) { is_filed(chars, result, found) }
+    if is_counted(chars, affixes, found) { is_filed(chars, result, found) }
   }
 
   var by_sound = BySound()
   words = words_of(chars)
   for words_done, word in words {
-    invariant has_only_readings(chars, affixes, by_sound)
+    invariant has_only_uses(chars, affixes, by_sound)
     invariant every filed: Occurrence {
-      if has_name(chars, affixes, filed)
+      if is_counted(chars, affixes, filed)
           and words[..words_done].has(Word { start: filed.start, end: filed.end }) {
         is_filed(chars, by_sound, filed)
       }
@@ -209,7 +285,7 @@ fn file_by_sound(chars: [Char], affixes: Affixes) -> BySound {
     spec earlier = by_sound
     ways = readings(chars, affixes, word)
     for ways_done, found in ways {
-      invariant has_only_readings(chars, affixes, by_sound)
+      invariant has_only_uses(chars, affixes, by_sound)
       invariant every filed: Occurrence {
         if is_filed(chars, earlier, filed) { is_filed(chars, by_sound, filed) }
       }
@@ -223,9 +299,9 @@ fn file_by_sound(chars: [Char], affixes: Affixes) -> BySound {
   by_sound
 }
 
-spec fn has_only_readings(chars: [Char], affixes: Affixes, by_sound: BySound) -> Bool {
+spec fn has_only_uses(chars: [Char], affixes: Affixes, by_sound: BySound) -> Bool {
   every sound, occurrences in by_sound {
-    sound.size >= 2 and every found in occurrences { is_reading(chars, affixes, found, sound) }
+    sound.size >= 2 and every found in occurrences { is_use(chars, affixes, found, sound) }
   }
 }
 
@@ -233,66 +309,101 @@ spec fn has_name(chars: [Char], affixes: Affixes, found: Occurrence) -> Bool {
   is_split(chars, affixes, found) and found.name_end - found.name_start >= 2
 }
 
+spec fn is_counted(chars: [Char], affixes: Affixes, found: Occurrence) -> Bool {
+  has_name(chars, affixes, found) and is_use(chars, affixes, found, name_sound(chars, found))
+}
+
 spec fn is_filed(chars: [Char], by_sound: BySound, found: Occurrence) -> Bool {
-  found.name_start <= found.end <= chars.size
+  found.name_start <= found.name_end <= chars.size
     and by_sound.get(name_sound(chars, found)) is some(occurrences)
     and occurrences.has(found)
 }
 
-// Returns each way to read a word, by the shorter prefix and then the shorter suffix.
+// Returns one way to read the word for each name that it may have.
 fn readings(chars: [Char], affixes: Affixes, word: Word) -> List<Occurrence> {
   require is_whole_word(chars, word.start, word.end)
 
   claim every reading in result {
-    has_name(chars, affixes, reading) and reading.start == word.start and reading.end == word.end
+    is_counted(chars, affixes, reading) and reading.word() == word
   }
 
   claim every reading: Occurrence {
-    if has_name(chars, affixes, reading)
-        and reading.start == word.start
-        and reading.end == word.end {
-      result.has(reading)
-    }
+    if is_counted(chars, affixes, reading) and reading.word() == word { result.has(reading) }
+  }
+
+  ways = splits(chars, affixes, word)
+  if not affixes.uses_suffixes { return ways }
+  prove every way in ways {
+    is_counted(chars, affixes, way) == not is_repeated(chars, ways, way)
+  } by {
+    last_reading_counts(chars, affixes, ways, way)
+  }
+
+  ways.filter(way => not is_repeated(chars, ways, way))
+}
+
+// Whether the word has the same name again, after a longer prefix.
+fn is_repeated(chars: [Char], ways: [Occurrence], way: Occurrence) -> Bool {
+  proved require way.name_start <= way.name_end <= chars.size
+  proved require every later in ways { later.name_start <= later.name_end <= chars.size }
+
+  claim never panics
+
+  ways.any(later => later.name_start > way.name_start and has_same_sound(chars, way, later))
+}
+
+// Returns each way to split a word, by the shorter prefix and then the shorter suffix.
+fn splits(chars: [Char], affixes: Affixes, word: Word) -> List<Occurrence> {
+  require is_whole_word(chars, word.start, word.end)
+
+  claim every way in result { has_name(chars, affixes, way) and way.word() == word }
+  claim every way: Occurrence {
+    if has_name(chars, affixes, way) and way.word() == word { result.has(way) }
   }
 
   var found = List<Occurrence>()
   word_endings = endings(chars, affixes, word)
   longest = affixes.prefixes.map(prefix => prefix.size).max() else 0
   for name_start in word.start..=min(word.start + longest, word.end - min_name_size) {
-    invariant every reading: Occurrence {
-      if has_name(chars, affixes, reading)
-          and reading.start == word.start
-          and reading.end == word.end
-          and reading.name_start < name_start {
-        found.has(reading)
+    invariant every way in found { has_name(chars, affixes, way) and way.word() == word }
+    invariant every way: Occurrence {
+      if has_name(chars, affixes, way) and way.word() == word and way.name_start < name_start {
+        found.has(way)
       }
     }
 
-    if name_start == word.start
-        or affixes.prefixes.any(prefix => prefix == chars[word.start..name_start]) {
-      for Ending { name_end, is_merged } in word_endings {
-        if (name_end == word.end and not is_merged)
-            or name_start + min_size_before_suffix <= name_end {
-          found.push(Occurrence {
-            start: word.start,
-            name_start,
-            name_end,
-            end: word.end,
-            is_merged,
-          })
+    if name_start > word.start
+        and not affixes.prefixes.any(prefix => prefix == chars[word.start..name_start]) {
+      continue
+    }
+
+    for done, Ending { name_end, is_merged } in word_endings {
+      invariant every way in found { has_name(chars, affixes, way) and way.word() == word }
+      invariant every way: Occurrence {
+        if has_name(chars, affixes, way)
+            and way.word() == word
+            and (way.name_start < name_start
+              or way.name_start == name_start and word_endings[..done].has(way.ending())) {
+          found.has(way)
         }
+      }
+
+      if (name_end == word.end and not is_merged)
+          or name_start + min_size_before_suffix <= name_end {
+        found.push(Occurrence { start: word.start, name_start, name_end, end: word.end, is_merged })
       }
     }
   }
 
-  // With no suffix, the names all have different sizes.
-  if word_endings.size == 1 { return found }
-  found.filter(reading => not found.any(later => {
-    later.name_start > reading.name_start and has_same_sound(chars, reading, later)
-  }))
+  found
 }
 
 fn has_same_sound(chars: [Char], one: Occurrence, other: Occurrence) -> Bool {
+  require one.name_start <= one.name_end <= chars.size
+  require other.name_start <= other.name_end <= chars.size
+
+  claim never panics
+
   size = one.name_end - one.name_start
   size == other.name_end - other.name_start and every at in 0..size {
     sound_of(name_letter(chars, one, at)) == sound_of(name_letter(chars, other, at))
@@ -300,15 +411,23 @@ fn has_same_sound(chars: [Char], one: Occurrence, other: Occurrence) -> Bool {
 }
 
 fn name_of(chars: [Char], found: Occurrence) -> Letters {
+  require found.name_start <= found.name_end <= chars.size
+
+  claim never panics
+
   List.filled_by(found.name_end - found.name_start, at => name_letter(chars, found, at))
 }
 
 fn name_sound(chars: [Char], found: Occurrence) -> Letters {
+  require found.name_start <= found.name_end <= chars.size
+
+  claim never panics
+
   List.filled_by(found.name_end - found.name_start, at => sound_of(name_letter(chars, found, at)))
 }
 
 pub spec fn is_spelled(chars: [Char], found: Occurrence, letters: [Char]) -> Bool {
-  found.name_start <= found.end <= chars.size and chars[found.name_start..found.end] == letters
+  found.name_start <= found.name_end <= chars.size and name_of(chars, found) == letters
 }
 
 // These are just the spellings that are used, each once and with its count, the commonest first.
@@ -340,7 +459,7 @@ fn count_spellings(chars: [Char], occurrences: [Occurrence]) -> List<Spelling> {
     }
 
     invariant every seen in occurrences[..done] {
-      seen.name_start <= seen.end <= chars.size and counts.has(chars[seen.name_start..seen.end])
+      seen.name_start <= seen.name_end <= chars.size and counts.has(name_of(chars, seen))
     }
 
     counts.increment(name_of(chars, found))
@@ -356,47 +475,133 @@ fn is_covered(
   by_sound: BySound,
   occurrences: [Occurrence],
 ) -> Bool {
-  claim if result {
-    has_rival(by_sound, occurrences[0].end - occurrences[0].name_start, occurrences)
-  }
+  proved require has_only_uses(chars, affixes, by_sound), has_one_size(chars, occurrences)
+
+  claim if result { has_rival(chars, affixes, by_sound, occurrences) }
 
   first = occurrences[0]
-  readings(chars, affixes, first.word()).any(other => {
-    if other == first { return false }
+  for other in readings(chars, affixes, first.word()) {
+    if other == first { continue }
     rivals = by_sound.get(name_sound(chars, other)) else panic("every reading has been filed")
-    if rank(rivals) <= rank(occurrences) { return false }
-    reread = occurrences.filter_map(found => find_word(rivals, found.start))
-    reread.size == occurrences.size
-      and keeps_differences(
-        past_prefixes(chars, affixes, occurrences),
-        past_prefixes(chars, affixes, reread),
-      )
-  })
+    if rank(rivals) > rank(occurrences) and can_stand_for(chars, affixes, rivals, occurrences) {
+      return true
+    }
+  }
+
+  false
+}
+
+// Whether the rivals have all of these words, and tell apart any two that differ here. They may not
+// if two listed suffixes sound the same: ዮሐንስ and ዮሐንሥ would both be ዮሐን.
+fn can_stand_for(
+  chars: [Char],
+  affixes: Affixes,
+  rivals: [Occurrence],
+  occurrences: [Occurrence],
+) -> Bool {
+  proved require has_one_size(chars, rivals), has_one_size(chars, occurrences)
+
+  claim if result { keeps_differences(chars, affixes, rivals, occurrences) }
+
+  var reread = List<Occurrence>()
+  for done, found in occurrences {
+    invariant reread.size == done
+    invariant every at in 0..done {
+      rivals.has(reread[at]) and reread[at].start == occurrences[at].start
+    }
+
+    reread.push(find_word(rivals, found.start) else return false)
+  }
+
+  names = past_prefixes(chars, affixes, occurrences)
+  rival_names = past_prefixes(chars, affixes, reread)
+  if not determines(rival_names, names) { return false }
+  prove every one: Size {
+    every other: Size {
+      if tells_apart(chars, affixes, occurrences, one, other) {
+        tells_apart(chars, affixes, rivals, one, other)
+      }
+    }
+  } by {
+    difference_is_kept(chars, affixes, occurrences, reread, rivals, one, other)
+  }
+
+  true
 }
 
 // The names, without any letters that are in a listed prefix of every one of these words.
 fn past_prefixes(chars: [Char], affixes: Affixes, occurrences: [Occurrence]) -> List<Letters> {
-  skipped = occurrences
-      .map(
-        found => prefix_end(chars, affixes, found).clamp(found.name_start, found.name_end)
-          - found.name_start
-      )
-      .min()
-    else 0
-  occurrences.map(found => name_of(chars, Occurrence {
-    ..found,
-    name_start: found.name_start + skipped,
-  }))
+  proved require has_one_size(chars, occurrences)
+
+  claim result.size == occurrences.size
+  claim every one in 0..result.size {
+    every other in 0..result.size {
+      (result[one] != result[other])
+        == differ_among(chars, affixes, occurrences, occurrences[one], occurrences[other])
+    }
+  }
+
+  skipped = shared_prefix_size(chars, affixes, occurrences)
+  names = occurrences.map(found => copy name_of(chars, found)[skipped..])
+  prove every one in 0..names.size {
+    every other in 0..names.size {
+      (names[one] != names[other])
+        == differ_among(chars, affixes, occurrences, occurrences[one], occurrences[other])
+    }
+  } by {
+    differ_past(chars, affixes, occurrences, occurrences[one], occurrences[other], skipped)
+  }
+
+  names
 }
 
-// Whether any two words that differ in `names` also differ in `reread`. They may not if two listed
-// suffixes sound the same: ዮሐንስ and ዮሐንሥ would both be ዮሐን.
-fn keeps_differences(names: [Letters], reread: [Letters]) -> Bool {
-  require names.size == reread.size
+fn shared_prefix_size(chars: [Char], affixes: Affixes, occurrences: [Occurrence]) -> Size {
+  proved require has_one_size(chars, occurrences)
+
+  claim every found in occurrences {
+    found.name_start + result <= found.name_end
+      and every at in 0..found.name_end - found.name_start {
+        is_in_every_prefix(chars, affixes, occurrences, at) == (at < result)
+      }
+  }
+
+  first = occurrences.first() else return 0
+  var size: Size = first.name_end - first.name_start
+  for done, found in occurrences {
+    invariant size <= first.name_end - first.name_start
+    invariant every seen in occurrences[..done] {
+      every at in 0..size { is_in_prefix(chars, affixes, seen, seen.name_start + at) }
+    }
+
+    invariant every at in size..first.name_end - first.name_start {
+      not is_in_every_prefix(chars, affixes, occurrences, at)
+    }
+
+    size = min(size, max(prefix_end(chars, affixes, found) - found.name_start, 0))
+  }
+
+  size
+}
+
+// Whether equal keys always go with equal values.
+fn determines(keys: [Letters], values: [Letters]) -> Bool {
+  require keys.size == values.size
+
+  claim if result {
+    every one in 0..keys.size {
+      every other in 0..keys.size { keys[one] != keys[other] or values[one] == values[other] }
+    }
+  }
 
   var first_at = Map<Letters, Size>()
-  for at, name in names {
-    if names[first_at.get_or_insert(reread[at], at)] != name { return false }
+  for at, key in keys {
+    invariant every done in 0..at {
+      first_at.get(keys[done]) is some(first)
+        and first < values.size
+        and values[first] == values[done]
+    }
+
+    if values[first_at.get_or_insert(key, at)] != values[at] { return false }
   }
 
   true

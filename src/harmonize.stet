@@ -3,7 +3,7 @@ import ./affixes { Affixes }
 import ./document { Document }
 import ./groups { Letters, Occurrence, is_in_prefix, is_reading, prefix_end }
 import ./letters { Letter, letter_of, with_consonant }
-import ./sounds { sound_of }
+import ./sounds { sixth_form_carries_the_sound, sound_of }
 import ./suffixes { is_in_suffix, suffix_start }
 
 // The occurrences are checked against the report as it is now, so a stale list can't damage it.
@@ -61,6 +61,31 @@ pub fn harmonize(
       document.splice(found.name_start, found.name_end, names[index])
     }
   }
+
+  prove every found in occurrences {
+    every at in found.name_start..found.name_end {
+      sound_of(document.chars[at]) == sound_of((old document.chars)[at])
+    }
+  } by {
+    respelling_keeps_the_sound(old document.chars, affixes, found, spelling, at, document.chars[at])
+  }
+}
+
+proof fn respelling_keeps_the_sound(
+  chars: [Char],
+  affixes: Affixes,
+  found: Occurrence,
+  spelling: [Char],
+  at: Size,
+  now: Char,
+) {
+  require is_reading(chars, affixes, found, spelling.map(char => sound_of(char)))
+  require found.name_start <= at < found.name_end
+  require is_respelled(chars, affixes, found, spelling, at, now)
+
+  claim sound_of(now) == sound_of(chars[at])
+
+  sixth_form_carries_the_sound(chars[at], spelling[at - found.name_start], now)
 }
 
 // A pick turns the letter at `at`, which is in this occurrence's name, into `now`.

@@ -107,3 +107,13 @@ pub fn with_consonant(char: Char, consonant: Consonant) -> Char? {
 
   Letter { ..try letter_of(char), consonant }.char()
 }
+
+// Any character but a letter of Amharic has only one form.
+pub fn sixth_form(char: Char) -> Char {
+  claim never panics
+  claim if letter_of(char) is some(before) {
+    letter_of(result) == some(Letter { consonant: before.consonant, vowel: :silent })
+  }
+
+  with_vowel(char, :silent) else char
+}

@@ -1,8 +1,6 @@
 // Why dropping the covered groups hides no difference of spelling.
 part of groups
 
-// A group that's dropped has a rival with all of its words. That may be dropped too, but each rival
-// outranks the last, so the chain ends in a group that's kept.
 proof fn clash_is_grouped(
   chars: [Char],
   affixes: Affixes,
@@ -10,64 +8,199 @@ proof fn clash_is_grouped(
   groups: [Group],
   clash: Clash,
 ) {
-  require has_only_readings(chars, affixes, by_sound)
-  require every sound, occurrences in by_sound {
-    has_one_spelling(chars, occurrences)
-      or has_rival(by_sound, sound.size, occurrences)
-      or any group in groups { group.occurrences == occurrences }
-  }
-
+  require is_settled(chars, affixes, by_sound, groups)
   require is_clash(chars, affixes, clash)
   require by_sound.get(clash.sound) is some(filed)
     and filed.has(clash.one)
     and filed.has(clash.other)
-  decreases ((1 << 56) - by_sound[clash.sound].size, clash.sound.size)
 
-  claim is_grouped(groups, clash.one.start, clash.other.start)
+  claim is_grouped(chars, affixes, groups, clash.one.start, clash.other.start)
 
-  occurrences = by_sound[clash.sound]
+  prove not is_in_every_prefix(chars, affixes, by_sound[clash.sound], clash.at)
+  prove differ_among(chars, affixes, by_sound[clash.sound], clash.one, clash.other)
 
-  if by_sound.entry_list()
-        .first_where(entry => covers(entry.key.size, entry.value, clash.sound.size, occurrences))
+  difference_is_grouped(
+    chars, affixes, by_sound, groups, clash.sound, clash.one.start, clash.other.start,
+  )
+}
+
+// A group that's dropped has a rival that tells its words apart. That may be dropped too, but each
+// rival outranks the last, so the chain ends in a group that's kept.
+proof fn difference_is_grouped(
+  chars: [Char],
+  affixes: Affixes,
+  by_sound: BySound,
+  groups: [Group],
+  sound: Letters,
+  one: Size,
+  other: Size,
+) {
+  require is_settled(chars, affixes, by_sound, groups)
+  require by_sound.get(sound) is some(filed)
+    and filed.size > 0
+    and tells_apart(chars, affixes, filed, one, other)
+  decreases (
+    (1 << 56) - by_sound[sound].size,
+    (1 << 56) - by_sound[sound][0].name_start,
+    (1 << 56) - by_sound[sound][0].name_end,
+    if by_sound[sound][0].is_merged { 1 } else { 0 },
+  )
+
+  claim is_grouped(chars, affixes, groups, one, other)
+
+  occurrences = by_sound[sound]
+  difference_is_spelled(chars, affixes, occurrences, one, other)
+  if by_sound.entry_list().first_where(entry => covers(chars, affixes, entry.value, occurrences))
       is some(rival) {
-    if rival.value.first_where(found => found.start == clash.one.start) is some(one)
-        and rival.value.first_where(found => found.start == clash.other.start) is some(other) {
-      next = Clash { one, other, sound: rival.key, from_end: clash.from_end }
-      clash_is_in_every_reading(chars, affixes, clash, next)
-      clash_is_grouped(chars, affixes, by_sound, groups, next)
-    }
+    difference_is_grouped(chars, affixes, by_sound, groups, rival.key, one, other)
   }
 }
 
-proof fn clash_is_in_every_reading(chars: [Char], affixes: Affixes, clash: Clash, next: Clash) {
-  require is_clash(chars, affixes, clash), next.from_end == clash.from_end, next.sound.size >= 2
-  require next.one.start == clash.one.start, is_reading(chars, affixes, next.one, next.sound)
-  require next.other.start == clash.other.start, is_reading(chars, affixes, next.other, next.sound)
+proof fn difference_is_spelled(
+  chars: [Char],
+  affixes: Affixes,
+  occurrences: [Occurrence],
+  one: Size,
+  other: Size,
+) {
+  require tells_apart(chars, affixes, occurrences, one, other)
 
-  claim is_clash(chars, affixes, next)
+  claim not has_one_spelling(chars, occurrences)
+}
 
-  prove next.one.end == clash.one.end and next.other.end == clash.other.end
+// `reread` has the rivals' reading of each of the occurrences.
+proof fn difference_is_kept(
+  chars: [Char],
+  affixes: Affixes,
+  occurrences: [Occurrence],
+  reread: [Occurrence],
+  rivals: [Occurrence],
+  one_start: Size,
+  other_start: Size,
+) {
+  require reread.size == occurrences.size
+  require every at in 0..reread.size {
+    rivals.has(reread[at]) and reread[at].start == occurrences[at].start
+  }
+
+  require every one in 0..reread.size {
+    every other in 0..reread.size {
+      if differ_among(chars, affixes, occurrences, occurrences[one], occurrences[other]) {
+        differ_among(chars, affixes, reread, reread[one], reread[other])
+      }
+    }
+  }
+
+  claim if tells_apart(chars, affixes, occurrences, one_start, other_start) {
+    tells_apart(chars, affixes, rivals, one_start, other_start)
+  }
+}
+
+proof fn differ_past(
+  chars: [Char],
+  affixes: Affixes,
+  occurrences: [Occurrence],
+  one: Occurrence,
+  other: Occurrence,
+  skipped: Size,
+) {
+  require one.name_start + skipped <= one.name_end <= chars.size, other.name_end <= chars.size
+  require one.name_end - one.name_start == other.name_end - other.name_start
+  require every at in 0..one.name_end - one.name_start {
+    is_in_every_prefix(chars, affixes, occurrences, at) == (at < skipped)
+  }
+
+  claim (name_of(chars, one)[skipped..] != name_of(chars, other)[skipped..])
+    == differ_among(chars, affixes, occurrences, one, other)
+
+  prove every at in 0..one.name_end - one.name_start {
+    differ_at(chars, one, other, at) == (name_of(chars, one)[at] != name_of(chars, other)[at])
+  }
+}
+
+proof fn last_reading_counts(
+  chars: [Char],
+  affixes: Affixes,
+  ways: [Occurrence],
+  found: Occurrence,
+) {
+  require has_name(chars, affixes, found)
+  require every way in ways { has_name(chars, affixes, way) and way.word() == found.word() }
+  require every way: Occurrence {
+    if has_name(chars, affixes, way) and way.word() == found.word() { ways.has(way) }
+  }
+
+  claim is_counted(chars, affixes, found) == not is_repeated(chars, ways, found)
+
+  sound = name_sound(chars, found)
+  prove is_reading(chars, affixes, found, sound)
+  prove every way in ways {
+    is_reading(chars, affixes, way, sound) == has_same_sound(chars, found, way)
+  }
+
+  prove every other: Occurrence {
+    if other.word() == found.word() and is_reading(chars, affixes, other, sound) {
+      ways.has(other) and has_same_sound(chars, found, other)
+    }
+  }
+
+  prove if is_repeated(chars, ways, found) { not is_use(chars, affixes, found, sound) }
+  prove if not is_repeated(chars, ways, found) { is_use(chars, affixes, found, sound) }
+}
+
+spec fn is_settled(chars: [Char], affixes: Affixes, by_sound: BySound, groups: [Group]) -> Bool {
+  every _, occurrences in by_sound {
+    has_one_spelling(chars, occurrences)
+      or has_rival(chars, affixes, by_sound, occurrences)
+      or any group in groups { group.occurrences == occurrences }
+  }
 }
 
 spec fn has_one_spelling(chars: [Char], occurrences: [Occurrence]) -> Bool {
-  any letters: Letters {
+  occurrences.size == 1 or any letters: Letters {
     every found in occurrences { is_spelled(chars, found, letters) }
   }
 }
 
-spec fn has_rival(by_sound: BySound, name_size: Int, occurrences: [Occurrence]) -> Bool {
-  any sound, rivals in by_sound { covers(sound.size, rivals, name_size, occurrences) }
+spec fn has_one_size(chars: [Char], occurrences: [Occurrence]) -> Bool {
+  every found in occurrences {
+    found.start <= found.name_start <= found.name_end <= found.end <= chars.size
+      and found.name_end - found.name_start == occurrences[0].name_end - occurrences[0].name_start
+  }
+}
+
+spec fn has_rival(
+  chars: [Char],
+  affixes: Affixes,
+  by_sound: BySound,
+  occurrences: [Occurrence],
+) -> Bool {
+  any _, rivals in by_sound { covers(chars, affixes, rivals, occurrences) }
 }
 
 spec fn covers(
-  rival_name_size: Int,
+  chars: [Char],
+  affixes: Affixes,
   rivals: [Occurrence],
-  name_size: Int,
   occurrences: [Occurrence],
 ) -> Bool {
-  (rivals.size > occurrences.size
-      or (rivals.size == occurrences.size and rival_name_size < name_size))
-    and every found in occurrences {
-      any rival in rivals { rival.start == found.start }
+  rivals.size > 0
+    and occurrences.size > 0
+    and rank(rivals) > rank(occurrences)
+    and keeps_differences(chars, affixes, rivals, occurrences)
+}
+
+spec fn keeps_differences(
+  chars: [Char],
+  affixes: Affixes,
+  rivals: [Occurrence],
+  occurrences: [Occurrence],
+) -> Bool {
+  every one: Size {
+    every other: Size {
+      if tells_apart(chars, affixes, occurrences, one, other) {
+        tells_apart(chars, affixes, rivals, one, other)
+      }
     }
+  }
 }
