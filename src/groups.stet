@@ -8,8 +8,8 @@ part proofs/groups
 import ./affixes { Affixes }
 import ./letters { sixth_form }
 import ./sounds { match_in_a_name, sound_of, sound_of_matches_the_rule }
-import ./suffixes { Ending, endings, has_suffix, is_in_suffix, min_size_before_suffix }
-import ./words { Word, is_whole_word, words_of }
+import ./suffixes { Ending, endings, has_suffix, is_in_suffix, min_letters_before_suffix }
+import ./words { Word, is_whole_word, letter_count, words_of }
 
 // A lone letter is an initial or the label of a list's item, as in ሀ, ለ, ሐ, and not a name.
 pub const min_name_size = 2
@@ -44,7 +44,7 @@ fn is_split(chars: [Char], affixes: Affixes, found: Occurrence) -> Bool {
     and (found.name_start == found.start
       or affixes.prefixes.any(prefix => prefix == chars[found.start..found.name_start]))
     and (found.ending() == Ending { name_end: found.end }
-      or (found.name_start + 3 <= found.name_end
+      or (letter_count(chars[found.name_start..found.name_end]) >= 3
         and has_suffix(chars, affixes, found.word(), found.ending())))
 }
 
@@ -389,7 +389,8 @@ fn splits(chars: [Char], affixes: Affixes, word: Word) -> List<Occurrence> {
       }
 
       if (name_end == word.end and not is_merged)
-          or name_start + min_size_before_suffix <= name_end {
+          or (name_start < name_end
+            and letter_count(chars[name_start..name_end]) >= min_letters_before_suffix) {
         found.push(Occurrence { start: word.start, name_start, name_end, end: word.end, is_merged })
       }
     }

@@ -178,6 +178,10 @@ test grouped_past_suffixes {
   "ሐረር ሀረርኡ"                     => []
   "ደሴ የደሤን"                      => []
 
+  // A mark or a joiner isn't a third letter.
+  "አለ\u{135f} የዓለ\u{135f}ም"      => []
+  "ደሴ\u{200d}ን ደሤ\u{200d}ም"      => []
+
   // The same words can be read in several ways.
   "የሐረርን የሀረርን"                  => ["የ.ሐረርን የ.ሀረርን"]
   "ንጉሡ ንጉሱ"                      => ["ንጉሡ ንጉሱ"]

@@ -50,7 +50,7 @@ fn joined(name: [Char], suffix: [Char]) -> List<Char>? {
 // The name that's written as `text` when it has this suffix.
 fn name_before(text: [Char], suffix: [Char]) -> List<Char>? {
   size = text.size - suffix.size + if merges(suffix) { 1 } else { 0 }
-  if size < 3 { return none }
+  if size < 3 or text[..size].count(char => is_letter(char)) < 3 { return none }
   var name = copy text[..size]
   if merges(suffix) {
     name[size - 1] = (try merging_rows.first_where(forms => forms.has(text[size - 1])))[2]
@@ -199,7 +199,7 @@ const gaps: List<Text> = [
 
 // Some of these end in a row that sounds like another, end like a suffix, or repeat themselves.
 const names_for_suffixes: List<Text> =
-  "ንጉሥ ሐይቅ ዮሐንስ ዮሐን ሆሳዕና ዓለም ዓለ ስለሺ ገጽ ስስስ ስስስስ ብጹዕ".words().map(name => copy name)
+  "ንጉሥ ሐይቅ ዮሐንስ ዮሐን ሆሳዕና ዓለም ዓለ ዓለ\u{135f} ስለሺ ገጽ ስስስ ስስስስ ብጹዕ".words().map(name => copy name)
 
 // Most are usual suffixes. A few are unlisted, or are in `own_affixes`.
 const backs: List<List<Char>> =

@@ -4,10 +4,10 @@
 // last consonant, and the suffix's vowel.
 import ./affixes { Affixes }
 import ./letters { Vowel, letter_of }
-import ./words { Word }
+import ./words { Word, letter_count }
 
 // After a shorter name it would gather different words, such as ዓለም and አለ.
-pub const min_size_before_suffix = 3
+pub const min_letters_before_suffix = 3
 
 // Where a word's name ends, and whether the vowel of the name's last letter is the suffix's.
 pub data Ending { name_end: Size, is_merged: Bool = false }
@@ -29,17 +29,17 @@ fn ending_in(chars: [Char], word: Word, suffix: [Char]) -> Ending? {
   vowel = merging_vowel(suffix.first())
   rest = if vowel is none { suffix } else { suffix[1..] }
   name_end = word.end - rest.size
-  if name_end < word.start + min_size_before_suffix or chars[name_end..word.end] != rest {
-    return none
-  }
+  if name_end < word.start or chars[name_end..word.end] != rest { return none }
 
+  if letter_count(chars[word.start..name_end]) < min_letters_before_suffix { return none }
   if vowel is not none and letter_of(chars[name_end - 1])?.vowel != vowel { return none }
   Ending { name_end, is_merged: vowel is not none }
 }
 
 // The rule for a suffix, in the officer's words. It shares nothing with `ending_in`.
 spec fn ends_in(chars: [Char], word: Word, suffix: [Char], ending: Ending) -> Bool {
-  word.start + 3 <= ending.name_end <= word.end <= chars.size
+  word.start <= ending.name_end <= word.end <= chars.size
+    and letter_count(chars[word.start..ending.name_end]) >= 3
     and if suffix.size > 0 and suffix[0] is 'ኡ' | 'ኦ' {
       ending.is_merged
         and chars[ending.name_end..word.end] == suffix[1..]

@@ -17,6 +17,13 @@ fn kind_of(char: Char) -> Kind {
   :gap
 }
 
+// Marks and invisible characters don't count.
+pub fn letter_count(chars: [Char]) -> Size {
+  claim result <= chars.size
+
+  chars.count(char => kind_of(char) is :letter)
+}
+
 pub data Word { start: Size, end: Size }
 
 pub fn is_whole_word(chars: [Char], start: Int, end: Int) -> Bool {
