@@ -12,7 +12,7 @@ import ./suffixes { Ending, endings, has_suffix, is_in_suffix, min_letters_befor
 import ./words { Word, is_whole_word, letter_count, words_of }
 
 // A lone letter is an initial or the label of a list's item, as in ሀ, ለ, ሐ, and not a name.
-pub const min_name_size = 2
+const min_name_size = 2
 
 pub type Letters = List<Char>
 
@@ -50,7 +50,7 @@ fn is_split(chars: [Char], affixes: Affixes, found: Occurrence) -> Bool {
 
 // A letter of the name, by its position there. One that a suffix has merged with is given in its
 // sixth form.
-pub fn name_letter(chars: [Char], found: Occurrence, at: Size) -> Char {
+fn name_letter(chars: [Char], found: Occurrence, at: Size) -> Char {
   require found.name_start + at < chars.size
 
   claim never panics
@@ -543,17 +543,7 @@ fn past_prefixes(chars: [Char], affixes: Affixes, occurrences: [Occurrence]) -> 
   }
 
   skipped = shared_prefix_size(chars, affixes, occurrences)
-  names = occurrences.map(found => copy name_of(chars, found)[skipped..])
-  prove every one in 0..names.size {
-    every other in 0..names.size {
-      (names[one] != names[other])
-        == differ_among(chars, affixes, occurrences, occurrences[one], occurrences[other])
-    }
-  } by {
-    differ_past(chars, affixes, occurrences, occurrences[one], occurrences[other], skipped)
-  }
-
-  names
+  occurrences.map(found => copy name_of(chars, found)[skipped..])
 }
 
 fn shared_prefix_size(chars: [Char], affixes: Affixes, occurrences: [Occurrence]) -> Size {

@@ -16,9 +16,6 @@ proof fn clash_is_grouped(
 
   claim is_grouped(chars, affixes, groups, clash.one.start, clash.other.start)
 
-  prove not is_in_every_prefix(chars, affixes, by_sound[clash.sound], clash.at)
-  prove differ_among(chars, affixes, by_sound[clash.sound], clash.one, clash.other)
-
   difference_is_grouped(
     chars, affixes, by_sound, groups, clash.sound, clash.one.start, clash.other.start,
   )
@@ -49,23 +46,10 @@ proof fn difference_is_grouped(
   claim is_grouped(chars, affixes, groups, one, other)
 
   occurrences = by_sound[sound]
-  difference_is_spelled(chars, affixes, occurrences, one, other)
   if by_sound.entry_list().first_where(entry => covers(chars, affixes, entry.value, occurrences))
       is some(rival) {
     difference_is_grouped(chars, affixes, by_sound, groups, rival.key, one, other)
   }
-}
-
-proof fn difference_is_spelled(
-  chars: [Char],
-  affixes: Affixes,
-  occurrences: [Occurrence],
-  one: Size,
-  other: Size,
-) {
-  require tells_apart(chars, affixes, occurrences, one, other)
-
-  claim not has_one_spelling(chars, occurrences)
 }
 
 // `reread` has the rivals' reading of each of the occurrences.
@@ -96,28 +80,6 @@ proof fn difference_is_kept(
   }
 }
 
-proof fn differ_past(
-  chars: [Char],
-  affixes: Affixes,
-  occurrences: [Occurrence],
-  one: Occurrence,
-  other: Occurrence,
-  skipped: Size,
-) {
-  require one.name_start + skipped <= one.name_end <= chars.size, other.name_end <= chars.size
-  require one.name_end - one.name_start == other.name_end - other.name_start
-  require every at in 0..one.name_end - one.name_start {
-    is_in_every_prefix(chars, affixes, occurrences, at) == (at < skipped)
-  }
-
-  claim (name_of(chars, one)[skipped..] != name_of(chars, other)[skipped..])
-    == differ_among(chars, affixes, occurrences, one, other)
-
-  prove every at in 0..one.name_end - one.name_start {
-    differ_at(chars, one, other, at) == (name_of(chars, one)[at] != name_of(chars, other)[at])
-  }
-}
-
 proof fn last_reading_counts(
   chars: [Char],
   affixes: Affixes,
@@ -133,19 +95,9 @@ proof fn last_reading_counts(
   claim is_counted(chars, affixes, found) == not is_repeated(chars, ways, found)
 
   sound = name_sound(chars, found)
-  prove is_reading(chars, affixes, found, sound)
   prove every way in ways {
     is_reading(chars, affixes, way, sound) == has_same_sound(chars, found, way)
   }
-
-  prove every other: Occurrence {
-    if other.word() == found.word() and is_reading(chars, affixes, other, sound) {
-      ways.has(other) and has_same_sound(chars, found, other)
-    }
-  }
-
-  prove if is_repeated(chars, ways, found) { not is_use(chars, affixes, found, sound) }
-  prove if not is_repeated(chars, ways, found) { is_use(chars, affixes, found, sound) }
 }
 
 spec fn is_settled(chars: [Char], affixes: Affixes, by_sound: BySound, groups: [Group]) -> Bool {
