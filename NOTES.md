@@ -22,7 +22,7 @@ Neither of these can come up with the usual prefixes and suffixes.
 - While suffixes are off, ሐረር and ሀረርን aren't grouped, and a pick can respell what would be a suffix.
 - A prefix counts only as it's spelled in the list, and only if two letters or more follow it. ሥለሐረር has no prefix, so it's grouped with ስለሐረር as a whole word. A pick there can turn ሥለ into ስለ, but never respells ስለ: that word gets the rest of the spelling, and a notice says so.
 - A word that begins like a prefix, such as ከሚሴ, is read both ways, and can be in two groups.
-- A suffix counts only as it's spelled in the list, and a word has one at most. A word that ends like a suffix is read both ways, and is in any one group once at most.
+- A suffix counts only as it's spelled in the list, and a word has one at most. A mark or an invisible character isn't one of the three letters that it needs before it. A word that ends like a suffix is read both ways, and is in any one group once at most.
 - A suffix that begins with ኡ or ኦ always merges, so ሐረርኡ isn't ሐረር with ኡ. No other vowel merges, nor does a letter that has no chart.
 - While suffixes are on, a pick never respells a listed suffix that has three letters or more of its word before it, even in a word that's grouped whole. That word gets the rest of the spelling, and a notice says so.
 - A group isn't shown if another has all of its words, unless it spells two of them differently and the other spells them alike. Letters that are in a listed prefix of all of a group's words don't count for that.
