@@ -5,10 +5,11 @@ import ./document { Document }
 import ./encoding { byte_order_mark, text_of }
 import ./groups { Group, Letters, Occurrence, find_groups, is_in_prefix, is_reading }
 import ./harmonize { harmonize, is_held_by_prefix, is_held_by_suffix, is_respelled, respelled }
+import ./ignoring { Ignored, groups_to_list }
 import ./keyboard { Pending }
 import ./letters { Letter }
 import ./page { Motion, Page }
-import ./review { Review, no_names_message }
+import ./review { Review, title_of }
 import ./sounds
 import ./suffixes { is_in_suffix }
 
@@ -16,6 +17,7 @@ pub data App {
   document: Document,
   saved: Frozen<List<Char>>,  // the report as it was last opened or saved
   affixes: Affixes,
+  ignored: Ignored = Ignored.new(),
   screen: Screen = :report,
   question: Question? = none,
   request: Request? = none,
@@ -35,6 +37,7 @@ pub type Question = quit_unsaved | file_changed(is_quitting: Bool) | save_failed
 // Work on the file, which main does as soon as the key has been handled.
 pub type Request = save | save_and_quit | overwrite | overwrite_and_quit | keep_copy
 
+const how_to_type = "Type Amharic with Latin keys, as in selam. F1 lists them."
 const no_such_letter = "Amharic has no letter with that consonant and that vowel."
 
 pub type Notice = info(Text) | warning(Text)
@@ -44,14 +47,12 @@ pub fn App.new(take chars: List<Char>, take affixes: Affixes) -> App {
   claim result.saved.value == old chars
 
   var app = App { document: Document.new(chars), saved: Frozen.of(chars), affixes }
-  app.notice =
-    :info(app.names_left() else "Type Amharic with Latin keys, as in selam. F1 lists them.")
+  count = find_groups(app.document.chars, app.affixes).size
+  app.notice = :info(if count == 0 { how_to_type } else { names_left(count) })
   app
 }
 
-fn App.names_left(self) -> Text? {
-  count = find_groups(@document.chars, @affixes).size
-  if count == 0 { return none }
+fn names_left(count: Size) -> Text {
   "{count.with_noun("name is", "names are")} spelled in more than one way. Press Ctrl-G to choose."
 }
 
@@ -74,7 +75,8 @@ pub fn App.ask_to(edit self, request: Request) {
 
 pub fn App.mark_saved(edit self) {
   @saved = Frozen.of(@document.chars)
-  @notice = :info("Saved. {@names_left() else no_names_message(@document.chars, @affixes)}")
+  names = Review.new(@document.chars, @affixes, @ignored)
+  @notice = :info("Saved. {names.empty_message else names_left(names.groups.value.size)}")
 }
 
 // What a key is about to do, as far as the keys before it are concerned.
@@ -102,7 +104,7 @@ pub fn App.redo(edit self) {
 // Brings the screen in line with a report that has changed under it.
 fn App.refresh_screen(edit self) {
   if @screen is :chart and chart.current_letter(@document) is none { @screen = :report }
-  if edit @screen is :review(review) { review.refresh(@document.chars, @affixes) }
+  if edit @screen is :review(review) { review.refresh(@document.chars, @affixes, @ignored) }
 }
 
 pub fn App.move(edit self, motion: Motion) {
@@ -228,7 +230,9 @@ pub fn App.paste(edit self, text: Str) {
   @document.insert(lines.char_list())
 }
 
-pub fn App.open_review(edit self) { @screen = :review(Review.new(@document.chars, @affixes)) }
+pub fn App.open_review(edit self) {
+  @screen = :review(Review.new(@document.chars, @affixes, @ignored))
+}
 
 // Turns suffixes on or off, from the list of names.
 pub fn App.switch_suffixes(edit self) {
@@ -236,13 +240,23 @@ pub fn App.switch_suffixes(edit self) {
   claim if old @screen is :review(_) {
     @affixes == Affixes { ..old @affixes, uses_suffixes: not old @affixes.uses_suffixes }
       and @screen is :review(now)
-      and now.groups.value == find_groups(@document.chars, @affixes)
+      and now.groups.value == groups_to_list(@document.chars, @affixes, @ignored)
   }
 
   :review(review) = edit @screen else return
   @affixes.uses_suffixes = not @affixes.uses_suffixes
-  review.refresh(@document.chars, @affixes)
+  review.refresh(@document.chars, @affixes, @ignored)
   review.select(0)
+}
+
+// Takes the selected name off the list, and goes on to the next name.
+pub fn App.ignore_name(edit self) {
+  :review(review) = edit @screen else return
+  group = copy (review.group() else return)
+  @ignored.add(group)
+  @notice = :info("{title_of(group)} is ignored. Press r to list it again.")
+  review.refresh(@document.chars, @affixes, @ignored)
+  review.select_after(group)
 }
 
 // Gives the selected name the selected spelling, and goes on to the next name.
@@ -277,7 +291,7 @@ pub fn App.pick_spelling(edit self) {
 
   @document.move_to(cursor)
   review.remember_pick(group, spelling)
-  review.refresh(@document.chars, @affixes)
+  review.refresh(@document.chars, @affixes, @ignored)
   review.select_after(group)
 }
 

@@ -1,7 +1,9 @@
 // The officer's way through the names that are spelled in more than one way.
 import ./affixes { Affixes }
+import ./encoding { text_of }
 import ./groups { Group, Letters, Occurrence, find_groups }
 import ./harmonize { respelled }
+import ./ignoring { Ignored, groups_to_list }
 
 pub type Review {
   pub readonly groups: Frozen<List<Group>>,
@@ -16,19 +18,16 @@ pub type Review {
   report_size: Size,
 }
 
-pub fn Review.new(chars: [Char], affixes: Affixes) -> Review {
-  groups = Frozen.of(find_groups(chars, affixes))
-  empty_message: Text? = if groups.value.is_empty() {
-    no_names_message(chars, affixes)
-  } else {
-    none
-  }
+pub fn Review.new(chars: [Char], affixes: Affixes, ignored: Ignored) -> Review {
+  var groups = find_groups(chars, affixes)
+  groups.retain(group => not ignored.has(group))
+  empty_message: Text? = if groups.is_empty() { no_names_message(chars, affixes) } else { none }
 
-  Review { groups, empty_message, report_size: chars.size }
+  Review { groups: Frozen.of(groups), empty_message, report_size: chars.size }
 }
 
 // What to say of a report that has no names to list. It may group the report again.
-pub fn no_names_message(chars: [Char], affixes: Affixes) -> Text {
+fn no_names_message(chars: [Char], affixes: Affixes) -> Text {
   if affixes.uses_suffixes
       or find_groups(chars, Affixes { ..affixes, uses_suffixes: true }).is_empty() {
     return "Every name is spelled in one way."
@@ -37,21 +36,26 @@ pub fn no_names_message(chars: [Char], affixes: Affixes) -> Text {
   "Some names differ before a suffix. Press s in the list of names."
 }
 
+// A name as the list shows it, such as ሐረር / ሀረር.
+pub fn title_of(group: Group) -> Text {
+  group.spellings.map(spelling => text_of(spelling.letters)).join(" / ")
+}
+
 // Call this whenever the report changes. Respelling moves no word, but undoing other changes does.
-pub fn Review.refresh(edit self, chars: [Char], affixes: Affixes) {
-  claim @groups.value == find_groups(chars, affixes)
+pub fn Review.refresh(edit self, chars: [Char], affixes: Affixes, ignored: Ignored) {
+  claim @groups.value == groups_to_list(chars, affixes, ignored)
   claim every found: Occurrence {
     @is_left_out(found) == ((old self).is_left_out(found) and chars.size == old @report_size)
   }
 
-  var fresh = Review.new(chars, affixes)
+  var fresh = Review.new(chars, affixes, ignored)
   fresh.picks = @picks
   fresh.start_on(max(min(@selected, fresh.groups.value.size - 1), 0))
   if chars.size == @report_size { fresh.left_out = @left_out }
   self = fresh
 }
 
-// Returns none once every name is spelled in one way.
+// Returns none once no name is listed.
 pub fn Review.group(self) -> read Group? { @groups.value.get(@selected) }
 
 pub fn Review.select(edit self, index: Size) {

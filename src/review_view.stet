@@ -6,7 +6,7 @@ import ./affixes { Affixes }
 import ./app { App }
 import ./encoding { text_of }
 import ./groups { Group, Letters, Occurrence }
-import ./review { Review }
+import ./review { Review, title_of }
 
 const context_before = 14
 const context_after = 60
@@ -21,7 +21,7 @@ pub fn show(edit app: App) {
     ui.row(height: :fill, () => {
       ui.panel("Names", width: :percent(35), () => {
         review.select(ui.list("names", groups.value.size, review.selected, index => {
-          ui.label(groups.value[index].spellings.map(each => text_of(each.letters)).join(" / "))
+          ui.label(title_of(groups.value[index]))
         }))
       })
 
@@ -35,6 +35,7 @@ pub fn show(edit app: App) {
   }
 
   show_affixes(app.affixes)
+  if ui.is_pressed(:char('i'), help: "ignore") { app.ignore_name() }
   if ui.is_pressed(:char('s'), help: "suffixes") { app.switch_suffixes() }
   if ui.is_pressed(:escape, help: "back") or ui.is_pressed(:char('g'), mods: :ctrl) {
     app.screen = :report

@@ -1,0 +1,90 @@
+// Ignoring a name, by the keys.
+import ./driver { Driver, ctrl, down, pasted, right }
+import ./review { title_of }
+
+const names = ctrl('g')
+const escape = "\x1b"
+const undo = ctrl('z')
+
+fn after_keys(report: Str, keys: Str) -> Driver {
+  var driver = Driver.new(report)
+  driver.press(keys)
+  driver
+}
+
+fn Driver.listed(self) -> List<Text> {
+  :review(review) = @app.screen else panic("the list is open")
+  review.groups.value.map(group => title_of(group))
+}
+
+fn Driver.selected(self) -> Text? {
+  :review(review) = @app.screen else panic("the list is open")
+  title_of(try review.group())
+}
+
+fn Driver.save(edit self) {
+  @app.mark_saved()
+  @press("")
+}
+
+test "an ignored name isn't listed or counted, though the list is closed or suffixes are switched" {
+  var driver = after_keys("ድህነት ሐረር ድኅነት የሀረር", names + "i")
+  expect driver.shows("ድህነት / ድኅነት is ignored. Press r to list it again.")
+  driver.press(escape)
+  driver.save()
+  expect driver.shows("Saved. 1 name is spelled in more than one way. Press Ctrl-G to choose.")
+  for keys in [names, "s", "s"] {
+    driver.press(keys)
+    expect driver.listed() == ["ሐረር / ሀረር"]
+  }
+}
+
+test "a name stays ignored when an edit moves its words" {
+  var driver = after_keys("ድህነት ድኅነት", names + "i")
+  driver.press(escape)
+  driver.press(pasted("ሐረር ሀረር ") + names)
+  expect driver.listed() == ["ሐረር / ሀረር"]
+  driver.press("\r")
+  expect driver.report() == "ሐረር ሐረር |ድህነት ድኅነት"
+}
+
+test "a name stays ignored with more uses of its spellings, whichever is then the commonest" {
+  driver =
+    after_keys("ድህነት ድኅነት", names + "i" + names + pasted("የድኅነት ድኅነቱ ") + names + each("", "s"))
+  expect driver.listed().is_empty()
+}
+
+test "an ignored name is listed while it has a spelling that I haven't been shown" {
+  var driver = after_keys("ድህነት ድኅነት", names + "i" + names + pasted("ድሕነት ") + names)
+  expect driver.listed() == ["ድሕነት / ድህነት / ድኅነት"]
+  driver.press(each("i", undo))
+  expect driver.listed().is_empty()
+}
+
+test "so it is if turning suffixes on finds that spelling" {
+  expect after_keys("ድህነት ድኅነት ድሕነቱ", names + "is").listed() == ["ድህነት / ድኅነት / ድሕነት"]
+}
+
+test "the words of an ignored name don't come back under a reading that it hid" {
+  expect after_keys("የድህነት የድኅነት", names + "i").listed().is_empty()
+  expect after_keys("ድህነቱ ድኅነቱ", names + "is").listed().is_empty()
+}
+
+test "a name that shares a word with an ignored one is listed and picked as before" {
+  var driver = after_keys("በከሚሤ ከሚሴ ሚሤ", names + down + "i")
+  expect driver.listed() == ["ከሚሤ / ከሚሴ"]
+  driver.press("\r")
+  expect driver.report() == "|በከሚሤ ከሚሤ ሚሤ"
+}
+
+test "i works among the words too, and the next name starts on its own first word and spelling" {
+  driver = after_keys("ድህነት ድኅነት ሐረር ሀረር ኀረር", names + right + "\t" + down + "i" + down + " \r")
+  expect driver.report() == "|ድህነት ድኅነት ሐረር ሀረር ሐረር"
+}
+
+test "i goes on to the next name, or else to the last" {
+  var driver = after_keys("ሐረር ሀረር ዓለም አለም ድህነት ድኅነት ፀሐይ ጸሀይ", names + down + "i")
+  expect driver.selected() == "ድህነት / ድኅነት"
+  driver.press(down + "i")
+  expect driver.selected() == "ድህነት / ድኅነት"
+}
