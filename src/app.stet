@@ -259,6 +259,14 @@ pub fn App.ignore_name(edit self) {
   review.select_after(group)
 }
 
+pub fn App.list_ignored_again(edit self) {
+  :review(review) = edit @screen else return
+  if @ignored.is_empty() { return }
+  @ignored = Ignored.new()
+  review.refresh(@document.chars, @affixes, @ignored)
+  review.select(0)
+}
+
 // Gives the selected name the selected spelling, and goes on to the next name.
 pub fn App.pick_spelling(edit self) {
   spec before = old @document.chars

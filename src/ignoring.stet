@@ -8,6 +8,8 @@ pub type Ignored { spellings: Set<Letters> = Set() }
 
 pub fn Ignored.new() -> Ignored { Ignored {} }
 
+pub fn Ignored.is_empty(self) -> Bool { @spellings.is_empty() }
+
 pub fn Ignored.has(self, group: Group) -> Bool {
   group.spellings.all(spelling => @spellings.has(spelling.letters))
 }

@@ -88,3 +88,49 @@ test "i goes on to the next name, or else to the last" {
   driver.press(down + "i")
   expect driver.selected() == "ድህነት / ድኅነት"
 }
+
+const three_names = "ሐረር ሀረር ድህነት ድኅነት ፀሐይ ጸሀይ"
+
+test "r lists the ignored names in the report's order, and neither key is a change" {
+  var driver = after_keys(three_names, names + down + "i")
+  expect driver.selected() == "ፀሐይ / ጸሀይ"
+  driver.press("i")
+  expect driver.listed() == ["ሐረር / ሀረር"]
+  driver.press("r")
+  expect driver.listed() == ["ሐረር / ሀረር", "ድህነት / ድኅነት", "ፀሐይ / ጸሀይ"]
+  expect driver.selected() == "ሐረር / ሀረር"
+  driver.press(undo)
+  expect driver.shows("There's nothing to undo.")
+  driver.press(ctrl('q'))
+  expect driver.app.has_quit
+}
+
+test "an undo passes over i, and a redo over r" {
+  var driver = after_keys(three_names, names + "\ri")
+  expect driver.listed() == ["ፀሐይ / ጸሀይ"]
+  driver.press(undo)
+  expect driver.report() == "|{three_names}" and driver.listed() == ["ሐረር / ሀረር", "ፀሐይ / ጸሀይ"]
+  driver.press("r" + ctrl('y'))
+  expect driver.report().replace("|", "") == "ሐረር ሐረር ድህነት ድኅነት ፀሐይ ጸሀይ"
+}
+
+test "r selects the first name, even if the list was empty, and the arrows then go on from it" {
+  var driver = after_keys(three_names, names + each("", "\t") + "iii")
+  expect driver.listed().is_empty()
+  driver.press("r")
+  expect driver.selected() == "ሐረር / ሀረር"
+  driver.press(down)
+  expect driver.selected() == "ድህነት / ድኅነት"
+}
+
+test "r does nothing while no name is ignored" {
+  var driver = after_keys(three_names, names + each("", "ir") + down + right)
+  before = copy driver.app.screen
+  driver.press("r")
+  expect driver.app.screen == before and driver.selected() == "ድህነት / ድኅነት"
+}
+
+test "a word stays left out through i and r" {
+  driver = after_keys("ሐረር ሀረር ኀረር", names + "\t" + down + " ir\r")
+  expect driver.report() == "|ሐረር ሀረር ሐረር"
+}

@@ -36,6 +36,7 @@ pub fn show(edit app: App) {
 
   show_affixes(app.affixes)
   if ui.is_pressed(:char('i'), help: "ignore") { app.ignore_name() }
+  if ui.is_pressed(:char('r'), help: "list ignored") { app.list_ignored_again() }
   if ui.is_pressed(:char('s'), help: "suffixes") { app.switch_suffixes() }
   if ui.is_pressed(:escape, help: "back") or ui.is_pressed(:char('g'), mods: :ctrl) {
     app.screen = :report
