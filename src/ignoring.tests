@@ -1,5 +1,5 @@
 // Ignoring a name, by the keys.
-import ./driver { Driver, ctrl, down, pasted, right }
+import ./driver { Driver, backspace, ctrl, down, end, pasted, right }
 import ./review { title_of }
 
 const names = ctrl('g')
@@ -133,4 +133,50 @@ test "r does nothing while no name is ignored" {
 test "a word stays left out through i and r" {
   driver = after_keys("ሐረር ሀረር ኀረር", names + "\t" + down + " ir\r")
   expect driver.report() == "|ሐረር ሀረር ሐረር"
+}
+
+const every_other = "Every other name is spelled in one way."
+
+test "once only ignored names are left, the list and a save say so" {
+  var driver = after_keys("ድህነት ሐረር ድኅነት የሀረር", names)
+  expect driver.listed() == ["ድህነት / ድኅነት", "ሐረር / ሀረር"]
+  driver.press("i")
+  expect driver.listed() == ["ሐረር / ሀረር"]
+  expect driver.shows("ድህነት / ድኅነት is ignored. Press r to list it again.")
+  driver.press("\r")
+  expect driver.report() == "|ድህነት ሐረር ድኅነት የሐረር" and driver.shows(every_other)
+  driver.save()
+  expect driver.shows("Saved. {every_other}")
+  driver.press("r")
+  expect driver.listed() == ["ድህነት / ድኅነት"]
+}
+
+test "the hint to press s comes if that would list a name" {
+  var driver = after_keys("ድህነት ድኅነት ሐረር ሀረርን", names + "i")
+  expect driver.shows("Some names differ before a suffix. Press s in the list of names.")
+  driver.press("s")
+  expect driver.listed() == ["ሐረር / ሀረር"]
+  driver.press("\r")
+  expect driver.report() == "|ድህነት ድኅነት ሐረር ሐረርን" and driver.shows(every_other)
+}
+
+test "an ignored name that differs only before a suffix brings no hint, and isn't called uniform" {
+  var driver = after_keys("ድህነት ድኅነቱ", names + "sis")
+  expect driver.shows("Suffixes (s): off") and driver.shows(every_other)
+  driver.save()
+  expect driver.shows("Saved. {every_other}")
+}
+
+test "an ignored name that's now spelled in one way isn't mentioned, and is still ignored" {
+  var driver = after_keys("ድህነት ድኅነት", names + "i" + escape)
+  driver.press(end + backspace.repeat(4))
+  driver.save()
+  expect driver.report() == "ድህነት |" and driver.shows("Saved. Every name is spelled in one way.")
+  driver.press(names)
+  expect driver.shows("Every name is spelled in one way.") and not driver.shows("Saved.")
+  before = driver.frame.text()
+  driver.press("i")
+  expect driver.frame.text() == before
+  driver.press(undo.repeat(4))
+  expect driver.report() == "ድህነት ድኅነት|" and driver.shows(every_other)
 }

@@ -128,6 +128,22 @@ test "whatever fails, the file has the old report or the new" with scenarios {
   })
 }
 
+test "a name is ignored until the program quits, and no file knows of it" with scenarios {
+  on_machine(() => {
+    report = "ድህነት ሐረር ድኅነት የሀረር"
+    app = start_on(report)
+    press(app, ctrl('g') + "i", "ድህነት / ድኅነት is ignored.")
+    press(app, "\x1b" + ctrl('s'), "Saved. 1 name is spelled in more than one way.")
+    press(app, ctrl('g') + "i" + ctrl('s'), "Saved. Every other name is spelled in one way.")
+    app.type_text(ctrl('q'))
+    expect app.wait_for_exit(1s) == 0 and read_file("report.txt") == report
+
+    again = start_command("report.txt", has_terminal: true)
+    press(again, ctrl('g'), "ድህነት / ድኅነት")
+    expect screen(again).contains("ሐረር / ሀረር")
+  })
+}
+
 test "a list of prefixes replaces the usual ones" with scenarios {
   on_machine(() => {
     write_file("report.txt", "ሐረር እነሀረር የሀረር")

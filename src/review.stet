@@ -20,20 +20,31 @@ pub type Review {
 
 pub fn Review.new(chars: [Char], affixes: Affixes, ignored: Ignored) -> Review {
   var groups = find_groups(chars, affixes)
-  groups.retain(group => not ignored.has(group))
-  empty_message: Text? = if groups.is_empty() { no_names_message(chars, affixes) } else { none }
+  empty_message: Text? = if groups.all(group => ignored.has(group)) {
+    no_names_message(chars, affixes, ignored, groups)
+  } else {
+    none
+  }
 
+  groups.retain(group => not ignored.has(group))
   Review { groups: Frozen.of(groups), empty_message, report_size: chars.size }
 }
 
-// What to say of a report that has no names to list. It may group the report again.
-fn no_names_message(chars: [Char], affixes: Affixes) -> Text {
-  if affixes.uses_suffixes
-      or find_groups(chars, Affixes { ..affixes, uses_suffixes: true }).is_empty() {
-    return "Every name is spelled in one way."
+// What to say of a report whose groups, if it has any, are all ignored. It may group it again.
+fn no_names_message(chars: [Char], affixes: Affixes, ignored: Ignored, groups: [Group]) -> Text {
+  with_suffixes: List<Group> = if affixes.uses_suffixes {
+    []
+  } else {
+    find_groups(chars, Affixes { ..affixes, uses_suffixes: true })
   }
 
-  "Some names differ before a suffix. Press s in the list of names."
+  if with_suffixes.any(group => not ignored.has(group)) {
+    "Some names differ before a suffix. Press s in the list of names."
+  } else if groups.is_empty() and with_suffixes.is_empty() {
+    "Every name is spelled in one way."
+  } else {
+    "Every other name is spelled in one way."
+  }
 }
 
 // A name as the list shows it, such as ሐረር / ሀረር.
