@@ -18,6 +18,7 @@ const other_typing = """
 const commands = """
   Ctrl-G  list the names that are spelled in more than one way
           s there turns suffixes on or off: on, ሐይቁ and ሀይቅን are one name
+          i there ignores a name that's right, and r lists the ignored again
   Ctrl-E  change the vowel or the consonant of the letter before the cursor
   Ctrl-T  switch between typing Amharic and Latin
   Ctrl-Z  undo    Ctrl-Y  redo    Ctrl-S  save    Ctrl-Q  quit

@@ -180,3 +180,19 @@ test "an ignored name that's now spelled in one way isn't mentioned, and is stil
   driver.press(undo.repeat(4))
   expect driver.report() == "ድህነት ድኅነት|" and driver.shows(every_other)
 }
+
+test "the list shows both keys at 80 by 24, with or without names, and hides no other" {
+  driver = after_keys("ድህነት ድኅነት", names + each("", "\t", "i"))
+  expect driver.shows("i ignore") and driver.shows("r list ignored")
+  expect driver.shows("s suffixes") and driver.shows("save") and driver.shows("quit")
+}
+
+test "the notice is shown in full for a name with many spellings" {
+  report = "ኃይለሥላሴ ሀይለሥላሴ ሃይለሥላሴ ሐይለሥላሴ ኃይለስላሴ ሀይለስላሴ ሃይለስላሴ"
+  driver = after_keys(report, names + "i")
+  expect driver.frame.text()
+    .words()
+    .list()
+    .join(" ")
+    .contains("{report.replace(" ", " / ")} is ignored. Press r to list it again.")
+}

@@ -66,6 +66,8 @@ table kind_of(event: Event) -> KeyKind {
 
 fn notice_line(app: App) {
   match app.notice {
+    // In the list a notice wraps, since one that gives a name's spellings can be of any length.
+    some(:info(text)) if app.screen is :review(_) => ui.text(text, style: Style { color: :green })
     some(:info(text)) => ui.label(text, style: Style { color: :green })
     // A warning wraps, since one about both a prefix and a suffix is longer than a line.
     some(:warning(text)) => ui.text(text, style: Style { color: :red, bold: true })

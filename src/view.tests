@@ -56,6 +56,7 @@ test "F1 shows all of the help, and typing there doesn't change the report" {
   driver.press(f1 + "sa")
   expect driver.shows("s` ሥ") and driver.shows("kWa ኳ") and driver.shows("Ctrl-Q  quit")
   expect driver.shows("hWa is ኋ") and driver.shows("s there turns suffixes on or off")
+  expect driver.shows("i there ignores a name that's right, and r lists the ignored again")
   driver.press("\x1b")
   expect driver.report() == "|ሐረር" and driver.app.screen is :report
 }
