@@ -105,6 +105,23 @@ pub fn groups_in(chars: [Char], affixes: Affixes) -> List<List<Use>> {
   )
 }
 
+// Each use of the group spells its name as one of `seen` did, which were shown and then ignored.
+fn is_ignored(group: [Use], seen: [Use]) -> Bool {
+  group.all(found => seen.any(shown => shown.name == found.name))
+}
+
+pub fn listed_in(chars: [Char], affixes: Affixes, seen: [Use]) -> List<List<Use>> {
+  groups_in(chars, affixes).filter(group => not is_ignored(group, seen))
+}
+
+// How the message begins that stands in for an empty list.
+pub fn empty_message(chars: [Char], affixes: Affixes, seen: [Use]) -> Text {
+  switched_on = Affixes { ..affixes, uses_suffixes: true }
+  if not listed_in(chars, switched_on, seen).is_empty() { return "Some names" }
+  all = groups_in(chars, affixes) + groups_in(chars, switched_on)
+  if all.any(group => is_ignored(group, seen)) { "Every other name" } else { "Every name" }
+}
+
 pub fn sound(found: Use) -> List<Char> { found.name.map(char => matching(char)[0]) }
 
 fn outranks(other: [Use], group: [Use]) -> Bool {

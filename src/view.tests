@@ -78,6 +78,7 @@ data Checker {
   is_mid_word: Bool = false,  // whether more typing joins the last step
   left_out: Set<Size> = Set(),
   affixes: Affixes = Affixes {},
+  ignored: List<model.Use> = [],
 }
 
 fn Checker.press(edit self, key: Str) {
@@ -114,7 +115,7 @@ fn travel(now: [Char], edit from: List<List<Char>>, edit to: List<List<Char>>) -
 fn Checker.check_review_key(edit self, review: Review, was: [Char], key: Str) {
   var expected = copy was
   if key == "\r" and review.group() is some(group) {
-    uses_of_name = model.groups_in(was, @affixes)[review.selected]
+    uses_of_name = model.listed_in(was, @affixes, @ignored)[review.selected]
     picked = uses_of_name.filter(found => not @left_out.has(found.start))
     expected = model.after_pick(was, @affixes, picked, group.spellings[review.spelling].letters)
   }
@@ -124,6 +125,22 @@ fn Checker.check_review_key(edit self, review: Review, was: [Char], key: Str) {
   if key == "s" {
     @affixes.uses_suffixes = not @affixes.uses_suffixes
     expect @driver.app.screen is :review(rebuilt) and rebuilt.selected == 0
+  }
+
+  // Just the selected name leaves the list, and the one after it takes its place.
+  if key == "i" and review.group() is not none {
+    @ignored.extend(model.listed_in(was, @affixes, @ignored)[review.selected])
+    var rest = copy review.groups.value
+    _ = rest.remove(review.selected)
+    expect @driver.app.screen is :review(shorter)
+      and shorter.groups.value == rest
+      and shorter.selected == max(min(review.selected, rest.size - 1), 0)
+  }
+
+  if key == "r" {
+    selected = if @ignored.is_empty() { review.selected } else { 0 }
+    expect @driver.app.screen is :review(whole) and whole.selected == selected
+    @ignored.clear()
   }
 
   // Space works only while the words have the focus, which the model doesn't follow.
@@ -148,13 +165,12 @@ fn Checker.check_list(edit self, was: [Char]) {
   listed = review.groups.value.map(
     group => group.occurrences.map(found => (Int(found.name_start), review.is_left_out(found)))
   )
-  expect listed == model.groups_in(now, @affixes)
+  expect listed == model.listed_in(now, @affixes, @ignored)
     .map(group => group.map(found => (found.start + found.prefix.size, @left_out.has(found.start))))
 
   expect (review.empty_message is not none) == listed.is_empty()
   if review.empty_message is some(message) {
-    past_suffixes = model.groups_in(now, Affixes { ..@affixes, uses_suffixes: true })
-    expect message.starts_with(if past_suffixes.is_empty() { "Every name" } else { "Some names" })
+    expect message.starts_with(model.empty_message(now, @affixes, @ignored))
   }
 }
 
@@ -168,6 +184,8 @@ const any_keys: List<Text> = [
   ":",
   " ",
   "g",
+  "i",
+  "r",
   "\r",
   "\t",
   "\x1b",
@@ -278,6 +296,16 @@ test "in a busy session on any report, each pick, undo and redo is the model's" 
 test "in a busy session that switches suffixes, each pick, undo and redo is the model's" (
   seed: u64,
 ) {
+  check_session_with_suffixes(seed, review_keys + ["s", "s"])
+}
+
+test "in a busy session that ignores names, the list, each pick, undo and redo are the model's" (
+  seed: u64,
+) {
+  check_session_with_suffixes(seed, review_keys + ["s", "s", "i", "i", "i", "r", ctrl('g')])
+}
+
+fn check_session_with_suffixes(seed: u64, list_keys: [Text]) {
   (report, affixes) = if seed % 2 == 0 {
     (model.report_with_suffixes(seed), Affixes {})
   } else {
@@ -286,7 +314,6 @@ test "in a busy session that switches suffixes, each pick, undo and redo is the 
 
   var checker = Checker { driver: Driver.new(report, (40, 12), affixes), affixes }
   var rng = random.new(~seed)
-  list_keys = review_keys + ["s", "s"]
   for _ in 0..50 {
     keys = if checker.driver.app.screen is :review(_) { list_keys } else { editing_keys }
     checker.press(keys[rng.below(keys.size)])
