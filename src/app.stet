@@ -5,7 +5,7 @@ import ./document { Document }
 import ./encoding { byte_order_mark, text_of }
 import ./groups { Group, Letters, Occurrence, find_groups, is_in_prefix, is_reading }
 import ./harmonize { harmonize, is_held_by_prefix, is_held_by_suffix, is_respelled, respelled }
-import ./ignoring { Ignored, groups_to_list }
+import ./ignoring { Ignored, adds_spellings, groups_to_list, only_that_name_is_ignored }
 import ./keyboard { Pending }
 import ./letters { Letter }
 import ./page { Motion, Page }
@@ -251,15 +251,49 @@ pub fn App.switch_suffixes(edit self) {
 
 // Takes the selected name off the list, and goes on to the next name.
 pub fn App.ignore_name(edit self) {
+  claim identical(@document, old @document)
+  claim if old @screen is :review(shown) and shown.group() is some(selected) {
+    adds_spellings(old @ignored, selected, @ignored)
+  } else {
+    identical(self, old self)
+  }
+
+  // That name leaves the list, no other does, and none joins it.
+  claim if old @screen is :review(shown)
+      and shown.groups.value == groups_to_list(@document.chars, @affixes, old @ignored)
+      and shown.group() is some(selected) {
+    @screen is :review(now) and every group: Group {
+      now.groups.value.has(group) == (shown.groups.value.has(group) and group != selected)
+    }
+  }
+
   :review(review) = edit @screen else return
   group = copy (review.group() else return)
   @ignored.add(group)
+  prove every other: Group {
+    if groups_to_list(@document.chars, @affixes, old @ignored).has(group) {
+      groups_to_list(@document.chars, @affixes, @ignored).has(other)
+        == (groups_to_list(@document.chars, @affixes, old @ignored).has(other) and other != group)
+    }
+  } by {
+    only_that_name_is_ignored(@document.chars, @affixes, old @ignored, group, @ignored, other)
+  }
+
   @notice = :info("{title_of(group)} is ignored. Press r to list it again.")
   review.refresh(@document.chars, @affixes, @ignored)
   review.select_after(group)
 }
 
 pub fn App.list_ignored_again(edit self) {
+  claim identical(@document, old @document)
+  claim if old @screen is :review(_) and not (old @ignored).is_empty() {
+    @ignored.is_empty()
+      and @screen is :review(now)
+      and now.groups.value == find_groups(@document.chars, @affixes)
+  } else {
+    identical(self, old self)
+  }
+
   :review(review) = edit @screen else return
   if @ignored.is_empty() { return }
   @ignored = Ignored.new()

@@ -90,6 +90,9 @@ pub fn find_groups(chars: [Char], affixes: Affixes) -> List<Group> {
     group.spellings.size >= 2 and lists_spellings(chars, group.occurrences, group.spellings)
   }
 
+  // A name has one group at most.
+  claim result.all_distinct(group => group.sound)
+
   // No two words that spell a name differently are missed.
   claim every clash: Clash {
     if is_clash(chars, affixes, clash) {
@@ -106,6 +109,9 @@ pub fn find_groups(chars: [Char], affixes: Affixes) -> List<Group> {
         or has_rival(chars, affixes, by_sound, filed)
         or any group in groups { group.occurrences == filed }
     }
+
+    invariant groups.all_distinct(group => group.sound)
+    invariant every group in groups { not _rest.has(group.sound) }
 
     // Most readings match no other, and counting their one spelling would be slow.
     if occurrences.size == 1 { continue }
@@ -261,6 +267,19 @@ pub proof fn grouped_names_sound_alike(
   claim match_in_a_name(name_letter(chars, one, at), name_letter(chars, other, at))
 
   sound_of_matches_the_rule(name_letter(chars, one, at), name_letter(chars, other, at))
+}
+
+pub proof fn spelling_has_its_groups_sound(
+  chars: [Char],
+  affixes: Affixes,
+  group: Group,
+  spelling: Spelling,
+) {
+  require find_groups(chars, affixes).has(group), group.spellings.has(spelling)
+
+  claim spelling.letters.map(char => sound_of(char)) == group.sound
+
+  prove any found in group.occurrences { is_spelled(chars, found, spelling.letters) }
 }
 
 type BySound = Map<Letters, List<Occurrence>>

@@ -19,6 +19,14 @@ pub type Review {
 }
 
 pub fn Review.new(chars: [Char], affixes: Affixes, ignored: Ignored) -> Review {
+  claim result.groups.value == groups_to_list(chars, affixes, ignored)
+
+  // Whatever is ignored, a spelling that she hasn't seen is shown.
+  claim every group in find_groups(chars, affixes) {
+    result.groups.value.has(group)
+      or every spelling in group.spellings { ignored.has_seen(spelling.letters) }
+  }
+
   var groups = find_groups(chars, affixes)
   empty_message: Text? = if groups.all(group => ignored.has(group)) {
     no_names_message(chars, affixes, ignored, groups)
