@@ -46,6 +46,9 @@ fn main() {
   press(terminal, edit screen, "\r", "{(repeats * 4).with_commas()} words respelled")
   press(terminal, edit screen, "\x13", "Saved. Some names differ before a suffix.")
   press(terminal, edit screen, "s", "ንጉሥ / ንጉስ")
+  press(terminal, edit screen, "i", "ንጉሥ / ንጉስ is ignored.")
+  press(terminal, edit screen, "\x13", "Saved. Every other name is spelled in one way.")
+  press(terminal, edit screen, "r", "ንጉሥ ×")
   press(terminal, edit screen, "\r", "{(repeats * 2).with_commas()} words respelled")
   press(terminal, edit screen, "\x13", "Saved. Every name is spelled in one way.")
   terminal.add("\x11".bytes)
