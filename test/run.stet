@@ -2,24 +2,11 @@
 // is far more than a district's reports for a year, and half of it is a single paragraph.
 import exec
 import io
-import net
-import settings
 import tasks
 import extra/tui
+import ./editor { press, start_editor }
 
 const repeats = 30_000
-
-// Types the keys, and plays the program's output on `screen` until that shows `text`.
-fn press(terminal: net.Conn, edit screen: tui.Pane, keys: Str, text: Str) {
-  started = Clock.monotonic()
-  terminal.add(keys.bytes)
-  while not screen.frame(0).text().contains(text) {
-    output = tasks.limit_waits(30s, () => terminal.next()) catch _ { none }
-    _ = screen.push(output else panic("it didn't show {text}, but {screen.frame(0).text()}"))
-  }
-
-  Console.print("{text}: {Clock.monotonic() - started}")
-}
 
 fn report(sentence: Str) -> Text {
   "{sentence}\n".repeat(repeats) + "{sentence} ".repeat(repeats)
@@ -27,17 +14,7 @@ fn report(sentence: Str) -> Text {
 
 fn main() {
   io.save("report.txt", report("በሐረር ከተማ 12 ሰዎች፣ የሀረር ሀረርጌ ወደኀረር ንጉሡ የንጉሶች።"))
-  program = settings.program("PROGRAM") else panic("PROGRAM isn't set")
-  options = exec.Start {
-    input: :terminal,
-    output: :terminal,
-    rows: 24,
-    columns: 80,
-    input_permit: exec.any_input(),
-  }
-
-  :started(child) = exec.start("{program} report.txt", options) else panic("it didn't start")
-  terminal = Exec.stream(child, :input) else panic("it has no terminal")
+  (child, terminal) = start_editor(80, 24)
   var screen = tui.Pane.new(80, 24, 0)
   press(terminal, edit screen, "", "1 name is spelled in more than one way")
   press(terminal, edit screen, "selam ", "ሰላም በሐረር")
