@@ -11,6 +11,7 @@ pub fn start_editor(columns: Int, rows: Int) -> (exec.Child, net.ConnId) {
   options = exec.Start {
     input: :terminal,
     output: :terminal,
+    error: :terminal,
     rows,
     columns,
     input_permit: exec.any_input(),

@@ -1,5 +1,5 @@
-// Ends the built program while it's far behind on its keys, and checks the copy that it keeps. A
-// simulated machine can't show this, since no key takes any time there.
+// Ends the built program in each way while something holds it up, and checks the copy that it
+// keeps. A simulated machine can't show this, since no key or drawing takes any time there.
 import exec
 import io
 import net
@@ -10,6 +10,7 @@ import ./editor { press, start_editor }
 
 const name_count = 512
 const line_count = 375
+const names = "\x07"  // Ctrl-G
 
 type Stop = close_terminal | signal(unix.SignalKind)
 
@@ -24,25 +25,57 @@ fn report(picks: Int) -> Text {
   "{pairs.join(" ")}\n".repeat(line_count)
 }
 
-// Types a word and opens the list. The waiting keys then arrive at once, shortly before the stop.
-fn stop_while_behind(waiting_keys: Str, stop: Stop) {
+// Opens the report and types a word, so that there's something to lose.
+fn start_with_unsaved_word(columns: Int, rows: Int) -> (exec.Child, net.ConnId) {
   io.save("report.txt", report(picks: 0))
-  (child, terminal) = start_editor(80, 24)
-  var screen = tui.Pane.new(80, 24, 0)
+  (child, terminal) = start_editor(columns, rows)
+  var screen = tui.Pane.new(columns, rows, 0)
   press(terminal, edit screen, "", "report.txt")
-  press(terminal, edit screen, "selam \x07", "Names")
+  press(terminal, edit screen, "selam ", "not saved")
+  (child, terminal)
+}
+
+// The keys arrive at once, shortly before the stop.
+fn stop_while_behind(waiting_keys: Str, stop: Stop) {
+  (child, terminal) = start_with_unsaved_word(80, 24)
   terminal.add(waiting_keys.bytes)
-  _ = tasks.sleep(500ms)
+  _ = tasks.sleep(1s)
   match stop {
     :close_terminal => _ = Net.close(terminal)
     :signal(signal) => {
       _ = Exec.signal(child, signal, false)
-      while tasks.limit_waits(60s, () => terminal.next()) is not none {}
+      check_last_output(terminal)
     }
   }
 
   _ = exec.wait_for_end(child)
   check_copy()
+}
+
+// The terminal takes no more output, as when a connection has hung, until the copy is there.
+fn stop_while_drawing(signal: unix.SignalKind) {
+  (child, terminal) = start_with_unsaved_word(400, 200)
+  terminal.add("\x0c".bytes)  // Ctrl-L redraws the screen, which is more than a terminal buffers.
+  _ = tasks.sleep(1s)
+  _ = Exec.signal(child, signal, false)
+  deadline = Clock.monotonic() + 60s
+  while not io.exists("harmonizer-unsaved/1.txt") and not Exec.has_ended(child) {
+    if Clock.monotonic() > deadline { panic("it neither kept a copy nor ended") }
+    _ = tasks.sleep(50ms)
+  }
+
+  check_last_output(terminal)
+  _ = exec.wait_for_end(child)
+  check_copy()
+}
+
+// It turns off the marking of pastes, leaves the screen, and says where the copy is.
+fn check_last_output(terminal: net.Conn) {
+  var output = List<u8>()
+  while tasks.limit_waits(60s, () => terminal.next()) is some(more) { output.extend(more) }
+  for text in ["\x1b[?2004l", "\x1b[?1049l", "the unsaved report is in harmonizer-unsaved/1.txt"] {
+    if not output.contains(text) { panic("it ended without writing {text}") }
+  }
 }
 
 fn check_copy() {
@@ -55,7 +88,10 @@ fn check_copy() {
 }
 
 fn main() {
-  stop_while_behind("\r".repeat(500), :close_terminal)
-  stop_while_behind("\r".repeat(500), :signal(:term))
-  stop_while_behind("i".repeat(500), :signal(:hup))
+  stop_while_behind(names + "\r".repeat(500), :close_terminal)
+  stop_while_behind(names + "\r".repeat(500), :signal(:term))
+  stop_while_behind(names + "i".repeat(500), :signal(:hup))
+  stop_while_behind(names + "\r\x1a\x19irs".repeat(500), :signal(:int))
+  stop_while_behind(names.repeat(3000), :signal(:quit))
+  stop_while_drawing(:term)
 }
