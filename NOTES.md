@@ -14,6 +14,7 @@
 7. The program quits only when I've asked it to, and my report is saved or I've discarded it.
 8. Ignoring a name, or listing it again, changes no text and loses nothing that I could undo or redo.
 9. Ignoring one name takes no other name off the list.
+10. Closing the terminal, SIGTERM, SIGHUP, SIGINT and SIGQUIT keep a copy of my unsaved work, if the folder can be written.
 
 ## Other rules
 - A word is a run of letters and their marks, in any script. Digits, punctuation and a zero-width space end it. A name of several words is harmonized a word at a time.
@@ -48,4 +49,5 @@
 - If "save and quit" finds that the file has changed, it quits once the overwrite succeeds. Esc, keeping a copy or a failed save calls off the quitting, and no later save quits because of it.
 - A question is answered by a Ctrl key or Esc, and never by typing or a paste, which it ignores.
 - In the list of names, the chart and the help, a paste changes nothing, and warns: "Nothing was pasted. Go back to the report first."
-- If a signal or a lost terminal ends the program, unsaved work goes to a new file in harmonizer-unsaved/, in the working folder, which only its owner can read. A failed save offers the same.
+- The copy of unsaved work is a new file in harmonizer-unsaved/, in the working folder, which only its owner can read. A failed save offers the same.
+- After a signal, the key in hand is finished and those that are waiting are dropped. The program then has 30 seconds to keep its copy and end, and the copy doesn't wait for a terminal that has hung.

@@ -4,11 +4,13 @@
 import cli
 import io
 import screen_io { ScreenIo }
+import tasks
 import terminal
 import extra/term_ui as ui
 import ./affixes { Affixes, NotAnAffix }
 import ./app { App, Request }
 import ./report_file { ReportFile }
+import ./stoppable_screen { StoppableScreen }
 import ./view
 
 // Edits the Amharic report in REPORT, and makes the spellings of its names consistent.
@@ -22,8 +24,9 @@ Options is cli.Cli {
   report as "REPORT", prefixes as "--prefixes FILE", suffixes as "--suffixes FILE"
 }
 
-// How long the program has to finish after a signal such as SIGTERM.
-const time_to_stop = 5s
+// How long the program has to finish after a signal such as SIGTERM. It has to cover the key in
+// hand and the copy, for a large report on a slow machine.
+const time_to_stop = 30s
 
 data State { app: App, file: ReportFile }
 
@@ -65,6 +68,9 @@ fn carry_out(edit state: State, request: Request, path: Path) {
 }
 
 fn show(edit state: State, path: Path, name: Str) {
+  // A signal is noticed only at a wait, and there's no other between keys that arrive together.
+  // Quitting the screen drops those that are still waiting.
+  if not tasks.yield_now() { return ui.quit() }
   view.show(edit state.app, name)
   request = state.app.request.take() else return
   carry_out(edit state, request, path) catch e {
@@ -86,18 +92,25 @@ fn report_interruption(state: State) -> u8 {
   io.report(1, "harmonizer: the unsaved report is in {name}")
 }
 
-fn run_on_screen(edit state: State, path: Path, name: Str) -> ui.Ending {
+// Returns the exit code.
+fn run_on_screen(edit state: State, path: Path, name: Str) -> u8 {
   // The mouse is left to the terminal, so that it still selects and pastes.
   options = ui.Options { uses_mouse: false, uses_alt: false }
-  (ending, received) = terminal.full_screen(time_to_stop, screen => with ScreenIo = screen.io() {
-    ui.run(edit state, options, (edit draft, edit provider) => with ui.View = edit provider {
-      show(edit draft, path, name)
-    })
+  (exit_code, received) = terminal.full_screen(time_to_stop, screen => {
+    _ = with ScreenIo = screen.io(), ScreenIo = StoppableScreen {} {
+      ui.run(edit state, options, (edit draft, edit provider) => with ui.View = edit provider {
+        show(edit draft, path, name)
+      })
+    }
+
+    // The copy is kept before the screen is left, since that waits for the terminal.
+    if state.app.has_quit { return 0 }
+    tasks.uncanceled(time_to_stop, () => report_interruption(state))
   })
 
   // If a signal stopped the program, it exits by that signal once main has returned.
   if received is some(signal) { Signals.exit_with_signal(signal) }
-  ending
+  exit_code
 }
 
 fn read_affixes(options: Options) -> Affixes {
@@ -129,13 +142,7 @@ fn main() -> u8 {
   }
 
   var state = State { app: App.new(chars, listed), file }
-  ending = run_on_screen(edit state, options.report.path(), options.report.text()) catch e {
-    Log.line("harmonizer: can't use the terminal: {e}")
-    ui.Ending.interrupted
-  }
-
-  match ending {
-    :quit => 0
-    :interrupted => report_interruption(state)
+  run_on_screen(edit state, options.report.path(), options.report.text()) catch e {
+    io.report(1, "harmonizer: can't use the terminal: {e}")
   }
 }
