@@ -1,5 +1,5 @@
 // Ignoring a name, by the keys.
-import ./driver { Driver, backspace, ctrl, down, end, pasted, right }
+import ./driver { Driver, backspace, ctrl, down, end, pasted, right, to_end }
 import ./review { title_of }
 
 const names = ctrl('g')
@@ -195,4 +195,49 @@ test "the notice is shown in full for a name with many spellings" {
     .list()
     .join(" ")
     .contains("{report.replace(" ", " / ")} is ignored. Press r to list it again.")
+}
+
+test "an ignored name doesn't come back under another reading after an edit" {
+  (report, edit_keys, listed_again) = each(
+    ("ከሚሴ ከሚሤ የከሚሴ", to_end + backspace.repeat(5), "ሚሴ / ሚሤ"),
+    ("ለገሰ ለገሠ", "yelegese ", "ለገሰ / ለገሠ"),
+  )
+  var driver = after_keys(report, names + "i" + escape)
+  driver.press(edit_keys)
+  driver.save()
+  expect driver.shows("Saved. {every_other}")
+  driver.press(names)
+  expect driver.listed().is_empty()
+  driver.press("r")
+  expect driver.listed() == [listed_again]
+}
+
+test "nor does it when suffixes are turned off" {
+  var driver = after_keys("ድህነት ድኅነት ድህነቱ ድኅነቱ", names + "sis")
+  expect driver.shows(every_other)
+  driver.press("r")
+  expect driver.listed() == ["ድህነት / ድኅነት", "ድህነቱ / ድኅነቱ"]
+}
+
+test "nor when they're turned on" {
+  var driver = after_keys("ድህነቱ ድኅነቱ ድህነት", names + "i")
+  expect driver.shows(every_other)
+  driver.press("s")
+  expect driver.shows(every_other)
+  driver.press("\r")
+  expect driver.report() == "|ድህነቱ ድኅነቱ ድህነት"
+}
+
+test "another reading is listed if it has a spelling that no ignored word had" {
+  var driver = after_keys("ድህነቱ ድኅነቱ ድሕነት", names + "i")
+  expect driver.shows("Some names differ before a suffix. Press s in the list of names.")
+  driver.press("s")
+  expect driver.listed() == ["ድህነት / ድኅነት / ድሕነት"]
+}
+
+test "of two listed names that are readings of the same words, i on either leaves the other" {
+  var driver = after_keys(each("ከሚሴ ከሚሤ የከሚሴ ሚሴ", "ድህነት ድኅነት ድህነቱ ድኅነቱ"), names)
+  (both, ignored) = (driver.listed(), each(0, 1))
+  driver.press(down.repeat(ignored) + "i" + each("", "ss", names + names))
+  expect both.size == 2 and driver.listed() == [both[1 - ignored]]
 }
