@@ -1,5 +1,7 @@
 // Ignoring a name, by the keys.
+import random
 import ./driver { Driver, backspace, ctrl, down, end, pasted, right, to_end }
+import ./model
 import ./review { title_of }
 
 const names = ctrl('g')
@@ -240,4 +242,42 @@ test "of two listed names that are readings of the same words, i on either leave
   (both, ignored) = (driver.listed(), each(0, 1))
   driver.press(down.repeat(ignored) + "i" + each("", "ss", names + names))
   expect both.size == 2 and driver.listed() == [both[1 - ignored]]
+}
+
+test "whichever words are then deleted, a name is listed if it has a new spelling, and only then" (
+  seed: u64,
+) {
+  var rng = random.new(~seed)
+  (report, own) = match seed % 3 {
+    0 => (model.report(seed), Affixes {})
+    1 => (model.report_with_suffixes(seed), Affixes {})
+    else => (model.tangled_report(seed), model.own_affixes)
+  }
+
+  (chars, affixes) = (report.char_list(), Affixes { ..own, uses_suffixes: rng.below(2) == 0 })
+  listed = model.groups_in(chars, affixes)
+  for index, group in listed {
+    var driver = Driver.new(report, (40, 12), affixes)
+    driver.press(names + down.repeat(index) + "i")
+    shown = model.rereadings(chars, affixes, group).map(way => way.name)
+    other_sounds = listed.filter(other => other != group).map(other => model.sound(other[0]))
+
+    for _ in 0..6 {
+      rest = report.words().filter(_ => rng.below(4) > 0).join(" ").char_list()
+      driver.app.document.splice(0, driver.app.document.chars.size, rest)
+      driver.press("s")
+      :review(review) = driver.app.screen else panic("the list is open")
+      for name in model.groups_in(rest, driver.app.affixes) {
+        is_listed = review.groups.value.any(
+          one => one.spellings.any(spelling => spelling.letters == name[0].name)
+        )
+
+        if name.any(found => not shown.has(found.name)) {
+          expect is_listed
+        } else if not other_sounds.has(model.sound(name[0])) {
+          expect not is_listed
+        }
+      }
+    }
+  }
 }

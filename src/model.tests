@@ -105,21 +105,53 @@ pub fn groups_in(chars: [Char], affixes: Affixes) -> List<List<Use>> {
   )
 }
 
-// Each use of the group spells its name as one of `seen` did, which were shown and then ignored.
-fn is_ignored(group: [Use], seen: [Use]) -> Bool {
-  group.all(found => seen.any(shown => shown.name == found.name))
+// A way to read a word of an ignored name. If another name in the list was spelled so too,
+// `other_list` has the affixes of that list.
+pub data Shown { name: List<Char>, other_list: Affixes? }
+
+// Every way to read the words of this group, with suffixes on and off.
+pub fn rereadings(chars: [Char], affixes: Affixes, group: [Use]) -> List<Use> {
+  [false, true]
+    .flat_map(uses_suffixes => counted_uses(chars, Affixes { ..affixes, uses_suffixes }))
+    .filter(way => group.any(found => found.start == way.start))
 }
 
-pub fn listed_in(chars: [Char], affixes: Affixes, seen: [Use]) -> List<List<Use>> {
-  groups_in(chars, affixes).filter(group => not is_ignored(group, seen))
+// What counts as shown once the name at `selected` in the list is ignored.
+pub fn shown_by_ignoring(
+  chars: [Char],
+  affixes: Affixes,
+  seen: [Shown],
+  selected: Size,
+) -> List<Shown> {
+  var others = listed_in(chars, affixes, seen)
+  group = others.remove(selected)
+  rereadings(chars, affixes, group).map(way => {
+    is_shared = others.any(other => other.any(found => found.name == way.name))
+    Shown { name: way.name, other_list: if is_shared { affixes } else { none } }
+  })
+}
+
+// Every spelling has been shown. One that another listed name had counts only while that list would
+// find the name spelled in one way.
+fn is_ignored(chars: [Char], group: [Use], seen: [Shown]) -> Bool {
+  group.all(found => seen.any(shown => {
+    if shown.name != found.name { return false }
+    affixes = shown.other_list else return true
+    there = counted_uses(chars, affixes).filter(other => sound(other) == sound(found))
+    there.all(other => other.name == there[0].name)
+  }))
+}
+
+pub fn listed_in(chars: [Char], affixes: Affixes, seen: [Shown]) -> List<List<Use>> {
+  groups_in(chars, affixes).filter(group => not is_ignored(chars, group, seen))
 }
 
 // How the message begins that stands in for an empty list.
-pub fn empty_message(chars: [Char], affixes: Affixes, seen: [Use]) -> Text {
+pub fn empty_message(chars: [Char], affixes: Affixes, seen: [Shown]) -> Text {
   switched_on = Affixes { ..affixes, uses_suffixes: true }
   if not listed_in(chars, switched_on, seen).is_empty() { return "Some names" }
   all = groups_in(chars, affixes) + groups_in(chars, switched_on)
-  if all.any(group => is_ignored(group, seen)) { "Every other name" } else { "Every name" }
+  if all.any(group => is_ignored(chars, group, seen)) { "Every other name" } else { "Every name" }
 }
 
 pub fn sound(found: Use) -> List<Char> { found.name.map(char => matching(char)[0]) }

@@ -78,7 +78,7 @@ data Checker {
   is_mid_word: Bool = false,  // whether more typing joins the last step
   left_out: Set<Size> = Set(),
   affixes: Affixes = Affixes {},
-  ignored: List<model.Use> = [],
+  ignored: List<model.Shown> = [],
 }
 
 fn Checker.press(edit self, key: Str) {
@@ -129,7 +129,7 @@ fn Checker.check_review_key(edit self, review: Review, was: [Char], key: Str) {
 
   // Just the selected name leaves the list, and the one after it takes its place.
   if key == "i" and review.group() is not none {
-    @ignored.extend(model.listed_in(was, @affixes, @ignored)[review.selected])
+    @ignored += model.shown_by_ignoring(was, @affixes, @ignored, review.selected)
     var rest = copy review.groups.value
     _ = rest.remove(review.selected)
     expect @driver.app.screen is :review(shorter)
