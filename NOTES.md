@@ -1,8 +1,7 @@
 # Notes
 
 ## Open questions
-- Should an ignored name stay ignored when it gets a spelling that you haven't seen? You ignore ድህነት / ድኅነት, and then paste ድሕነት, or turn suffixes on in a report that has ድሕነቱ. The ticket says that an ignored name isn't listed again, but rule 3 says that you're shown its spellings, and the ticket doesn't lift that rule. So the name is listed and counted while it has the new spelling, until you press `i` on it again.
-- Does ignoring a name also ignore its words when they're read as another name? In `ድህነቱ ድኅነቱ ድህነት`, the list has ድህነቱ / ድኅነቱ with suffixes off, and ድህነት / ድኅነት with them on. Those count as two names that share words, so each has to be ignored by itself.
+None.
 
 ## Rules that must always hold
 1. Changing a letter's vowel never changes its consonant, and neither the backtick nor any other change of its consonant changes its vowel. In the report, `hW` keys the consonant of ኀ, and isn't a change of vowel.
@@ -15,6 +14,7 @@
 8. Ignoring a name, or listing it again, changes no text and loses nothing that I could undo or redo.
 9. Ignoring one name takes no other name off the list.
 10. Closing the terminal, SIGTERM, SIGHUP, SIGINT and SIGQUIT keep a copy of my unsaved work, if the folder can be written.
+11. An ignored name comes back by itself only with a spelling that I haven't been shown, and any such spelling is still shown.
 
 ## Other rules
 - A word is a run of letters and their marks, in any script. Digits, punctuation and a zero-width space end it. A name of several words is harmonized a word at a time.
@@ -36,7 +36,9 @@
 - Switching suffixes changes no text and isn't an undo step. It rebuilds the list and selects its first name.
 - While suffixes are off, if only turning them on would list a name, the list and a save say "Some names differ before a suffix. Press s in the list of names." in place of "Every name is spelled in one way." Opening a report says neither. Any count of names follows the switch, and leaves out the ignored ones.
 - Where the list or a save would say "Every name is spelled in one way.", it says "Every other name is spelled in one way." if an ignored name is still spelled in several ways, even if that shows only with suffixes on.
-- A name stays ignored until `r` or quitting, even if it's spelled in one way for a while. Nothing about it is written to a file. A group that an ignored name hides stays hidden, and a pick for another name still respells a word that the two share.
+- Ignoring a name covers every way of reading the words that it has at that moment: with or without a prefix, and with suffixes on or off. Those spellings count as shown. A spelling that none of them had lists the name again, with none of its words left out.
+- Another name that's in the list when `i` is pressed stays listed, even if it shares words. It has been dealt with once it's ignored too, or while that list would find it spelled in one way. So undoing its pick lists it again, and so does a second spelling.
+- A name stays ignored until `r` or quitting, even if it's spelled in one way for a while. Nothing about it is written to a file. A group that an ignored name hides stays hidden, as ድህነቱ / ድኅነቱ is by ድህነት / ድኅነት while suffixes are on. A pick for another name still respells a word that the two share.
 - `r` lists all of the ignored names again, and selects the first name in the list. With none ignored it does nothing, and nor does `i` with no name selected. Neither is an undo step, or puts back a word that's left out.
 - A word stays left out until the list of names is closed, or an undo moves the words.
 - The chart's arrows pass over letters that don't exist, and a key that asks for one is refused. Each key counts by itself, so ``H` `` can't turn ኰ into ኈ, since the row of ሐ has no such letter, but the arrows can. Ethiopic letters that Amharic doesn't use, such as ቐ, are kept but have no chart.

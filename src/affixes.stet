@@ -9,6 +9,8 @@ pub data Affixes {
   uses_suffixes: Bool = false,  // the officer's switch
 }
 
+pub fn Affixes.with_suffixes(self) -> Affixes { Affixes { ..self, uses_suffixes: true } }
+
 // The prepositions that are written as part of the next word, and their forms with የ for "each".
 const usual_prefixes: List<Letters> =
   "የ በ ለ ከ ወደ ስለ እንደ እስከ በየ ለየ ከየ የየ".words().map(word => word.char_list())

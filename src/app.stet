@@ -253,7 +253,7 @@ pub fn App.switch_suffixes(edit self) {
 pub fn App.ignore_name(edit self) {
   claim identical(@document, old @document)
   claim if old @screen is :review(shown) and shown.group() is some(selected) {
-    adds_spellings(old @ignored, selected, @ignored)
+    adds_spellings(@document.chars, @affixes, shown.groups.value, old @ignored, selected, @ignored)
   } else {
     identical(self, old self)
   }
@@ -269,9 +269,9 @@ pub fn App.ignore_name(edit self) {
 
   :review(review) = edit @screen else return
   group = copy (review.group() else return)
-  @ignored.add(group)
+  @ignored.add(@document.chars, @affixes, review.groups.value, group)
   prove every other: Group {
-    if groups_to_list(@document.chars, @affixes, old @ignored).has(group) {
+    if review.groups.value == groups_to_list(@document.chars, @affixes, old @ignored) {
       groups_to_list(@document.chars, @affixes, @ignored).has(other)
         == (groups_to_list(@document.chars, @affixes, old @ignored).has(other) and other != group)
     }

@@ -90,6 +90,8 @@ pub fn find_groups(chars: [Char], affixes: Affixes) -> List<Group> {
     group.spellings.size >= 2 and lists_spellings(chars, group.occurrences, group.spellings)
   }
 
+  claim every group in result { group.sound.size >= 2 }
+
   // A name has one group at most.
   claim result.all_distinct(group => group.sound)
 
@@ -269,6 +271,47 @@ pub proof fn grouped_names_sound_alike(
   sound_of_matches_the_rule(name_letter(chars, one, at), name_letter(chars, other, at))
 }
 
+// A word of the group can be read as a name with these letters. Turning suffixes on only adds ways
+// to read a word, so this covers both settings.
+pub spec fn has_reading(chars: [Char], affixes: Affixes, group: Group, letters: [Char]) -> Bool {
+  any found in group.occurrences {
+    any reading: Occurrence {
+      reading.word() == found.word()
+        and is_counted(chars, affixes.with_suffixes(), reading)
+        and is_spelled(chars, reading, letters)
+    }
+  }
+}
+
+// Returns how the group's words are spelled in every reading, with suffixes on or off.
+pub fn spellings_in_every_reading(chars: [Char], affixes: Affixes, group: Group) -> Set<Letters> {
+  claim every letters: Letters {
+    result.has(letters) == has_reading(chars, affixes, group, letters)
+  }
+
+  with_suffixes = affixes.with_suffixes()
+  var spellings = Set<Letters>()
+  for found in group.occurrences {
+    for reading in readings(chars, with_suffixes, found.word()) {
+      spellings.add(name_of(chars, reading))
+    }
+  }
+
+  spellings
+}
+
+// Whether the name is spelled in several ways by the words in which it has no suffix.
+pub fn differs_without_suffixes(chars: [Char], group: Group) -> Bool {
+  claim never panics
+
+  group.spellings.all(spelling => {
+    group.occurrences.any(found => {
+      found.ending() == Ending { name_end: found.end }
+        and not is_spelled(chars, found, spelling.letters)
+    })
+  })
+}
+
 pub proof fn spelling_has_its_groups_sound(
   chars: [Char],
   affixes: Affixes,
@@ -446,7 +489,7 @@ fn name_sound(chars: [Char], found: Occurrence) -> Letters {
   List.filled_by(found.name_end - found.name_start, at => sound_of(name_letter(chars, found, at)))
 }
 
-pub spec fn is_spelled(chars: [Char], found: Occurrence, letters: [Char]) -> Bool {
+pub fn is_spelled(chars: [Char], found: Occurrence, letters: [Char]) -> Bool {
   found.name_start <= found.name_end <= chars.size and name_of(chars, found) == letters
 }
 

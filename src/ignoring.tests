@@ -244,6 +244,28 @@ test "of two listed names that are readings of the same words, i on either leave
   expect both.size == 2 and driver.listed() == [both[1 - ignored]]
 }
 
+test "the other name is listed under either switch until I deal with it, or if I undo that" {
+  var driver = after_keys("ድህነት ድኅነት ድህነቱ ድኅነቱ", names + down + "is")
+  expect driver.listed() == ["ድህነት / ድኅነት"]
+  driver.press("s\rs")
+  expect driver.report() == "|ድህነት ድህነት ድህነቱ ድኅነቱ" and driver.shows(every_other)
+  driver.press(undo + each("", "s"))
+  expect driver.listed() == ["ድህነት / ድኅነት"]
+}
+
+test "once both names are ignored, so is a reading that joins them" {
+  driver = after_keys("ድህነት ድኅነት ድህነቱ ድሕነቱ", names + each("", down) + "iis")
+  expect driver.shows(every_other)
+}
+
+test "a name that a new spelling brought back isn't kept in the list by ignoring another" {
+  var driver = after_keys("ድህነት ድኅነት ሐረር ሀረር", names + "i" + names + pasted("ድሕነት ") + names)
+  driver.press(down + "i")
+  expect driver.listed() == ["ድሕነት / ድህነት / ድኅነት"]
+  driver.press(undo)
+  expect driver.listed().is_empty()
+}
+
 test "whichever words are then deleted, a name is listed if it has a new spelling, and only then" (
   seed: u64,
 ) {
@@ -264,8 +286,9 @@ test "whichever words are then deleted, a name is listed if it has a new spellin
 
     for _ in 0..6 {
       rest = report.words().filter(_ => rng.below(4) > 0).join(" ").char_list()
+      driver.press(escape)
       driver.app.document.splice(0, driver.app.document.chars.size, rest)
-      driver.press("s")
+      driver.press(names + "s")
       :review(review) = driver.app.screen else panic("the list is open")
       for name in model.groups_in(rest, driver.app.affixes) {
         is_listed = review.groups.value.any(

@@ -28,13 +28,13 @@ pub fn Review.new(chars: [Char], affixes: Affixes, ignored: Ignored) -> Review {
   }
 
   var groups = find_groups(chars, affixes)
-  empty_message: Text? = if groups.all(group => ignored.has(group)) {
+  empty_message: Text? = if groups.all(group => ignored.has(chars, group)) {
     no_names_message(chars, affixes, ignored, groups)
   } else {
     none
   }
 
-  groups.retain(group => not ignored.has(group))
+  groups.retain(group => not ignored.has(chars, group))
   Review { groups: Frozen.of(groups), empty_message, report_size: chars.size }
 }
 
@@ -43,10 +43,10 @@ fn no_names_message(chars: [Char], affixes: Affixes, ignored: Ignored, groups: [
   with_suffixes: List<Group> = if affixes.uses_suffixes {
     []
   } else {
-    find_groups(chars, Affixes { ..affixes, uses_suffixes: true })
+    find_groups(chars, affixes.with_suffixes())
   }
 
-  if with_suffixes.any(group => not ignored.has(group)) {
+  if with_suffixes.any(group => not ignored.has(chars, group)) {
     "Some names differ before a suffix. Press s in the list of names."
   } else if groups.is_empty() and with_suffixes.is_empty() {
     "Every name is spelled in one way."

@@ -1,4 +1,4 @@
-// Why dropping the covered groups hides no difference of spelling.
+// Why dropping the covered groups hides no difference of spelling, and what ignoring relies on.
 part of groups
 
 proof fn clash_is_grouped(
@@ -155,4 +155,33 @@ spec fn keeps_differences(
       }
     }
   }
+}
+
+pub proof fn spelling_is_a_reading(
+  chars: [Char],
+  affixes: Affixes,
+  group: Group,
+  spelling: Spelling,
+) {
+  require find_groups(chars, affixes).has(group), group.spellings.has(spelling)
+
+  claim has_reading(chars, affixes, group, spelling.letters)
+
+  prove any found in group.occurrences { is_spelled(chars, found, spelling.letters) }
+  prove every found in group.occurrences { is_counted(chars, affixes.with_suffixes(), found) } by {
+    prove is_use(chars, affixes, found, group.sound)
+    prove name_sound(chars, found) == group.sound
+    prove found.name_end - found.name_start >= 2
+    prove is_use(chars, affixes.with_suffixes(), found, group.sound)
+  }
+}
+
+pub proof fn every_group_differs_while_off(chars: [Char], affixes: Affixes, group: Group) {
+  require not affixes.uses_suffixes, find_groups(chars, affixes).has(group)
+
+  claim differs_without_suffixes(chars, group)
+
+  prove every found in group.occurrences { found.ending() == Ending { name_end: found.end } }
+  prove any found in group.occurrences { is_spelled(chars, found, group.spellings[0].letters) }
+  prove any found in group.occurrences { is_spelled(chars, found, group.spellings[1].letters) }
 }
