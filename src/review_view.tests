@@ -1,5 +1,5 @@
 import random
-import ./driver { Driver, ctrl, down, left, pasted, report_after, right, up }
+import ./driver { Driver, ctrl, down, left, pasted, report_after, right, to_end, up }
 import ./model
 
 const report = "ሐረር የሀረር በሐረር። ሥላሴ ወደስላሴ"
@@ -87,6 +87,13 @@ test "a word stays left out when a pick is undone, but not once the list is clos
   leave_out_second = names + "\t" + down + " "
   expect report_after("ሐረር ሀረር ኀረር", leave_out_second + "\r" + ctrl('z') + "\r") == "|ሐረር ሀረር ሐረር"
   expect report_after("ሐረር ሀረር ኀረር", leave_out_second + names + names + "\r") == "|ሐረር ሐረር ሐረር"
+}
+
+test "a word stays left out when typing on a later line is undone or redone" {
+  (keys, last_line) = each((ctrl('z'), "|"), (ctrl('z') + ctrl('y'), "ሰላም|"))
+  leave_out_second = names + "\t" + down + " "
+  expect report_after("ሐረር ሀረር ኀረር\n", to_end + "selam" + leave_out_second + keys + "\r")
+    == "ሐረር ሀረር ሐረር\n{last_line}"
 }
 
 test "Enter goes on to the next name, though a word that's left out keeps this one listed" {
