@@ -70,11 +70,14 @@ test "a paste in the list, the chart or the help changes nothing, and warns" {
   expect driver.report() == "ሐረር ሀረር|" and driver.shows(heading) and driver.shows(not_pasted)
 }
 
+// The text on the other side of a step, and where the step first added or removed a character.
+data Version { text: List<Char>, moves_from: Size? = none }
+
 // Presses keys, and after each compares the editor with a model of undo and of the list of names.
 data Checker {
   driver: Driver,
-  past: List<List<Char>> = [],
-  future: List<List<Char>> = [],
+  past: List<Version> = [],
+  future: List<Version> = [],
   is_mid_word: Bool = false,  // whether more typing joins the last step
   left_out: Set<Size> = Set(),
   affixes: Affixes = Affixes {},
@@ -91,25 +94,36 @@ fn Checker.press(edit self, key: Str) {
   if before.has_quit or before.question is not none or before.screen is :help {
     expect now == was
   } else if key == undo {
-    expect now == travel(was, from: edit @past, to: edit @future)
+    expect now == travel(was, edit @left_out, from: edit @past, to: edit @future)
   } else if key == redo {
-    expect now == travel(was, from: edit @future, to: edit @past)
+    expect now == travel(was, edit @left_out, from: edit @future, to: edit @past)
   } else {
     if before.screen is :review(review) { @check_review_key(review, was, key) }
     if now != was {
-      if not @is_mid_word { @past.push(was) }
+      if not @is_mid_word { @past.push(Version { text: was }) }
+      edit step = @past[@past.size - 1]
+      if now.size != was.size and step.moves_from is none {
+        step.moves_from = min(before.document.cursor, @driver.app.document.cursor)
+      }
+
       (@future, @is_mid_word) = ([], is_typing)
     }
   }
 
   expect @driver.app.affixes == @affixes
-  @check_list(was)
+  @check_list()
 }
 
-fn travel(now: [Char], edit from: List<List<Char>>, edit to: List<List<Char>>) -> List<Char> {
+fn travel(
+  now: [Char],
+  edit left_out: Set<Size>,
+  edit from: List<Version>,
+  edit to: List<Version>,
+) -> List<Char> {
   next = from.pop() else return copy now
-  to.push(copy now)
-  next
+  to.push(Version { text: copy now, moves_from: next.moves_from })
+  if next.moves_from is some(moved) { left_out.retain(start => start < moved) }
+  next.text
 }
 
 fn Checker.check_review_key(edit self, review: Review, was: [Char], key: Str) {
@@ -155,13 +169,9 @@ fn Checker.check_review_key(edit self, review: Review, was: [Char], key: Str) {
 }
 
 // The list is that of the report as it stands, and the same words are left out.
-fn Checker.check_list(edit self, was: [Char]) {
+fn Checker.check_list(edit self) {
   :review(review) = @driver.app.screen else return @left_out.clear()
   now = @driver.app.document.chars
-  if now.map(char => model.is_letter(char)) != was.map(char => model.is_letter(char)) {
-    @left_out.clear()
-  }
-
   listed = review.groups.value.map(
     group => group.occurrences.map(found => (Int(found.name_start), review.is_left_out(found)))
   )
@@ -317,5 +327,25 @@ fn check_session_with_suffixes(seed: u64, list_keys: [Text]) {
   for _ in 0..50 {
     keys = if checker.driver.app.screen is :review(_) { list_keys } else { editing_keys }
     checker.press(keys[rng.below(keys.size)])
+  }
+}
+
+const edits: List<Text> = ["s", " ", ":", "`", "\r", backspace, delete, pasted("ሀረር ")]
+
+test "wherever the report was edited, undo and redo in the list keep the choices that they can" (
+  seed: u64,
+) {
+  var checker = Checker { driver: Driver.new("ሐረር ሀረር ፀሐይ ኀረር\nጸሀይ የሀረር ሀረር ፀሐይ\n", (40, 12)) }
+  var rng = random.new(seed)
+  for _ in 0..3 {
+    checker.driver.app.document.move_to(rng.below(checker.driver.app.document.chars.size + 1))
+    checker.is_mid_word = false
+    for _ in 0..=rng.below(2) { checker.press(edits[rng.below(edits.size)]) }
+  }
+
+  for key in [ctrl('g'), "\t"] { checker.press(key) }
+  for _ in 0..6 {
+    (arrow, step) = (if rng.below(3) > 0 { down } else { up }, [undo, redo][rng.below(2)])
+    for key in [" ", arrow, right, step] { checker.press(key) }
   }
 }
