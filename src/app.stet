@@ -92,19 +92,23 @@ pub fn App.begin_key(edit self, kind: KeyKind) {
 }
 
 pub fn App.undo(edit self) {
-  if not @document.undo() { @notice = :warning("There's nothing to undo.") }
-  @refresh_screen()
+  unmoved = @document.undo()
+  if unmoved is none { @notice = :warning("There's nothing to undo.") }
+  @refresh_screen(unmoved else @document.chars.size)
 }
 
 pub fn App.redo(edit self) {
-  if not @document.redo() { @notice = :warning("There's nothing to redo.") }
-  @refresh_screen()
+  unmoved = @document.redo()
+  if unmoved is none { @notice = :warning("There's nothing to redo.") }
+  @refresh_screen(unmoved else @document.chars.size)
 }
 
 // Brings the screen in line with a report that has changed under it.
-fn App.refresh_screen(edit self) {
+fn App.refresh_screen(edit self, unmoved: Size) {
   if @screen is :chart and chart.current_letter(@document) is none { @screen = :report }
-  if edit @screen is :review(review) { review.refresh(@document.chars, @affixes, @ignored) }
+  if edit @screen is :review(review) {
+    review.follow_undo(@document.chars, @affixes, @ignored, unmoved)
+  }
 }
 
 pub fn App.move(edit self, motion: Motion) {

@@ -160,17 +160,29 @@ fn with_change(take open_step: Step?, take change: Change, cursor: Size) -> Step
   step
 }
 
-// Returns false if there's nothing to undo.
-pub fn Document.undo(edit self) -> Bool {
-  claim result == not (old self).past().is_empty()
-  claim if result {
+// Where the step first adds or removes a character. Nothing before that moves when it's undone or
+// redone, and a step that only respells moves nothing.
+fn Step.moves_from(self) -> Size? {
+  @changes
+    .filter_map(change => if change.removed.size == change.inserted.size {
+      none
+    } else {
+      change.start
+    })
+    .min()
+}
+
+// Returns how many characters at the start haven't moved, or none if there's nothing to undo.
+pub fn Document.undo(edit self) -> Size? {
+  claim (result is none) == (old self).past().is_empty()
+  claim if result is not none {
     @past() + [@chars] == (old self).past() and @future() == (old self).future() + [old @chars]
   } else {
     @chars == old @chars and @chars == @original and @future() == (old self).future()
   }
 
   @end_step()
-  step = @done.pop() else return false
+  step = try @done.pop()
   for at, change in reverse step.changes {
     invariant @chars == if at == 0 { step.before } else { step.changes[at - 1].after }
 
@@ -178,20 +190,21 @@ pub fn Document.undo(edit self) -> Bool {
   }
 
   @cursor = step.cursor_before
+  unmoved = step.moves_from() else @chars.size
   @undone.push(step)
-  true
+  unmoved
 }
 
-// Returns false if there's nothing to redo.
-pub fn Document.redo(edit self) -> Bool {
-  claim result == not (old self).future().is_empty()
-  claim if result {
+// Returns how many characters at the start haven't moved, or none if there's nothing to redo.
+pub fn Document.redo(edit self) -> Size? {
+  claim (result is none) == (old self).future().is_empty()
+  claim if result is not none {
     @future() + [@chars] == (old self).future() and @past() == (old self).past() + [old @chars]
   } else {
     @chars == old @chars and @past() == (old self).past()
   }
 
-  step = @undone.pop() else return false
+  step = try @undone.pop()
   for at, change in step.changes {
     invariant @chars == if at == 0 { step.before } else { step.changes[at - 1].after }
 
@@ -199,6 +212,7 @@ pub fn Document.redo(edit self) -> Bool {
     @cursor = change.start + change.inserted.size
   }
 
+  unmoved = step.moves_from() else @chars.size
   @done.push(step)
-  true
+  unmoved
 }

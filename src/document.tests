@@ -18,8 +18,8 @@ test "undo goes back through the earlier texts to the first, and redo returns" (
     seen.push(document.chars)
   }
 
-  while document.undo() { expect seen.has(document.chars) }
+  while document.undo() is not none { expect seen.has(document.chars) }
   expect document.chars == seen[0]
-  while document.redo() { expect seen.has(document.chars) }
+  while document.redo() is not none { expect seen.has(document.chars) }
   expect document.chars == seen[seen.size - 1]
 }

@@ -15,7 +15,6 @@ pub type Review {
   left_out: Set<Size> = Set(),
   // The spelling that she last picked for each sound. A name stays listed if a word was left out.
   picks: Map<Letters, Letters> = Map(),
-  report_size: Size,
 }
 
 pub fn Review.new(chars: [Char], affixes: Affixes, ignored: Ignored) -> Review {
@@ -35,7 +34,7 @@ pub fn Review.new(chars: [Char], affixes: Affixes, ignored: Ignored) -> Review {
   }
 
   groups.retain(group => not ignored.has(chars, group))
-  Review { groups: Frozen.of(groups), empty_message, report_size: chars.size }
+  Review { groups: Frozen.of(groups), empty_message }
 }
 
 // What to say of a report whose groups, if it has any, are all ignored. It may group it again.
@@ -60,18 +59,33 @@ pub fn title_of(group: Group) -> Text {
   group.spellings.map(spelling => text_of(spelling.letters)).join(" / ")
 }
 
-// Call this whenever the report changes. Respelling moves no word, but undoing other changes does.
+// Rebuilds the list, for a report whose words are where they were.
 pub fn Review.refresh(edit self, chars: [Char], affixes: Affixes, ignored: Ignored) {
   claim @groups.value == groups_to_list(chars, affixes, ignored)
-  claim every found: Occurrence {
-    @is_left_out(found) == ((old self).is_left_out(found) and chars.size == old @report_size)
-  }
+  claim every found: Occurrence { @is_left_out(found) == (old self).is_left_out(found) }
 
   var fresh = Review.new(chars, affixes, ignored)
   fresh.picks = @picks
   fresh.start_on(max(min(@selected, fresh.groups.value.size - 1), 0))
-  if chars.size == @report_size { fresh.left_out = @left_out }
+  fresh.left_out = @left_out
   self = fresh
+}
+
+// Rebuilds the list after an undo or a redo that moved none of the first `unmoved` characters.
+pub fn Review.follow_undo(
+  edit self,
+  chars: [Char],
+  affixes: Affixes,
+  ignored: Ignored,
+  unmoved: Size,
+) {
+  claim @groups.value == groups_to_list(chars, affixes, ignored)
+  claim every found: Occurrence {
+    @is_left_out(found) == ((old self).is_left_out(found) and found.start < unmoved)
+  }
+
+  @left_out.retain(start => start < unmoved)
+  @refresh(chars, affixes, ignored)
 }
 
 // Returns none once no name is listed.

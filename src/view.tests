@@ -238,7 +238,7 @@ test "whatever is pressed on any size of screen, each pick, undo and redo is the
     }
   }
 
-  while checker.driver.app.document.undo() {}
+  while checker.driver.app.document.undo() is not none {}
   expect text_of(checker.driver.app.document.chars) == report
 }
 
