@@ -96,6 +96,15 @@ test "a word stays left out when typing on a later line is undone or redone" {
     == "ሐረር ሀረር ሐረር\n{last_line}"
 }
 
+test "the chosen spelling stays if there's nothing to undo or redo" {
+  expect report_after("ሐረር ሀረር\n", names + right + ctrl(each('y', 'z')) + "\r") == "|ሀረር ሀረር\n"
+}
+
+test "the chosen spelling stays when typing is undone" {
+  keys = to_end + "selam" + names + right + ctrl('z') + "\r"
+  expect report_after("ሐረር ሀረር\n", keys) == "ሀረር ሀረር\n|"
+}
+
 test "Enter goes on to the next name, though a word that's left out keeps this one listed" {
   expect report_after("ሐረር ሀረር ሥላሴ ስላሴ", names + "\t" + down + " \r\r") == "|ሐረር ሀረር ሥላሴ ሥላሴ"
 }
