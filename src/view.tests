@@ -1,5 +1,6 @@
 import random
 import ./affixes { Affixes }
+import ./app { App }
 import ./driver {
   Driver, backspace, ctrl, delete, down, end, f1, left, page_down, pasted, report_after, right, up,
 }
@@ -94,8 +95,10 @@ fn Checker.press(edit self, key: Str) {
   if before.has_quit or before.question is not none or before.screen is :help {
     expect now == was
   } else if key == undo {
+    @check_choice(before, has_step: not @past.is_empty())
     expect now == travel(was, edit @left_out, from: edit @past, to: edit @future)
   } else if key == redo {
+    @check_choice(before, has_step: not @future.is_empty())
     expect now == travel(was, edit @left_out, from: edit @future, to: edit @past)
   } else {
     if before.screen is :review(review) { @check_review_key(review, was, key) }
@@ -124,6 +127,18 @@ fn travel(
   to.push(Version { text: copy now, moves_from: next.moves_from })
   if next.moves_from is some(moved) { left_out.retain(start => start < moved) }
   next.text
+}
+
+// An undo or a redo in the list keeps the chosen spelling, if the selected name has it. With no
+// step to take, it changes neither the list nor the place in it.
+fn Checker.check_choice(self, before: App, has_step: Bool) {
+  :review(was) = before.screen else return
+  :review(now) = @driver.app.screen else panic("the list stays open")
+  if not has_step { expect now == was }
+  chosen = (was.group() else return).spellings[was.spelling].letters
+  if now.group() is some(group) and group.spellings.any(spelling => spelling.letters == chosen) {
+    expect group.spellings[now.spelling].letters == chosen
+  }
 }
 
 fn Checker.check_review_key(edit self, review: Review, was: [Char], key: Str) {
