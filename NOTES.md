@@ -40,6 +40,7 @@ None.
 - Another name that's in the list when `i` is pressed stays listed, even if it shares words. It has been dealt with once it's ignored too, or while that list would find it spelled in one way. So undoing its pick lists it again, and so does a second spelling.
 - A name stays ignored until `r` or quitting, even if it's spelled in one way for a while. Nothing about it is written to a file. A group that an ignored name hides stays hidden, as ድህነቱ / ድኅነቱ is by ድህነት / ድኅነት while suffixes are on. A pick for another name still respells a word that the two share.
 - `r` lists all of the ignored names again, and selects the first name in the list. With none ignored it does nothing, and nor does `i` with no name selected. Neither is an undo step, or puts back a word that's left out.
+- In the list, an undo or a redo keeps a spelling that was chosen with ← or →, if the same name is then selected and still has it. One that was only offered is offered afresh. With nothing to undo or redo, it changes only the notice.
 - A word stays left out until the list of names is closed, or an undo or a redo moves it. That's one that adds or removes characters at its start or anywhere earlier in the report.
 - The chart's arrows pass over letters that don't exist, and a key that asks for one is refused. Each key counts by itself, so ``H` `` can't turn ኰ into ኈ, since the row of ሐ has no such letter, but the arrows can. Ethiopic letters that Amharic doesn't use, such as ቐ, are kept but have no chart.
 - `W` gives ኋ after a ህ that was just typed and still waits for its vowel, and a vowel then acts as it does after `kW`. In the chart, `W` on the row of ሀ is refused.

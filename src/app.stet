@@ -92,15 +92,19 @@ pub fn App.begin_key(edit self, kind: KeyKind) {
 }
 
 pub fn App.undo(edit self) {
-  unmoved = @document.undo()
-  if unmoved is none { @notice = :warning("There's nothing to undo.") }
-  @refresh_screen(unmoved else @document.chars.size)
+  if @document.undo() is some(unmoved) {
+    @refresh_screen(unmoved)
+  } else {
+    @notice = :warning("There's nothing to undo.")
+  }
 }
 
 pub fn App.redo(edit self) {
-  unmoved = @document.redo()
-  if unmoved is none { @notice = :warning("There's nothing to redo.") }
-  @refresh_screen(unmoved else @document.chars.size)
+  if @document.redo() is some(unmoved) {
+    @refresh_screen(unmoved)
+  } else {
+    @notice = :warning("There's nothing to redo.")
+  }
 }
 
 // Brings the screen in line with a report that has changed under it.

@@ -11,6 +11,8 @@ pub type Review {
   pub readonly selected: Size = 0,
   pub readonly spelling: Size = 0,  // the one that she would pick, among the selected group's
   pub row: Size = 0,                // the selected occurrence
+  // That spelling, if she chose it with the arrows and it wasn't just offered.
+  chosen: Letters? = none,
   // Where the words start that only sound like a name, and that she wants left as they are.
   left_out: Set<Size> = Set(),
   // The spelling that she last picked for each sound. A name stays listed if a word was left out.
@@ -84,8 +86,22 @@ pub fn Review.follow_undo(
     @is_left_out(found) == ((old self).is_left_out(found) and found.start < unmoved)
   }
 
+  // The spelling that she chose stays chosen, if the name that's now selected has it.
+  claim if old @chosen is some(letters)
+      and @group() is some(group)
+      and group.spellings.any(spelling => spelling.letters == letters) {
+    @chosen == some(letters) and group.spellings.get(@spelling)?.letters == some(letters)
+  }
+
+  chosen = @chosen.take()
   @left_out.retain(start => start < unmoved)
   @refresh(chars, affixes, ignored)
+
+  // Two names never share a spelling, so one that has it is the same name.
+  group = @group() else return
+  if group.spellings.find_where(spelling => some(spelling.letters) == chosen) is some(at) {
+    (@spelling, @chosen) = (at, chosen)
+  }
 }
 
 // Returns none once no name is listed.
@@ -100,7 +116,7 @@ fn Review.start_on(edit self, index: Size) {
   group = @groups.value.get(index) else return
   picked = @picks.get(group.sound) else group.spellings[0].letters
   @spelling = group.spellings.find_where(spelling => spelling.letters == picked) else 0
-  (@selected, @row) = (index, 0)
+  (@selected, @row, @chosen) = (index, 0, none)
 }
 
 pub fn Review.remember_pick(edit self, group: Group, spelling: [Char]) {
@@ -122,7 +138,8 @@ fn first_use(group: Group) -> (Size, Int, Bool) {
 
 pub fn Review.step_spelling(edit self, distance: Int) {
   if @group() is some(group) {
-    @spelling = (@spelling + distance).floor_mod(group.spellings.size)
+    at = (@spelling + distance).floor_mod(group.spellings.size)
+    (@spelling, @chosen) = (at, copy group.spellings[at].letters)
   }
 }
 

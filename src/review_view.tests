@@ -105,6 +105,14 @@ test "the chosen spelling stays when typing is undone" {
   expect report_after("ሐረር ሀረር\n", keys) == "ሀረር ሀረር\n|"
 }
 
+test "it stays though its place among the spellings changes, and goes if no word has it" {
+  keys = pasted("ኀረር ኀረር ") + names + right + right + ctrl('z')
+  expect report_after("ሐረር ሀረር", keys + "\r") == "|ሀረር ሀረር"
+  expect report_after("ሐረር ሀረር", keys + ctrl('y') + "\r") == "ሀረር ሀረር |ሀረር ሀረር"
+  expect report_after("ሐረር ሀረር", to_end + pasted(" ኀረር") + names + left + ctrl('z') + "\r")
+    == "ሐረር ሐረር|"
+}
+
 test "Enter goes on to the next name, though a word that's left out keeps this one listed" {
   expect report_after("ሐረር ሀረር ሥላሴ ስላሴ", names + "\t" + down + " \r\r") == "|ሐረር ሀረር ሥላሴ ሥላሴ"
 }

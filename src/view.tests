@@ -81,6 +81,7 @@ data Checker {
   future: List<Version> = [],
   is_mid_word: Bool = false,  // whether more typing joins the last step
   left_out: Set<Size> = Set(),
+  chosen: List<Char>? = none,  // the spelling that the arrows chose for the selected name
   affixes: Affixes = Affixes {},
   ignored: List<model.Shown> = [],
 }
@@ -115,6 +116,22 @@ fn Checker.press(edit self, key: Str) {
 
   expect @driver.app.affixes == @affixes
   @check_list()
+  @follow_choice(before, key)
+}
+
+// A choice lasts until another name or spelling is shown, or another key rebuilds the list.
+fn Checker.follow_choice(edit self, before: App, key: Str) {
+  shown = highlighted(@driver.app)
+  if (key == left or key == right) and shown != highlighted(before) {
+    @chosen = shown
+  } else if shown != @chosen or key is "\r" | "s" | "i" | "r" {
+    @chosen = none
+  }
+}
+
+fn highlighted(app: App) -> List<Char>? {
+  :review(review) = app.screen else return none
+  (try review.group()).spellings[review.spelling].letters
 }
 
 fn travel(
@@ -135,7 +152,7 @@ fn Checker.check_choice(self, before: App, has_step: Bool) {
   :review(was) = before.screen else return
   :review(now) = @driver.app.screen else panic("the list stays open")
   if not has_step { expect now == was }
-  chosen = (was.group() else return).spellings[was.spelling].letters
+  chosen = @chosen else return
   if now.group() is some(group) and group.spellings.any(spelling => spelling.letters == chosen) {
     expect group.spellings[now.spelling].letters == chosen
   }
