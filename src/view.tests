@@ -18,6 +18,29 @@ test "typing is undone a word at a time" {
   expect report_after("", "adis abeba" + undo + undo + redo) == "አዲስ|"
 }
 
+test "so it is if punctuation parts the words, and each mark stays with the word before it" {
+  var driver = Driver.new("")
+  driver.press("selam:new:Herer:ketema")
+  for left_over in ["ሰላም፡ነው፡ሐረር፡", "ሰላም፡ነው፡", "ሰላም፡", ""] {
+    driver.press(undo)
+    expect driver.report() == "{left_over}|"
+  }
+
+  expect report_after("", "selam,new,Herer" + undo) == "ሰላም፣ነው፣|"
+}
+
+test "a full stop, a letter's separator and a number are each undone in one piece" {
+  var driver = Driver.new("")
+  driver.press("selam::mel'ak, 10:30")
+  for left_over in ["ሰላም።መልአክ፣", "ሰላም።", ""] {
+    driver.press(undo)
+    expect driver.report() == "{left_over}|"
+  }
+
+  driver.press(redo.repeat(3))
+  expect driver.report() == "ሰላም።መልአክ፣ 10:30|"
+}
+
 test "a paste, a deletion and a step in the chart are each undone alone" {
   expect report_after("", "ha" + pasted("ረር") + "ge" + undo) == "ሃረር|"
   expect report_after("", "ha" + pasted("ረር") + "ge" + undo + undo) == "ሃ|"
