@@ -27,7 +27,7 @@ pub fn is_letter(char: Char) -> Bool { char is 'ሀ'..='ፚ' | 'a'..='z' | 'A'..
 
 fn is_invisible(char: Char) -> Bool { char is '\u{200d}' | '\u{200e}' | '\u{fe0f}' }
 
-fn is_gap(char: Char) -> Bool {
+pub fn is_gap(char: Char) -> Bool {
   not (is_letter(char) or is_invisible(char) or char == '\u{135f}')
 }
 

@@ -41,6 +41,29 @@ test "a full stop, a letter's separator and a number are each undone in one piec
   expect driver.report() == "ሰላም።መልአክ፣ 10:30|"
 }
 
+// Letters in both scripts, a mark, and all sorts of things that part words.
+const typed_keys: List<Char> = "sslmeaW`'::,;.-/(?10 ሀ።\u{135f}\u{a0}\r".char_list()
+
+test "whatever is typed, one undo takes back one word at most, and never part of one" (
+  choices: Keys,
+  is_latin: Bool,
+) {
+  var driver = Driver.new("")
+  if is_latin { driver.press(ctrl('t')) }
+  for choice in choices { driver.press("{typed_keys[choice % typed_keys.size]}") }
+  while not driver.app.document.chars.is_empty() {
+    was = copy driver.app.document.chars
+    driver.press(undo)
+    kept = driver.app.document.chars.size
+    expect word_count(was[kept..]) <= 1
+    expect word_count(was[..kept]) + word_count(was[kept..]) == word_count(was)
+  }
+}
+
+fn word_count(chars: [Char]) -> Size {
+  chars.split_where(char => model.is_gap(char)).count(run => run.any(char => model.is_letter(char)))
+}
+
 test "a paste, a deletion and a step in the chart are each undone alone" {
   expect report_after("", "ha" + pasted("ረር") + "ge" + undo) == "ሃረር|"
   expect report_after("", "ha" + pasted("ረር") + "ge" + undo + undo) == "ሃ|"
@@ -127,6 +150,10 @@ fn Checker.press(edit self, key: Str) {
   } else {
     if before.screen is :review(review) { @check_review_key(review, was, key) }
     if now != was {
+      if now.size > was.size and is_next_word(now[..@driver.app.document.cursor]) {
+        @is_mid_word = false
+      }
+
       if not @is_mid_word { @past.push(Version { text: was }) }
       edit step = @past[@past.size - 1]
       if now.size != was.size and step.moves_from is none {
@@ -155,6 +182,12 @@ fn Checker.follow_choice(edit self, before: App, key: Str) {
 fn highlighted(app: App) -> List<Char>? {
   :review(review) = app.screen else return none
   (try review.group()).spellings[review.spelling].letters
+}
+
+// The text ends in the first letter of a word, and has had another word since its last space.
+fn is_next_word(text: [Char]) -> Bool {
+  run = text.split_where(char => char is ' ' | '\t' | '\n').last() else return false
+  word_count(run) > 1 and word_count(run[..run.size - 1]) < word_count(run)
 }
 
 fn travel(
