@@ -45,7 +45,8 @@ None.
 - The chart's arrows pass over letters that don't exist, and a key that asks for one is refused. Each key counts by itself, so ``H` `` can't turn ኰ into ኈ, since the row of ሐ has no such letter, but the arrows can. Ethiopic letters that Amharic doesn't use, such as ቐ, are kept but have no chart.
 - `W` gives ኋ after a ህ that was just typed and still waits for its vowel, and a vowel then acts as it does after `kW`. In the chart, `W` on the row of ሀ is refused.
 - A comma, colon or semicolon that's typed after a digit stays Latin, as in 1,200 and 10:30. Pasted text is never transliterated.
-- Typing is undone a word at a time, and harmonizing a name at a time. A key that changes nothing isn't a step, and keeps what can be redone.
+- One undo takes back one typed word at most, whatever parts it from the word before. Punctuation and digits stay with the word before them. A space goes with all that follows it, up to the next space or a second word, so `(selam)` and `12Na` are each undone whole. A line break or a tab is a step of its own.
+- Harmonizing is undone a name at a time. A key that changes nothing isn't a step, and keeps what can be redone.
 - A file keeps its byte-order mark and its line endings. New lines end in CR LF only if all of its lines did. A file that isn't UTF-8 is refused.
 - A control character is shown as ?, and so is a carriage return that no line feed follows.
 - Ctrl-C quits as Ctrl-Q does, and both ask about unsaved changes.

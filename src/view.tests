@@ -41,6 +41,10 @@ test "a full stop, a letter's separator and a number are each undone in one piec
   expect driver.report() == "ሰላም።መልአክ፣ 10:30|"
 }
 
+test "what comes between a space and a word is undone with that word" {
+  expect report_after("", "selam " + each("(new)", "12Na", "10:30,new") + undo) == "ሰላም|"
+}
+
 // Letters in both scripts, a mark, and all sorts of things that part words.
 const typed_keys: List<Char> = "sslmeaW`'::,;.-/(?10 ሀ።\u{135f}\u{a0}\r".char_list()
 

@@ -40,6 +40,15 @@ fn goes_on_before(chars: [Char], start: Size) -> Bool {
     and kind_of(chars[at]) is :letter
 }
 
+// Whether `char` would begin a word that has no space, tab or line break after the word before it.
+pub fn begins_unspaced_word(before: [Char], char: Char) -> Bool {
+  kind_of(char) is :letter
+    and not goes_on_before(before, before.size)
+    and before.last_where(earlier => earlier is ' ' | '\t' | '\n' or kind_of(earlier) is :letter)
+      is some(nearest)
+    and kind_of(nearest) is :letter
+}
+
 fn goes_on_after(chars: [Char], end: Size) -> Bool {
   chars[end..].find_where(char => kind_of(char) is not :invisible) is some(distance)
     and kind_of(chars[end + distance]) is not :gap
