@@ -1,7 +1,7 @@
 # Notes
 
 ## Open questions
-None.
+- Should a name that you haven't dealt with be listed while suffixes make it part of an ignored one? In `ድህነት ድኅነት ድህነቱ ድኅነቱ`, you ignore ድህነት / ድኅነት with suffixes off, and ድህነቱ / ድኅነቱ stays listed. With them on, all four words are the ignored name and have no new spelling, so nothing is listed until you turn them off again.
 
 ## Rules that must always hold
 1. Changing a letter's vowel never changes its consonant, and neither the backtick nor any other change of its consonant changes its vowel. In the report, `hW` keys the consonant of ኀ, and isn't a change of vowel.
@@ -19,7 +19,7 @@ None.
 ## Other rules
 - A word is a run of letters and their marks, in any script. Digits, punctuation and a zero-width space end it. A name of several words is harmonized a word at a time.
 - Any other invisible character is part of a word if it's inside it, and not if it's at either end. A mark that follows no letter, as an emoji's does, is in no word.
-- A name has at least two letters, so the labels ሀ and ሐ in a list are never grouped.
+- A name has at least two letters, so the labels ሀ and ሐ in a list aren't grouped, unless they have a prefix.
 - No letters with different vowels match but those in rule 2. ሰ isn't ሳ, ሀ isn't ሁ, and the row of ኸ stays apart from that of ሀ.
 - While suffixes are off, ሐረር and ሀረርን aren't grouped, and a pick can respell what would be a suffix.
 - A prefix counts only as it's spelled in the list, and only if two letters or more follow it. ሥለሐረር has no prefix, so it's grouped with ስለሐረር as a whole word. A pick there can turn ሥለ into ስለ, but never respells ስለ: that word gets the rest of the spelling, and a notice says so.
@@ -38,7 +38,7 @@ None.
 - Where the list or a save would say "Every name is spelled in one way.", it says "Every other name is spelled in one way." if an ignored name is still spelled in several ways, even if that shows only with suffixes on.
 - Ignoring a name covers every way of reading the words that it has at that moment: with or without a prefix, and with suffixes on or off. Those spellings count as shown. A spelling that none of them had lists the name again, with none of its words left out.
 - Another name that's in the list when `i` is pressed stays listed, even if it shares words. It has been dealt with once it's ignored too, or while that list would find it spelled in one way. So undoing its pick lists it again, and so does a second spelling.
-- A name stays ignored until `r` or quitting, even if it's spelled in one way for a while. Nothing about it is written to a file. A group that an ignored name hides stays hidden, as ድህነቱ / ድኅነቱ is by ድህነት / ድኅነት while suffixes are on. A pick for another name still respells a word that the two share.
+- A name stays ignored until `r` or quitting, even if it's spelled in one way for a while. Nothing about it is written to a file. A group that an ignored name hides stays hidden, and a pick for another name still respells a word that the two share.
 - `r` lists all of the ignored names again, and selects the first name in the list. With none ignored it does nothing, and nor does `i` with no name selected. Neither is an undo step, or puts back a word that's left out.
 - In the list, an undo or a redo keeps a spelling that was chosen with ← or →, if the same name is then selected and still has it. One that was only offered is offered afresh. With nothing to undo or redo, it changes only the notice.
 - A word stays left out until the list of names is closed, or an undo or a redo moves it. That's one that adds or removes characters at its start or anywhere earlier in the report.
