@@ -167,12 +167,9 @@ pub proof fn spelling_is_a_reading(
 
   claim has_reading(chars, affixes, group, spelling.letters)
 
-  prove any found in group.occurrences { is_spelled(chars, found, spelling.letters) }
   prove every found in group.occurrences { is_counted(chars, affixes.with_suffixes(), found) } by {
     prove is_use(chars, affixes, found, group.sound)
     prove name_sound(chars, found) == group.sound
-    prove found.name_end - found.name_start >= 2
-    prove is_use(chars, affixes.with_suffixes(), found, group.sound)
   }
 }
 
