@@ -253,6 +253,15 @@ test "the other name is listed under either switch until I deal with it, or if I
   expect driver.listed() == ["ድህነት / ድኅነት"]
 }
 
+test "a name that suffixes make part of an ignored one is hidden only while they're on" {
+  var driver = after_keys("ድህነት ድኅነት ድህነቱ ድኅነቱ", names + "i")
+  expect driver.listed() == ["ድህነቱ / ድኅነቱ"]
+  driver.press("s")
+  expect driver.shows(every_other)
+  driver.press("s")
+  expect driver.listed() == ["ድህነቱ / ድኅነቱ"]
+}
+
 test "once both names are ignored, so is a reading that joins them" {
   driver = after_keys("ድህነት ድኅነት ድህነቱ ድሕነቱ", names + each("", down) + "iis")
   expect driver.shows(every_other)

@@ -10,6 +10,7 @@ test typed {
   "Herer, Gonder::"   => "ሐረር፣ ጎንደር።"
   "bexta Cerqos"      => "በሽታ ጨርቆስ"
   "mel'ak rIIs"       => "መልአክ ርእስ"
+  "esma'El esmaEl"    => "እስማ'ኤል እስማኤል"
   "qWanqWa lWa gWe"   => "ቋንቋ ሏ ጐ"
   "kWekWikWakWEkWI"   => "ኰኲኳኴኵ"
   "a u i A E e o"     => "አ ኡ ኢ ኣ ኤ እ ኦ"

@@ -96,6 +96,15 @@ test "a word stays left out when typing on a later line is undone or redone" {
     == "ሐረር ሀረር ሐረር\n{last_line}"
 }
 
+// The step first adds ሐ at the start, and last adds ፡ after the word that's left out.
+test "undoing a typed word that's left out doesn't leave out the word that takes its place" {
+  var driver = Driver.new("ሀረር ሐረር ሐረር")
+  driver.press("Herer:")
+  expect driver.report() == "ሐረር፡|ሀረር ሐረር ሐረር"
+  driver.press(names + "\t " + ctrl('z') + "\r")
+  expect driver.report() == "|ሐረር ሐረር ሐረር"
+}
+
 test "the chosen spelling stays if there's nothing to undo or redo" {
   expect report_after("ሐረር ሀረር\n", names + right + ctrl(each('y', 'z')) + "\r") == "|ሀረር ሀረር\n"
 }
@@ -111,6 +120,39 @@ test "it stays though its place among the spellings changes, and goes if no word
   expect report_after("ሐረር ሀረር", keys + ctrl('y') + "\r") == "ሀረር ሀረር |ሀረር ሀረር"
   expect report_after("ሐረር ሀረር", to_end + pasted(" ኀረር") + names + left + ctrl('z') + "\r")
     == "ሐረር ሐረር|"
+}
+
+test "selecting another name drops the chosen spelling, and an undo doesn't bring it back" {
+  var driver = Driver.new("ሐረር ሀረር ፀሐይ ጸሀይ\n")
+  driver.press(to_end + "selam" + names + right + down + up)
+  expect driver.shows("ሀረር → ሐረር")
+  driver.press(ctrl('z') + "\r")
+  expect driver.report() == "ሐረር ሐረር ፀሐይ ጸሀይ\n|"
+}
+
+test "s and r drop the chosen spelling when they rebuild the list" {
+  expect report_after("ሐረር ሀረር", names + right + "s\r") == "|ሐረር ሐረር"
+  expect report_after("ሐረር ሀረር ፀሐይ ጸሀይ", names + down + "i" + right + "r\r") == "|ሐረር ሐረር ፀሐይ ጸሀይ"
+}
+
+test "two names that share a word reverse each other's picks, until their spellings agree" {
+  var driver = Driver.new("በሀይሉ የበሀይሉ የበሀይሉ ኃይሉ ኃይሉ")
+  driver.press(names + "\r")
+  expect driver.report() == "|በኃይሉ የበሀይሉ የበሀይሉ ኃይሉ ኃይሉ"
+  var reversed = copy driver
+  reversed.press("\r")
+  expect reversed.report() == "|በሀይሉ የበሀይሉ የበሀይሉ ኃይሉ ኃይሉ"
+  driver.press(right + "\r")
+  expect driver.report() == "|በኃይሉ የበኃይሉ የበኃይሉ ኃይሉ ኃይሉ"
+  expect driver.shows("Every name is spelled in one way.")
+}
+
+test "a prefix counts as part of a name that would otherwise have one letter" {
+  var driver = Driver.new("በሀ እና በሐ")
+  driver.press(names)
+  expect driver.shows("በሀ / በሐ")
+  driver.press("\r")
+  expect driver.report() == "|በሀ እና በሀ"
 }
 
 test "Enter goes on to the next name, though a word that's left out keeps this one listed" {

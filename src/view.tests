@@ -45,6 +45,11 @@ test "what comes between a space and a word is undone with that word" {
   expect report_after("", "selam " + each("(new)", "12Na", "10:30,new") + undo) == "ሰላም|"
 }
 
+test "a line break is undone apart from the words on either side of it" {
+  expect report_after("", "selam\rnew" + undo) == "ሰላም\n|"
+  expect report_after("", "selam\rnew" + undo + undo) == "ሰላም|"
+}
+
 // Letters in both scripts, a mark, and all sorts of things that part words.
 const typed_keys: List<Char> = "sslmeaW`'::,;.-/(?10 ሀ።\u{135f}\u{a0}\r".char_list()
 
