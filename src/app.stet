@@ -3,7 +3,7 @@ import ./affixes { Affixes }
 import ./chart
 import ./document { Document }
 import ./encoding { byte_order_mark, text_of }
-import ./groups { Group, Letters, Occurrence, find_groups, is_in_prefix, is_reading }
+import ./groups { Group, Letters, Reading, find_groups, is_in_prefix, is_reading_of }
 import ./harmonize { harmonize, is_held_by_prefix, is_held_by_suffix, is_respelled, respelled }
 import ./ignoring { Ignored, adds_spellings, groups_to_list, only_that_name_is_ignored }
 import ./keyboard { Pending }
@@ -324,7 +324,7 @@ pub fn App.pick_spelling(edit self) {
       and shown.group() is some(selected)
       and selected.spellings.get(shown.spelling) is some(picked) {
     changes_only_the_name(before, @document.chars, @affixes, shown, selected, picked.letters)
-      and respells_each_use(before, @document.chars, @affixes, shown, selected, picked.letters)
+      and respells_each_word(before, @document.chars, @affixes, shown, selected, picked.letters)
   } else {
     @document.chars == old @document.chars
   }
@@ -334,14 +334,14 @@ pub fn App.pick_spelling(edit self) {
   :review(review) = edit @screen else return
   group = copy (review.group() else return)
   spelling = group.spellings[review.spelling].letters
-  included = group.occurrences.filter(found => not review.is_left_out(found))
+  included = group.readings.filter(reading => not review.is_left_out(reading))
   @notice = describe_pick(@document.chars, @affixes, included, spelling)
   cursor = @document.cursor
   harmonize(edit @document, @affixes, included, spelling)
 
   // Only the included names changed, and none of those is left out.
-  prove every found in included {
-    group.occurrences.has(found) and not review.is_left_out(found)
+  prove every reading in included {
+    group.readings.has(reading) and not review.is_left_out(reading)
   }
 
   // Refreshing the list doesn't touch the report, so the claim is settled here.
@@ -366,17 +366,17 @@ spec fn changes_only_the_name(
   after.size == before.size and every at in 0..before.size {
     after[at] == before[at]
       or sounds.sound_of(after[at]) == sounds.sound_of(before[at])
-        and any found in group.occurrences {
-          found.name_start <= at < found.name_end
-            and is_reading(before, affixes, found, spelling.map(char => sounds.sound_of(char)))
-            and not review.is_left_out(found)
-            and not is_in_prefix(before, affixes, found, at)
-            and not is_in_suffix(before, affixes, found.word(), at)
+        and any reading in group.readings {
+          reading.name_start <= at < reading.name_end
+            and is_reading_of(before, affixes, reading, spelling.map(char => sounds.sound_of(char)))
+            and not review.is_left_out(reading)
+            and not is_in_prefix(before, affixes, reading, at)
+            and not is_in_suffix(before, affixes, reading.word(), at)
         }
   }
 }
 
-spec fn respells_each_use(
+spec fn respells_each_word(
   before: [Char],
   after: [Char],
   affixes: Affixes,
@@ -384,24 +384,20 @@ spec fn respells_each_use(
   group: Group,
   spelling: [Char],
 ) -> Bool {
-  every found in group.occurrences {
-    review.is_left_out(found) or every at in found.name_start..found.name_end {
-      after.get(at) is some(now) and is_respelled(before, affixes, found, spelling, at, now)
+  every reading in group.readings {
+    review.is_left_out(reading) or every at in reading.name_start..reading.name_end {
+      after.get(at) is some(now) and is_respelled(before, affixes, reading, spelling, at, now)
     }
   }
 }
 
-fn describe_pick(
-  chars: [Char],
-  affixes: Affixes,
-  included: [Occurrence],
-  spelling: [Char],
-) -> Notice {
+fn describe_pick(chars: [Char], affixes: Affixes, included: [Reading], spelling: [Char]) -> Notice {
   changed = included.count(
-    found => respelled(chars, affixes, found, spelling) != chars[found.name_start..found.name_end]
+    reading => respelled(chars, affixes, reading, spelling)
+      != chars[reading.name_start..reading.name_end]
   )
-  by_prefix = included.count(found => is_held_by_prefix(chars, affixes, found, spelling))
-  by_suffix = included.count(found => is_held_by_suffix(chars, affixes, found, spelling))
+  by_prefix = included.count(reading => is_held_by_prefix(chars, affixes, reading, spelling))
+  by_suffix = included.count(reading => is_held_by_suffix(chars, affixes, reading, spelling))
 
   var text = "{text_of(spelling)}: {changed.with_noun("word", "words")} respelled."
   if changed > 0 { text.add(" Ctrl-Z undoes it.") }
@@ -416,9 +412,9 @@ fn describe_pick(
   if by_prefix + by_suffix == 0 { :info(text) } else { :warning(text) }
 }
 
-pub fn App.go_to_occurrence(edit self) {
+pub fn App.go_to_word(edit self) {
   :review(review) = @screen else return
   group = review.group() else return
-  @document.move_to(group.occurrences[review.row].end)
+  @document.move_to(group.readings[review.row].end)
   @screen = :report
 }

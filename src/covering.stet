@@ -2,21 +2,16 @@
 part of groups
 
 // Whether another reading gathers all of these words, outranks them, and loses no difference.
-fn is_covered(
-  chars: [Char],
-  affixes: Affixes,
-  by_sound: BySound,
-  occurrences: [Occurrence],
-) -> Bool {
-  proved require has_only_uses(chars, affixes, by_sound), has_one_size(chars, occurrences)
+fn is_covered(chars: [Char], affixes: Affixes, by_sound: BySound, readings: [Reading]) -> Bool {
+  proved require has_only_counted(chars, affixes, by_sound), has_one_size(chars, readings)
 
-  claim if result { has_rival(chars, affixes, by_sound, occurrences) }
+  claim if result { has_rival(chars, affixes, by_sound, readings) }
 
-  first = occurrences[0]
-  for other in readings(chars, affixes, first.word()) {
+  first = readings[0]
+  for other in readings_of(chars, affixes, first.word()) {
     if other == first { continue }
     rivals = by_sound.get(name_sound(chars, other)) else panic("every reading has been filed")
-    if rank(rivals) > rank(occurrences) and can_stand_for(chars, affixes, rivals, occurrences) {
+    if rank(rivals) > rank(readings) and can_stand_for(chars, affixes, rivals, readings) {
       return true
     }
   }
@@ -26,81 +21,76 @@ fn is_covered(
 
 // Whether the rivals have all of these words, and tell apart any two that differ here. They may not
 // if two listed suffixes sound the same: ዮሐንስ and ዮሐንሥ would both be ዮሐን.
-fn can_stand_for(
-  chars: [Char],
-  affixes: Affixes,
-  rivals: [Occurrence],
-  occurrences: [Occurrence],
-) -> Bool {
-  proved require has_one_size(chars, rivals), has_one_size(chars, occurrences)
+fn can_stand_for(chars: [Char], affixes: Affixes, rivals: [Reading], readings: [Reading]) -> Bool {
+  proved require has_one_size(chars, rivals), has_one_size(chars, readings)
 
-  claim if result { keeps_differences(chars, affixes, rivals, occurrences) }
+  claim if result { keeps_differences(chars, affixes, rivals, readings) }
 
-  var reread = List<Occurrence>()
-  for done, found in occurrences {
+  var reread = List<Reading>()
+  for done, reading in readings {
     invariant reread.size == done
     invariant every at in 0..done {
-      rivals.has(reread[at]) and reread[at].start == occurrences[at].start
+      rivals.has(reread[at]) and reread[at].start == readings[at].start
     }
 
-    reread.push(find_word(rivals, found.start) else return false)
+    reread.push(find_word(rivals, reading.start) else return false)
   }
 
-  names = past_prefixes(chars, affixes, occurrences)
+  names = past_prefixes(chars, affixes, readings)
   rival_names = past_prefixes(chars, affixes, reread)
   if not determines(rival_names, names) { return false }
   prove every one: Size {
     every other: Size {
-      if tells_apart(chars, affixes, occurrences, one, other) {
+      if tells_apart(chars, affixes, readings, one, other) {
         tells_apart(chars, affixes, rivals, one, other)
       }
     }
   } by {
-    difference_is_kept(chars, affixes, occurrences, reread, rivals, one, other)
+    difference_is_kept(chars, affixes, readings, reread, rivals, one, other)
   }
 
   true
 }
 
 // The names, without any letters that are in a listed prefix of every one of these words.
-fn past_prefixes(chars: [Char], affixes: Affixes, occurrences: [Occurrence]) -> List<Letters> {
-  proved require has_one_size(chars, occurrences)
+fn past_prefixes(chars: [Char], affixes: Affixes, readings: [Reading]) -> List<Letters> {
+  proved require has_one_size(chars, readings)
 
-  claim result.size == occurrences.size
+  claim result.size == readings.size
   claim every one in 0..result.size {
     every other in 0..result.size {
       (result[one] != result[other])
-        == differ_among(chars, affixes, occurrences, occurrences[one], occurrences[other])
+        == differ_among(chars, affixes, readings, readings[one], readings[other])
     }
   }
 
-  skipped = shared_prefix_size(chars, affixes, occurrences)
-  occurrences.map(found => copy name_of(chars, found)[skipped..])
+  skipped = shared_prefix_size(chars, affixes, readings)
+  readings.map(reading => copy name_of(chars, reading)[skipped..])
 }
 
-fn shared_prefix_size(chars: [Char], affixes: Affixes, occurrences: [Occurrence]) -> Size {
-  proved require has_one_size(chars, occurrences)
+fn shared_prefix_size(chars: [Char], affixes: Affixes, readings: [Reading]) -> Size {
+  proved require has_one_size(chars, readings)
 
-  claim every found in occurrences {
-    found.name_start + result <= found.name_end
-      and every at in 0..found.name_end - found.name_start {
-        is_in_every_prefix(chars, affixes, occurrences, at) == (at < result)
+  claim every reading in readings {
+    reading.name_start + result <= reading.name_end
+      and every at in 0..reading.name_end - reading.name_start {
+        is_in_every_prefix(chars, affixes, readings, at) == (at < result)
       }
   }
 
-  first = occurrences.first() else return 0
+  first = readings.first() else return 0
   var size: Size = first.name_end - first.name_start
-  for done, found in occurrences {
+  for done, reading in readings {
     invariant size <= first.name_end - first.name_start
-    invariant every seen in occurrences[..done] {
+    invariant every seen in readings[..done] {
       every at in 0..size { is_in_prefix(chars, affixes, seen, seen.name_start + at) }
     }
 
     invariant every at in size..first.name_end - first.name_start {
-      not is_in_every_prefix(chars, affixes, occurrences, at)
+      not is_in_every_prefix(chars, affixes, readings, at)
     }
 
-    size = min(size, max(prefix_end(chars, affixes, found) - found.name_start, 0))
+    size = min(size, max(prefix_end(chars, affixes, reading) - reading.name_start, 0))
   }
 
   size
@@ -132,12 +122,12 @@ fn determines(keys: [Letters], values: [Letters]) -> Bool {
 
 // Of two groups with the same words, the one that takes the longer prefix from the first word ranks
 // higher, and then the one whose suffix takes less of it.
-fn rank(occurrences: [Occurrence]) -> (Size, Size, Size, Bool) {
-  first = occurrences[0]
-  (occurrences.size, first.name_start, first.name_end, not first.is_merged)
+fn rank(readings: [Reading]) -> (Size, Size, Size, Bool) {
+  first = readings[0]
+  (readings.size, first.name_start, first.name_end, not first.is_merged)
 }
 
-fn find_word(occurrences: [Occurrence], start: Size) -> Occurrence? {
-  found = try occurrences.get(occurrences.partition_point(earlier => earlier.start < start))
-  if found.start == start { found } else { none }
+fn find_word(readings: [Reading], start: Size) -> Reading? {
+  reading = try readings.get(readings.partition_point(earlier => earlier.start < start))
+  if reading.start == start { reading } else { none }
 }

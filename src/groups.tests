@@ -2,30 +2,30 @@ import ./encoding { text_of }
 import ./letters { with_consonant }
 import ./model
 
-fn as_in_model(chars: [Char], found: Occurrence) -> model.Use {
-  var suffix = copy chars[found.name_end..found.end]
-  if found.is_merged {
+fn as_in_model(chars: [Char], reading: Reading) -> model.Reading {
+  var suffix = copy chars[reading.name_end..reading.end]
+  if reading.is_merged {
     suffix.insert(
       0,
-      with_consonant(chars[found.name_end - 1], :glottal) else panic("it has a chart"),
+      with_consonant(chars[reading.name_end - 1], :glottal) else panic("it has a chart"),
     )
   }
 
-  prefix = copy chars[found.start..found.name_start]
-  model.Use { start: found.start, prefix, name: name_of(chars, found), suffix }
+  prefix = copy chars[reading.start..reading.name_start]
+  model.Reading { start: reading.start, prefix, name: name_of(chars, reading), suffix }
 }
 
-fn groups_in(chars: [Char], affixes: Affixes) -> List<List<model.Use>> {
+fn groups_in(chars: [Char], affixes: Affixes) -> List<List<model.Reading>> {
   find_groups(chars, affixes)
-    .map(group => group.occurrences.map(found => as_in_model(chars, found)))
+    .map(group => group.readings.map(reading => as_in_model(chars, reading)))
 }
 
 // Each group's words, with a dot after the prefix and a dash before the suffix.
 fn grouped_by(report: Str, affixes: Affixes) -> List<Text> {
   groups_in(report.char_list(), affixes).map(group => {
     group
-      .map(found => {
-        word = "{text_of(found.prefix)}.{text_of(found.name)}-{text_of(found.suffix)}"
+      .map(reading => {
+        word = "{text_of(reading.prefix)}.{text_of(reading.name)}-{text_of(reading.suffix)}"
         copy word.trim_prefix(".").trim_suffix("-")
       })
       .join(" ")
@@ -121,7 +121,7 @@ test "words are grouped only if they match, and always if they're spelled differ
   groups =
     find_groups(chars, Affixes { prefixes: model_prefixes.map(prefix => prefix.char_list()) })
   members = groups.map(
-    group => group.occurrences.map(found => chars[..found.start].count(char => char == ' '))
+    group => group.readings.map(reading => chars[..reading.start].count(char => char == ' '))
   )
   for one in 0..texts.size {
     for other in 0..one {
@@ -141,7 +141,7 @@ test "words are grouped only if they match, and always if they're spelled differ
 
 test "with no prefixes listed, only whole words match" {
   expect find_groups("ሐረር የሀረር ኀረር".char_list(), Affixes { prefixes: [] })
-      .map(group => group.occurrences.size)
+      .map(group => group.readings.size)
     == [2]
 }
 
@@ -236,13 +236,14 @@ test "two words that spell a name differently are always shown with different sp
 ) {
   chars = "{model.tangled_report(seed)}{model.report_with_suffixes(seed)}".char_list()
   for listed in [with_suffixes, model.own_affixes] {
-    (groups, ways) = (groups_in(chars, listed), model.counted_uses(chars, listed))
-    for one in ways {
-      for other in ways.filter(way => model.sound(way) == model.sound(one)) {
-        skipped = min(prefixed_letters(ways, one), prefixed_letters(ways, other))
+    (groups, readings) = (groups_in(chars, listed), model.counted_readings(chars, listed))
+    for one in readings {
+      for other in readings.filter(reading => model.sound(reading) == model.sound(one)) {
+        skipped = min(prefixed_letters(readings, one), prefixed_letters(readings, other))
         if one.name[skipped..] == other.name[skipped..] { continue }
         expect groups.any(group => {
-          shown = group.filter(found => found.start == one.start or found.start == other.start)
+          shown =
+            group.filter(reading => reading.start == one.start or reading.start == other.start)
           shown.size == 2 and shown[0].name != shown[1].name
         })
       }
@@ -251,7 +252,7 @@ test "two words that spell a name differently are always shown with different sp
 }
 
 // How many letters of the name can also be read as a prefix.
-fn prefixed_letters(ways: [model.Use], found: model.Use) -> Int {
-  sizes = ways.filter(way => way.start == found.start).map(way => way.prefix.size)
-  min((sizes.max() else panic("it's one of the ways")) - found.prefix.size, found.name.size)
+fn prefixed_letters(readings: [model.Reading], reading: model.Reading) -> Int {
+  sizes = readings.filter(other => other.start == reading.start).map(other => other.prefix.size)
+  min((sizes.max() else panic("it's one of the readings")) - reading.prefix.size, reading.name.size)
 }

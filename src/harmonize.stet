@@ -1,46 +1,41 @@
-// Gives the occurrences of a name one spelling.
+// Gives the words of a name one spelling.
 import ./affixes { Affixes }
 import ./document { Document }
-import ./groups { Letters, Occurrence, is_in_prefix, is_reading, prefix_end }
+import ./groups { Letters, Reading, is_in_prefix, is_reading_of, prefix_end }
 import ./letters { Letter, letter_of, with_consonant }
 import ./sounds { sixth_form_carries_the_sound, sound_of }
 import ./suffixes { is_in_suffix, suffix_start }
 
-// The occurrences are checked against the report as it is now, so a stale list can't damage it.
-pub fn harmonize(
-  edit document: Document,
-  affixes: Affixes,
-  occurrences: [Occurrence],
-  spelling: [Char],
-) {
-  require every found in occurrences {
-    is_reading(document.chars, affixes, found, spelling.map(char => sound_of(char)))
+// The readings are checked against the report as it is now, so a stale list can't damage it.
+pub fn harmonize(edit document: Document, affixes: Affixes, readings: [Reading], spelling: [Char]) {
+  require every reading in readings {
+    is_reading_of(document.chars, affixes, reading, spelling.map(char => sound_of(char)))
   }
 
-  require every i in 1..occurrences.size { occurrences[i - 1].end <= occurrences[i].start }
+  require every i in 1..readings.size { readings[i - 1].end <= readings[i].start }
 
   claim document.chars.size == old document.chars.size
 
-  // Each occurrence has the spelling, and keeps any listed prefix or suffix that its word has, even
-  // if it was read as having none.
-  claim every found in occurrences {
-    every at in found.name_start..found.name_end {
-      is_respelled(old document.chars, affixes, found, spelling, at, document.chars[at])
+  // Each word has the spelling, and keeps any listed prefix or suffix that it has, even if it was
+  // read as having none.
+  claim every reading in readings {
+    every at in reading.name_start..reading.name_end {
+      is_respelled(old document.chars, affixes, reading, spelling, at, document.chars[at])
     }
   }
 
-  claim every found in occurrences {
-    every at in found.start..found.name_start { document.chars[at] == (old document.chars)[at] }
+  claim every reading in readings {
+    every at in reading.start..reading.name_start { document.chars[at] == (old document.chars)[at] }
   }
 
-  claim every found in occurrences {
-    every at in found.name_end..found.end { document.chars[at] == (old document.chars)[at] }
+  claim every reading in readings {
+    every at in reading.name_end..reading.end { document.chars[at] == (old document.chars)[at] }
   }
 
   // Nothing outside those names changes.
   claim every at in 0..document.chars.size {
     document.chars[at] == (old document.chars)[at]
-      or any found in occurrences { found.name_start <= at < found.name_end }
+      or any reading in readings { reading.name_start <= at < reading.name_end }
   }
 
   // Read aloud, the report is the same as before.
@@ -48,60 +43,67 @@ pub fn harmonize(
     sound_of(document.chars[at]) == sound_of((old document.chars)[at])
   }
 
-  names = occurrences.map(found => respelled(document.chars, affixes, found, spelling))
-  for index, found in occurrences {
-    invariant every done in 0..index { occurrences[done].end <= occurrences[index - 1].end }
+  names = readings.map(reading => respelled(document.chars, affixes, reading, spelling))
+  for index, reading in readings {
+    invariant every done in 0..index { readings[done].end <= readings[index - 1].end }
     invariant every done in 0..index {
-      every at in occurrences[done].name_start..occurrences[done].name_end {
-        document.chars[at] == names[done][at - occurrences[done].name_start]
+      every at in readings[done].name_start..readings[done].name_end {
+        document.chars[at] == names[done][at - readings[done].name_start]
       }
     }
 
-    if document.chars[found.name_start..found.name_end] != names[index] {
-      document.splice(found.name_start, found.name_end, names[index])
+    if document.chars[reading.name_start..reading.name_end] != names[index] {
+      document.splice(reading.name_start, reading.name_end, names[index])
     }
   }
 
-  prove every found in occurrences {
-    every at in found.name_start..found.name_end {
+  prove every reading in readings {
+    every at in reading.name_start..reading.name_end {
       sound_of(document.chars[at]) == sound_of((old document.chars)[at])
     }
   } by {
-    respelling_keeps_the_sound(old document.chars, affixes, found, spelling, at, document.chars[at])
+    respelling_keeps_the_sound(
+      old document.chars,
+      affixes,
+      reading,
+      spelling,
+      at,
+      document.chars[at],
+    )
   }
 }
 
 proof fn respelling_keeps_the_sound(
   chars: [Char],
   affixes: Affixes,
-  found: Occurrence,
+  reading: Reading,
   spelling: [Char],
   at: Size,
   now: Char,
 ) {
-  require is_reading(chars, affixes, found, spelling.map(char => sound_of(char)))
-  require found.name_start <= at < found.name_end
-  require is_respelled(chars, affixes, found, spelling, at, now)
+  require is_reading_of(chars, affixes, reading, spelling.map(char => sound_of(char)))
+  require reading.name_start <= at < reading.name_end
+  require is_respelled(chars, affixes, reading, spelling, at, now)
 
   claim sound_of(now) == sound_of(chars[at])
 
-  sixth_form_carries_the_sound(chars[at], spelling[at - found.name_start], now)
+  sixth_form_carries_the_sound(chars[at], spelling[at - reading.name_start], now)
 }
 
-// A pick turns the letter at `at`, which is in this occurrence's name, into `now`.
+// A pick turns the letter at `at`, which is in this reading's name, into `now`.
 pub spec fn is_respelled(
   chars: [Char],
   affixes: Affixes,
-  found: Occurrence,
+  reading: Reading,
   spelling: [Char],
   at: Int,
   now: Char,
 ) -> Bool {
   was = chars.get(at) else return false
-  picked = spelling.get(at - found.name_start) else return false
-  if is_in_prefix(chars, affixes, found, at) or is_in_suffix(chars, affixes, found.word(), at) {
+  picked = spelling.get(at - reading.name_start) else return false
+  if is_in_prefix(chars, affixes, reading, at) or is_in_suffix(chars, affixes, reading.word(), at) {
     now == was
-  } else if found.is_merged and at == found.name_end - 1 {
+  } else if reading.is_merged and at == reading.name_end - 1 {
     letter_of(now) is some(Letter { consonant, vowel })
       and letter_of(picked)?.consonant == some(consonant)
       and letter_of(was)?.vowel == some(vowel)
@@ -110,28 +112,28 @@ pub spec fn is_respelled(
   }
 }
 
-// What an occurrence's name becomes. ስለሐረር and ሥለሀረር match only as whole words, but the first one's
+// What a reading's name becomes. ስለሐረር and ሥለሀረር match only as whole words, but the first one's
 // ስለ may be a prefix all the same, so it stays. So does what may be a suffix.
-pub fn respelled(chars: [Char], affixes: Affixes, found: Occurrence, spelling: [Char]) -> Letters {
-  require found.start <= found.name_start
-    and found.name_start + spelling.size == found.name_end <= found.end <= chars.size
+pub fn respelled(chars: [Char], affixes: Affixes, reading: Reading, spelling: [Char]) -> Letters {
+  require reading.start <= reading.name_start
+    and reading.name_start + spelling.size == reading.name_end <= reading.end <= chars.size
 
   claim result.size == spelling.size
-  claim every at in found.name_start..found.name_end {
-    is_respelled(chars, affixes, found, spelling, at, result[at - found.name_start])
+  claim every at in reading.name_start..reading.name_end {
+    is_respelled(chars, affixes, reading, spelling, at, result[at - reading.name_start])
   }
 
-  (from, to) = (prefix_end(chars, affixes, found), suffix_start(chars, affixes, found.word()))
+  (from, to) = (prefix_end(chars, affixes, reading), suffix_start(chars, affixes, reading.word()))
   List.filled_by(spelling.size, index => {
-    at = found.name_start + index
-    if from <= at < to { picked_letter(chars, found, spelling, at) } else { chars[at] }
+    at = reading.name_start + index
+    if from <= at < to { picked_letter(chars, reading, spelling, at) } else { chars[at] }
   })
 }
 
 // How the spelling writes the letter at `at`. A suffix that has merged with it keeps its vowel.
-fn picked_letter(chars: [Char], found: Occurrence, spelling: [Char], at: Size) -> Char {
-  picked = spelling[at - found.name_start]
-  if not (found.is_merged and at == found.name_end - 1) { return picked }
+fn picked_letter(chars: [Char], reading: Reading, spelling: [Char], at: Size) -> Char {
+  picked = spelling[at - reading.name_start]
+  if not (reading.is_merged and at == reading.name_end - 1) { return picked }
   letter = letter_of(picked) else panic("it sounds like a letter of the chart")
   with_consonant(chars[at], letter.consonant) else panic("every row has the vowels that merge")
 }
@@ -140,21 +142,24 @@ fn picked_letter(chars: [Char], found: Occurrence, spelling: [Char], at: Size) -
 pub fn is_held_by_prefix(
   chars: [Char],
   affixes: Affixes,
-  found: Occurrence,
+  reading: Reading,
   spelling: [Char],
 ) -> Bool {
-  any at in found.name_start..min(prefix_end(chars, affixes, found), found.name_end) {
-    chars[at] != picked_letter(chars, found, spelling, at)
+  any at in reading.name_start..min(prefix_end(chars, affixes, reading), reading.name_end) {
+    chars[at] != picked_letter(chars, reading, spelling, at)
   }
 }
 
 pub fn is_held_by_suffix(
   chars: [Char],
   affixes: Affixes,
-  found: Occurrence,
+  reading: Reading,
   spelling: [Char],
 ) -> Bool {
-  any at in max(suffix_start(chars, affixes, found.word()), found.name_start)..found.name_end {
-    chars[at] != picked_letter(chars, found, spelling, at)
+  any at in max(
+    suffix_start(chars, affixes, reading.word()),
+    reading.name_start,
+  )..reading.name_end {
+    chars[at] != picked_letter(chars, reading, spelling, at)
   }
 }

@@ -6,7 +6,7 @@ import ./groups { find_groups }
 fn harmonized_by(report: Str, spelling: Str, affixes: Affixes) -> Text {
   var document = Document.new(report.char_list())
   group = find_groups(document.chars, affixes)[0]
-  harmonize(edit document, affixes, group.occurrences, spelling.char_list())
+  harmonize(edit document, affixes, group.readings, spelling.char_list())
   text_of(document.chars)
 }
 
@@ -32,7 +32,7 @@ test "a listed prefix keeps its own letter, though that matches the picked one" 
   harmonize(
     edit document,
     listed,
-    find_groups(document.chars, listed)[0].occurrences,
+    find_groups(document.chars, listed)[0].readings,
     "ዓልሃሰን".char_list(),
   )
   expect text_of(document.chars) == "አልሃሰን ዓልሃሰን"

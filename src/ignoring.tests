@@ -290,7 +290,7 @@ test "whichever words are then deleted, a name is listed if it has a new spellin
   for index, group in listed {
     var driver = Driver.new(report, (40, 12), affixes)
     driver.press(names + down.repeat(index) + "i")
-    shown = model.rereadings(chars, affixes, group).map(way => way.name)
+    shown = model.rereadings(chars, affixes, group).map(reading => reading.name)
     other_sounds = listed.filter(other => other != group).map(other => model.sound(other[0]))
 
     for _ in 0..6 {
@@ -304,7 +304,7 @@ test "whichever words are then deleted, a name is listed if it has a new spellin
           one => one.spellings.any(spelling => spelling.letters == name[0].name)
         )
 
-        if name.any(found => not shown.has(found.name)) {
+        if name.any(reading => not shown.has(reading.name)) {
           expect is_listed
         } else if not other_sounds.has(model.sound(name[0])) {
           expect not is_listed

@@ -36,7 +36,7 @@ const merging_rows: List<List<Char>> =
   "ሁሆህ ሑሖሕ ኁኆኅ ሱሶስ ሡሦሥ ኡኦእ ዑዖዕ ጹጾጽ ፁፆፅ ሩሮር ቁቆቅ ዩዮይ".words().map(row => row.char_list())
 
 // A word that starts at `start`, read as a prefix, a name and a suffix as the list spells it.
-pub data Use { start: Size, prefix: List<Char>, name: List<Char>, suffix: List<Char> = [] }
+pub data Reading { start: Size, prefix: List<Char>, name: List<Char>, suffix: List<Char> = [] }
 
 fn merges(suffix: [Char]) -> Bool { suffix.first() is some('ኡ' | 'ኦ') }
 
@@ -59,8 +59,8 @@ fn name_before(text: [Char], suffix: [Char]) -> List<Char>? {
   if (try joined(name, suffix)) == text { name } else { none }
 }
 
-pub fn uses_in(chars: [Char], affixes: Affixes) -> List<Use> {
-  var found = List<Use>(), run_start: Size = 0
+pub fn readings_in(chars: [Char], affixes: Affixes) -> List<Reading> {
+  var readings = List<Reading>(), run_start: Size = 0
   for run in chars.split_where(char => is_gap(char)) {
     var word = copy run
     while word.first() is some(char) and not is_letter(char) { _ = word.remove(0) }
@@ -68,11 +68,11 @@ pub fn uses_in(chars: [Char], affixes: Affixes) -> List<Use> {
     while word.last() is some(char) and is_invisible(char) { _ = word.pop() }
     for cut in 0..word.size - 1 {
       if cut == 0 or affixes.prefixes.any(prefix => prefix == word[..cut]) {
-        whole = Use { start, prefix: copy word[..cut], name: copy word[cut..] }
-        found.push(whole)
+        whole = Reading { start, prefix: copy word[..cut], name: copy word[cut..] }
+        readings.push(whole)
         for suffix in affixes.suffixes.sorted_by(listed => half_letters(listed)) {
           if affixes.uses_suffixes and name_before(whole.name, suffix) is some(name) {
-            found.push(Use { ..whole, name, suffix })
+            readings.push(Reading { ..whole, name, suffix })
           }
         }
       }
@@ -81,39 +81,39 @@ pub fn uses_in(chars: [Char], affixes: Affixes) -> List<Use> {
     run_start += run.size + 1
   }
 
-  found
+  readings
 }
 
 // A word that has a name in two places counts once, with the longer prefix.
-pub fn counted_uses(chars: [Char], affixes: Affixes) -> List<Use> {
-  ways = uses_in(chars, affixes)
-  ways.filter(found => not ways.any(other => {
-    other.start == found.start
-      and other.prefix.size > found.prefix.size
-      and sound(other) == sound(found)
+pub fn counted_readings(chars: [Char], affixes: Affixes) -> List<Reading> {
+  readings = readings_in(chars, affixes)
+  readings.filter(reading => not readings.any(other => {
+    other.start == reading.start
+      and other.prefix.size > reading.prefix.size
+      and sound(other) == sound(reading)
   }))
 }
 
 // The groups that should be listed, in order.
-pub fn groups_in(chars: [Char], affixes: Affixes) -> List<List<Use>> {
-  all = counted_uses(chars, affixes).group_by(found => sound(found)).values()
+pub fn groups_in(chars: [Char], affixes: Affixes) -> List<List<Reading>> {
+  all = counted_readings(chars, affixes).group_by(reading => sound(reading)).values()
   all.filter(
-    group => group.any(found => found.name != group[0].name)
+    group => group.any(reading => reading.name != group[0].name)
       and not all.any(
         other => outranks(other, group) and not loses_difference(affixes, other, group)
       )
   )
 }
 
-// A way to read a word of an ignored name. If another name in the list was spelled so too,
+// A reading of a word of an ignored name. If another name in the list was spelled so too,
 // `other_list` has the affixes of that list.
 pub data Shown { name: List<Char>, other_list: Affixes? }
 
-// Every way to read the words of this group, with suffixes on and off.
-pub fn rereadings(chars: [Char], affixes: Affixes, group: [Use]) -> List<Use> {
+// Every reading of the words of this group, with suffixes on and off.
+pub fn rereadings(chars: [Char], affixes: Affixes, group: [Reading]) -> List<Reading> {
   [false, true]
-    .flat_map(uses_suffixes => counted_uses(chars, Affixes { ..affixes, uses_suffixes }))
-    .filter(way => group.any(found => found.start == way.start))
+    .flat_map(uses_suffixes => counted_readings(chars, Affixes { ..affixes, uses_suffixes }))
+    .filter(other => group.any(reading => reading.start == other.start))
 }
 
 // What counts as shown once the name at `selected` in the list is ignored.
@@ -125,24 +125,24 @@ pub fn shown_by_ignoring(
 ) -> List<Shown> {
   var others = listed_in(chars, affixes, seen)
   group = others.remove(selected)
-  rereadings(chars, affixes, group).map(way => {
-    is_shared = others.any(other => other.any(found => found.name == way.name))
-    Shown { name: way.name, other_list: if is_shared { affixes } else { none } }
+  rereadings(chars, affixes, group).map(reading => {
+    is_shared = others.any(other => other.any(theirs => theirs.name == reading.name))
+    Shown { name: reading.name, other_list: if is_shared { affixes } else { none } }
   })
 }
 
 // Every spelling has been shown. One that another listed name had counts only while that list would
 // find the name spelled in one way.
-fn is_ignored(chars: [Char], group: [Use], seen: [Shown]) -> Bool {
-  group.all(found => seen.any(shown => {
-    if shown.name != found.name { return false }
+fn is_ignored(chars: [Char], group: [Reading], seen: [Shown]) -> Bool {
+  group.all(reading => seen.any(shown => {
+    if shown.name != reading.name { return false }
     affixes = shown.other_list else return true
-    there = counted_uses(chars, affixes).filter(other => sound(other) == sound(found))
+    there = counted_readings(chars, affixes).filter(other => sound(other) == sound(reading))
     there.all(other => other.name == there[0].name)
   }))
 }
 
-pub fn listed_in(chars: [Char], affixes: Affixes, seen: [Shown]) -> List<List<Use>> {
+pub fn listed_in(chars: [Char], affixes: Affixes, seen: [Shown]) -> List<List<Reading>> {
   groups_in(chars, affixes).filter(group => not is_ignored(chars, group, seen))
 }
 
@@ -154,52 +154,58 @@ pub fn empty_message(chars: [Char], affixes: Affixes, seen: [Shown]) -> Text {
   if all.any(group => is_ignored(chars, group, seen)) { "Every other name" } else { "Every name" }
 }
 
-pub fn sound(found: Use) -> List<Char> { found.name.map(char => matching(char)[0]) }
+pub fn sound(reading: Reading) -> List<Char> { reading.name.map(char => matching(char)[0]) }
 
-fn outranks(other: [Use], group: [Use]) -> Bool {
-  if not group.all(found => other.any(rival => rival.start == found.start)) { return false }
+fn outranks(other: [Reading], group: [Reading]) -> Bool {
+  if not group.all(reading => other.any(rival => rival.start == reading.start)) { return false }
   if other.size > group.size { return true }
   if other[0].prefix != group[0].prefix { return other[0].prefix.size > group[0].prefix.size }
   half_letters(other[0].suffix) < half_letters(group[0].suffix)
 }
 
 // Whether `other` spells two words alike that `group` doesn't. That's no matter with suffixes off.
-fn loses_difference(affixes: Affixes, other: [Use], group: [Use]) -> Bool {
-  reread = other.filter(rival => group.any(found => found.start == rival.start))
+fn loses_difference(affixes: Affixes, other: [Reading], group: [Reading]) -> Bool {
+  reread = other.filter(rival => group.any(reading => reading.start == rival.start))
   (here, there) = (past_prefixes(affixes, group), past_prefixes(affixes, reread))
   affixes.uses_suffixes and any one in 0..group.size {
     any two in 0..one { here[one] != here[two] and there[one] == there[two] }
   }
 }
 
-fn past_prefixes(affixes: Affixes, group: [Use]) -> List<List<Char>> {
+fn past_prefixes(affixes: Affixes, group: [Reading]) -> List<List<Char>> {
   var skipped = group[0].name.size
-  for found in group {
-    word = found.prefix + (joined(found.name, found.suffix) else panic("it was read from a word"))
-    ways = uses_in(word, affixes)
-    skipped = min(skipped, ways[ways.size - 1].prefix.size - found.prefix.size)
+  for reading in group {
+    word =
+      reading.prefix + (joined(reading.name, reading.suffix) else panic("it was read from a word"))
+    readings = readings_in(word, affixes)
+    skipped = min(skipped, readings[readings.size - 1].prefix.size - reading.prefix.size)
   }
 
-  group.map(found => copy found.name[skipped..])
+  group.map(reading => copy reading.name[skipped..])
 }
 
 fn half_letters(suffix: [Char]) -> Int {
   2 * suffix.size - if merges(suffix) { 1 } else { 0 }
 }
 
-// The report once these uses have been given the spelling.
-pub fn after_pick(chars: [Char], affixes: Affixes, picked: [Use], spelling: [Char]) -> List<Char> {
+// The report once these readings have been given the spelling.
+pub fn after_pick(
+  chars: [Char],
+  affixes: Affixes,
+  picked: [Reading],
+  spelling: [Char],
+) -> List<Char> {
   var after = copy chars
-  for found in picked {
-    written = joined(spelling, found.suffix) else panic("the name took this suffix before")
-    for at, char in written { after[found.start + found.prefix.size + at] = char }
+  for reading in picked {
+    written = joined(spelling, reading.suffix) else panic("the name took this suffix before")
+    for at, char in written { after[reading.start + reading.prefix.size + at] = char }
   }
 
   // Whatever can be read as a prefix or a suffix is put back.
-  for found in uses_in(chars, affixes) {
-    for at, char in found.prefix { after[found.start + at] = char }
-    name_end = found.start + found.prefix.size + found.name.size
-    whole_letters = if merges(found.suffix) { found.suffix[1..] } else { found.suffix[..] }
+  for reading in readings_in(chars, affixes) {
+    for at, char in reading.prefix { after[reading.start + at] = char }
+    name_end = reading.start + reading.prefix.size + reading.name.size
+    whole_letters = if merges(reading.suffix) { reading.suffix[1..] } else { reading.suffix[..] }
     for at, char in whole_letters { after[name_end + at] = char }
   }
 

@@ -1,7 +1,7 @@
 // The officer's way through the names that are spelled in more than one way.
 import ./affixes { Affixes }
 import ./encoding { text_of }
-import ./groups { Group, Letters, Occurrence, find_groups }
+import ./groups { Group, Letters, Reading, find_groups }
 import ./harmonize { respelled }
 import ./ignoring { Ignored, groups_to_list }
 
@@ -10,7 +10,7 @@ pub type Review {
   pub readonly empty_message: Text?,  // shown in place of the list if there are no groups
   pub readonly selected: Size = 0,
   pub readonly spelling: Size = 0,  // the one that she would pick, among the selected group's
-  pub row: Size = 0,                // the selected occurrence
+  pub row: Size = 0,                // the selected word
   // That spelling, if she chose it with the arrows and it wasn't just offered.
   chosen: Letters? = none,
   // Where the words start that only sound like a name, and that she wants left as they are.
@@ -64,7 +64,7 @@ pub fn title_of(group: Group) -> Text {
 // Rebuilds the list, for a report whose words are where they were.
 pub fn Review.refresh(edit self, chars: [Char], affixes: Affixes, ignored: Ignored) {
   claim @groups.value == groups_to_list(chars, affixes, ignored)
-  claim every found: Occurrence { @is_left_out(found) == (old self).is_left_out(found) }
+  claim every reading: Reading { @is_left_out(reading) == (old self).is_left_out(reading) }
 
   var fresh = Review.new(chars, affixes, ignored)
   fresh.picks = @picks
@@ -82,8 +82,8 @@ pub fn Review.follow_undo(
   unmoved: Size,
 ) {
   claim @groups.value == groups_to_list(chars, affixes, ignored)
-  claim every found: Occurrence {
-    @is_left_out(found) == ((old self).is_left_out(found) and found.start < unmoved)
+  claim every reading: Reading {
+    @is_left_out(reading) == ((old self).is_left_out(reading) and reading.start < unmoved)
   }
 
   // The spelling that she chose stays chosen, if the name that's now selected has it.
@@ -126,13 +126,13 @@ pub fn Review.remember_pick(edit self, group: Group, spelling: [Char]) {
 // Selects the next name in the report after this one, or else the last. It goes by the report and
 // not by the list, since a pick can leave its own name listed, and add or remove earlier ones.
 pub fn Review.select_after(edit self, picked: Group) {
-  next = @groups.value.find_where(group => first_use(group) > first_use(picked))
+  next = @groups.value.find_where(group => first_place(group) > first_place(picked))
   @select(next else max(@groups.value.size - 1, 0))
 }
 
 // Two names can start at the same letter, and then the one with the shorter suffix is listed first.
-fn first_use(group: Group) -> (Size, Int, Bool) {
-  first = group.occurrences[0]
+fn first_place(group: Group) -> (Size, Int, Bool) {
+  first = group.readings[0]
   (first.name_start, first.end - first.name_end, first.is_merged)
 }
 
@@ -143,30 +143,30 @@ pub fn Review.step_spelling(edit self, distance: Int) {
   }
 }
 
-pub fn Review.is_left_out(self, found: Occurrence) -> Bool { @left_out.has(found.start) }
+pub fn Review.is_left_out(self, reading: Reading) -> Bool { @left_out.has(reading.start) }
 
-pub fn Review.toggle_left_out(edit self, found: Occurrence) {
+pub fn Review.toggle_left_out(edit self, reading: Reading) {
   // It's the word that's left out, in every group that has it.
-  claim every other: Occurrence {
-    (@is_left_out(other) != (old self).is_left_out(other)) == (other.start == found.start)
+  claim every other: Reading {
+    (@is_left_out(other) != (old self).is_left_out(other)) == (other.start == reading.start)
   }
 
-  if @is_left_out(found) {
-    _ = @left_out.swap_remove(found.start)
+  if @is_left_out(reading) {
+    _ = @left_out.swap_remove(reading.start)
   } else {
-    @left_out.add(found.start)
+    @left_out.add(reading.start)
   }
 }
 
-// What picking this spelling would make of that occurrence's name, or none if it would stay.
+// What picking this spelling would make of that reading's name, or none if it would stay.
 pub fn Review.new_name(
   self,
   chars: [Char],
   affixes: Affixes,
-  found: Occurrence,
+  reading: Reading,
   spelling: [Char],
 ) -> Letters? {
-  if @is_left_out(found) { return none }
-  name = respelled(chars, affixes, found, spelling)
-  if name == chars[found.name_start..found.name_end] { none } else { name }
+  if @is_left_out(reading) { return none }
+  name = respelled(chars, affixes, reading, spelling)
+  if name == chars[reading.name_start..reading.name_end] { none } else { name }
 }

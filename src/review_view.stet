@@ -5,7 +5,7 @@ import extra/tui { Run, Style }
 import ./affixes { Affixes }
 import ./app { App }
 import ./encoding { text_of }
-import ./groups { Group, Letters, Occurrence }
+import ./groups { Group, Letters, Reading }
 import ./review { Review, title_of }
 
 const context_before = 14
@@ -31,7 +31,7 @@ pub fn show(edit app: App) {
     if ui.is_pressed(:left) { review.step_spelling(-1) }
     if ui.is_pressed(:right) { review.step_spelling(1) }
     if ui.is_pressed(:enter, help: "pick") { app.pick_spelling() }
-    if ui.is_pressed(:char('g'), help: "go to") { app.go_to_occurrence() }
+    if ui.is_pressed(:char('g'), help: "go to") { app.go_to_word() }
   }
 
   show_affixes(app.affixes)
@@ -56,15 +56,15 @@ fn show_group(edit review: Review, group: Group, chars: [Char], affixes: Affixes
   ui.column(width: :fill, () => {
     ui.panel("← → Spelling", () => ui.styled_text(spelling_runs(group, review.spelling)))
     ui.panel("Tab: where it's used", height: :fill, () => {
-      review.row = ui.list("occurrences", group.occurrences.size, review.row, row => {
+      review.row = ui.list("readings", group.readings.size, review.row, row => {
         ui.styled_text(
-          occurrence_runs(review, chars, affixes, group.occurrences[row], spelling),
+          reading_runs(review, chars, affixes, group.readings[row], spelling),
           wraps: false,
         )
       })
 
       if ui.is_pressed(:char(' '), help: "leave out") {
-        review.toggle_left_out(group.occurrences[review.row])
+        review.toggle_left_out(group.readings[review.row])
       }
     })
   })
@@ -81,24 +81,24 @@ fn spelling_runs(group: Group, chosen: Size) -> List<Run> {
   runs
 }
 
-// An occurrence among the words around it, with what it would become.
-fn occurrence_runs(
+// A word of the group among those around it, with what it would become.
+fn reading_runs(
   review: Review,
   chars: [Char],
   affixes: Affixes,
-  found: Occurrence,
+  reading: Reading,
   spelling: [Char],
 ) -> List<Run> {
-  before = one_line(chars[..found.start].last_items(context_before))
-  prefix = text_of(chars[found.start..found.name_start])
-  suffix = text_of(chars[found.name_end..found.end])
-  new_name = review.new_name(chars, affixes, found, spelling)
+  before = one_line(chars[..reading.start].last_items(context_before))
+  prefix = text_of(chars[reading.start..reading.name_start])
+  suffix = text_of(chars[reading.name_end..reading.end])
+  new_name = review.new_name(chars, affixes, reading, spelling)
   [
-    Run { text: if review.is_left_out(found) { "[ ] " } else { "[x] " } },
+    Run { text: if review.is_left_out(reading) { "[ ] " } else { "[x] " } },
     Run { text: unicode.pad_start(before, context_before), style: muted },
     Run { text: prefix, style: Style { color: :cyan } },
     Run {
-      text: text_of(chars[found.name_start..found.name_end]),
+      text: text_of(chars[reading.name_start..reading.name_end]),
       style: Style { color: if new_name is none { :usual } else { :yellow }, bold: true },
     },
     Run { text: suffix, style: Style { color: :cyan } },
@@ -106,7 +106,7 @@ fn occurrence_runs(
       text: if new_name is some(name) { " → {prefix}{text_of(name)}{suffix}" } else { "" },
       style: Style { color: :green, bold: true },
     },
-    Run { text: one_line(chars[found.end..].first_items(context_after)), style: muted },
+    Run { text: one_line(chars[reading.end..].first_items(context_after)), style: muted },
   ]
 }
 

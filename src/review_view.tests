@@ -230,7 +230,7 @@ fn pick_each_name_twice(text: Str, opening_keys: Str, seed: u64) {
   for index, group in opened.review().groups.value {
     var driver = copy opened
     driver.press(down.repeat(index) + "\t")
-    for _ in group.occurrences {
+    for _ in group.readings {
       driver.press(if rng.below(2) == 0 { " " + down } else { down })
     }
 

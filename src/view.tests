@@ -226,8 +226,8 @@ fn Checker.check_choice(self, before: App, has_step: Bool) {
 fn Checker.check_review_key(edit self, review: Review, was: [Char], key: Str) {
   var expected = copy was
   if key == "\r" and review.group() is some(group) {
-    uses_of_name = model.listed_in(was, @affixes, @ignored)[review.selected]
-    picked = uses_of_name.filter(found => not @left_out.has(found.start))
+    readings = model.listed_in(was, @affixes, @ignored)[review.selected]
+    picked = readings.filter(reading => not @left_out.has(reading.start))
     expected = model.after_pick(was, @affixes, picked, group.spellings[review.spelling].letters)
   }
 
@@ -256,11 +256,11 @@ fn Checker.check_review_key(edit self, review: Review, was: [Char], key: Str) {
 
   // Space works only while the words have the focus, which the model doesn't follow.
   if key == " " and review.group() is some(group) and @driver.app.screen is :review(after) {
-    found = group.occurrences[review.row]
-    if after.is_left_out(found) {
-      @left_out.add(found.start)
+    reading = group.readings[review.row]
+    if after.is_left_out(reading) {
+      @left_out.add(reading.start)
     } else {
-      _ = @left_out.swap_remove(found.start)
+      _ = @left_out.swap_remove(reading.start)
     }
   }
 }
@@ -270,10 +270,13 @@ fn Checker.check_list(edit self) {
   :review(review) = @driver.app.screen else return @left_out.clear()
   now = @driver.app.document.chars
   listed = review.groups.value.map(
-    group => group.occurrences.map(found => (Int(found.name_start), review.is_left_out(found)))
+    group => group.readings.map(reading => (Int(reading.name_start), review.is_left_out(reading)))
   )
-  expect listed == model.listed_in(now, @affixes, @ignored)
-    .map(group => group.map(found => (found.start + found.prefix.size, @left_out.has(found.start))))
+  expect listed == model.listed_in(now, @affixes, @ignored).map(
+    group => group.map(
+      reading => (reading.start + reading.prefix.size, @left_out.has(reading.start))
+    )
+  )
 
   expect (review.empty_message is not none) == listed.is_empty()
   if review.empty_message is some(message) {

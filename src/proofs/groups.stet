@@ -45,37 +45,37 @@ proof fn difference_is_grouped(
 
   claim is_grouped(chars, affixes, groups, one, other)
 
-  occurrences = by_sound[sound]
-  if by_sound.entry_list().first_where(entry => covers(chars, affixes, entry.value, occurrences))
+  readings = by_sound[sound]
+  if by_sound.entry_list().first_where(entry => covers(chars, affixes, entry.value, readings))
       is some(rival) {
     difference_is_grouped(chars, affixes, by_sound, groups, rival.key, one, other)
   }
 }
 
-// `reread` has the rivals' reading of each of the occurrences.
+// `reread` has the rivals' reading of each word of `readings`.
 proof fn difference_is_kept(
   chars: [Char],
   affixes: Affixes,
-  occurrences: [Occurrence],
-  reread: [Occurrence],
-  rivals: [Occurrence],
+  readings: [Reading],
+  reread: [Reading],
+  rivals: [Reading],
   one_start: Size,
   other_start: Size,
 ) {
-  require reread.size == occurrences.size
+  require reread.size == readings.size
   require every at in 0..reread.size {
-    rivals.has(reread[at]) and reread[at].start == occurrences[at].start
+    rivals.has(reread[at]) and reread[at].start == readings[at].start
   }
 
   require every one in 0..reread.size {
     every other in 0..reread.size {
-      if differ_among(chars, affixes, occurrences, occurrences[one], occurrences[other]) {
+      if differ_among(chars, affixes, readings, readings[one], readings[other]) {
         differ_among(chars, affixes, reread, reread[one], reread[other])
       }
     }
   }
 
-  claim if tells_apart(chars, affixes, occurrences, one_start, other_start) {
+  claim if tells_apart(chars, affixes, readings, one_start, other_start) {
     tells_apart(chars, affixes, rivals, one_start, other_start)
   }
 }
@@ -83,74 +83,69 @@ proof fn difference_is_kept(
 proof fn last_reading_counts(
   chars: [Char],
   affixes: Affixes,
-  ways: [Occurrence],
-  found: Occurrence,
+  candidates: [Reading],
+  reading: Reading,
 ) {
-  require has_name(chars, affixes, found)
-  require every way in ways { has_name(chars, affixes, way) and way.word() == found.word() }
-  require every way: Occurrence {
-    if has_name(chars, affixes, way) and way.word() == found.word() { ways.has(way) }
+  require is_candidate(chars, affixes, reading)
+  require every other in candidates {
+    is_candidate(chars, affixes, other) and other.word() == reading.word()
   }
 
-  claim is_counted(chars, affixes, found) == not is_repeated(chars, ways, found)
+  require every other: Reading {
+    if is_candidate(chars, affixes, other) and other.word() == reading.word() {
+      candidates.has(other)
+    }
+  }
 
-  sound = name_sound(chars, found)
-  prove every way in ways {
-    is_reading(chars, affixes, way, sound) == has_same_sound(chars, found, way)
+  claim is_counted(chars, affixes, reading) == not is_repeated(chars, candidates, reading)
+
+  sound = name_sound(chars, reading)
+  prove every other in candidates {
+    is_reading_of(chars, affixes, other, sound) == has_same_sound(chars, reading, other)
   }
 }
 
 spec fn is_settled(chars: [Char], affixes: Affixes, by_sound: BySound, groups: [Group]) -> Bool {
-  every _, occurrences in by_sound {
-    has_one_spelling(chars, occurrences)
-      or has_rival(chars, affixes, by_sound, occurrences)
-      or any group in groups { group.occurrences == occurrences }
+  every _, readings in by_sound {
+    has_one_spelling(chars, readings)
+      or has_rival(chars, affixes, by_sound, readings)
+      or any group in groups { group.readings == readings }
   }
 }
 
-spec fn has_one_spelling(chars: [Char], occurrences: [Occurrence]) -> Bool {
-  occurrences.size == 1 or any letters: Letters {
-    every found in occurrences { is_spelled(chars, found, letters) }
+spec fn has_one_spelling(chars: [Char], readings: [Reading]) -> Bool {
+  readings.size == 1 or any letters: Letters {
+    every reading in readings { is_spelled(chars, reading, letters) }
   }
 }
 
-spec fn has_one_size(chars: [Char], occurrences: [Occurrence]) -> Bool {
-  every found in occurrences {
-    found.start <= found.name_start <= found.name_end <= found.end <= chars.size
-      and found.name_end - found.name_start == occurrences[0].name_end - occurrences[0].name_start
+spec fn has_one_size(chars: [Char], readings: [Reading]) -> Bool {
+  every reading in readings {
+    reading.start <= reading.name_start <= reading.name_end <= reading.end <= chars.size
+      and reading.name_end - reading.name_start == readings[0].name_end - readings[0].name_start
   }
 }
 
-spec fn has_rival(
-  chars: [Char],
-  affixes: Affixes,
-  by_sound: BySound,
-  occurrences: [Occurrence],
-) -> Bool {
-  any _, rivals in by_sound { covers(chars, affixes, rivals, occurrences) }
+spec fn has_rival(chars: [Char], affixes: Affixes, by_sound: BySound, readings: [Reading]) -> Bool {
+  any _, rivals in by_sound { covers(chars, affixes, rivals, readings) }
 }
 
-spec fn covers(
-  chars: [Char],
-  affixes: Affixes,
-  rivals: [Occurrence],
-  occurrences: [Occurrence],
-) -> Bool {
+spec fn covers(chars: [Char], affixes: Affixes, rivals: [Reading], readings: [Reading]) -> Bool {
   rivals.size > 0
-    and occurrences.size > 0
-    and rank(rivals) > rank(occurrences)
-    and keeps_differences(chars, affixes, rivals, occurrences)
+    and readings.size > 0
+    and rank(rivals) > rank(readings)
+    and keeps_differences(chars, affixes, rivals, readings)
 }
 
 spec fn keeps_differences(
   chars: [Char],
   affixes: Affixes,
-  rivals: [Occurrence],
-  occurrences: [Occurrence],
+  rivals: [Reading],
+  readings: [Reading],
 ) -> Bool {
   every one: Size {
     every other: Size {
-      if tells_apart(chars, affixes, occurrences, one, other) {
+      if tells_apart(chars, affixes, readings, one, other) {
         tells_apart(chars, affixes, rivals, one, other)
       }
     }
@@ -167,9 +162,9 @@ pub proof fn spelling_is_a_reading(
 
   claim has_reading(chars, affixes, group, spelling.letters)
 
-  prove every found in group.occurrences { is_counted(chars, affixes.with_suffixes(), found) } by {
-    prove is_use(chars, affixes, found, group.sound)
-    prove name_sound(chars, found) == group.sound
+  prove every reading in group.readings { is_counted(chars, affixes.with_suffixes(), reading) } by {
+    prove is_counted_as(chars, affixes, reading, group.sound)
+    prove name_sound(chars, reading) == group.sound
   }
 }
 
@@ -178,7 +173,7 @@ pub proof fn every_group_differs_while_off(chars: [Char], affixes: Affixes, grou
 
   claim differs_without_suffixes(chars, group)
 
-  prove every found in group.occurrences { found.ending() == Ending { name_end: found.end } }
-  prove any found in group.occurrences { is_spelled(chars, found, group.spellings[0].letters) }
-  prove any found in group.occurrences { is_spelled(chars, found, group.spellings[1].letters) }
+  prove every reading in group.readings { reading.ending() == Ending { name_end: reading.end } }
+  prove any reading in group.readings { is_spelled(chars, reading, group.spellings[0].letters) }
+  prove any reading in group.readings { is_spelled(chars, reading, group.spellings[1].letters) }
 }
