@@ -1,6 +1,6 @@
 // The prefixes and suffixes that grouping looks past.
 import ./encoding { byte_order_mark }
-import ./groups { Letters }
+import ./letters { Letters }
 import ./words { is_whole_word }
 
 pub data Affixes {

@@ -3,12 +3,13 @@ import ./affixes { Affixes }
 import ./chart
 import ./document { Document }
 import ./encoding { byte_order_mark, text_of }
-import ./groups { Group, Letters, Reading, find_groups, is_in_prefix, is_reading_of }
+import ./groups { Group, Reading, find_groups, is_reading_of }
 import ./harmonize { harmonize, is_held_by_prefix, is_held_by_suffix, is_respelled, respelled }
 import ./ignoring { Ignored, adds_spellings, groups_to_list, only_that_name_is_ignored }
 import ./keyboard { Pending }
 import ./letters { Letter }
 import ./page { Motion, Page }
+import ./prefixes { is_in_prefix }
 import ./review { Review, title_of }
 import ./sounds
 import ./suffixes { is_in_suffix }
@@ -370,7 +371,7 @@ spec fn changes_only_the_name(
           reading.name_start <= at < reading.name_end
             and is_reading_of(before, affixes, reading, spelling.map(char => sounds.sound_of(char)))
             and not review.is_left_out(reading)
-            and not is_in_prefix(before, affixes, reading, at)
+            and not is_in_prefix(before, affixes, reading.word(), at)
             and not is_in_suffix(before, affixes, reading.word(), at)
         }
   }

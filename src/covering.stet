@@ -83,14 +83,16 @@ fn shared_prefix_size(chars: [Char], affixes: Affixes, readings: [Reading]) -> S
   for done, reading in readings {
     invariant size <= first.name_end - first.name_start
     invariant every seen in readings[..done] {
-      every at in 0..size { is_in_prefix(chars, affixes, seen, seen.name_start + at) }
+      every at in 0..size {
+        is_in_prefix(chars, affixes, seen.word(), seen.name_start + at)
+      }
     }
 
     invariant every at in size..first.name_end - first.name_start {
       not is_in_every_prefix(chars, affixes, readings, at)
     }
 
-    size = min(size, max(prefix_end(chars, affixes, reading) - reading.name_start, 0))
+    size = min(size, max(prefix_end(chars, affixes, reading.word()) - reading.name_start, 0))
   }
 
   size

@@ -6,15 +6,11 @@
 part covering, proofs/groups
 
 import ./affixes { Affixes }
-import ./letters { sixth_form }
+import ./letters { Letters, sixth_form }
+import ./prefixes { is_in_prefix, min_name_size, prefix_end }
 import ./sounds { match_in_a_name, sound_of, sound_of_matches_the_rule }
 import ./suffixes { Ending, endings, has_suffix, is_in_suffix, min_letters_before_suffix }
 import ./words { Word, is_whole_word, letter_count, words_of }
-
-// A lone letter is an initial or the label of a list's item, as in ሀ, ለ, ሐ, and not a name.
-const min_name_size = 2
-
-pub type Letters = List<Char>
 
 // A word, read as a prefix from `start` to `name_start`, a name from there to `name_end`, and a
 // suffix from there to `end`. A suffix that has merged also has the vowel of the name's last
@@ -146,41 +142,14 @@ spec fn is_clash(chars: [Char], affixes: Affixes, clash: Clash) -> Bool {
     and is_counted_as(chars, affixes, other, sound)
     and sound.size >= 2
     and differ_at(chars, one, other, at)
-    and not (is_in_prefix(chars, affixes, one, one.name_start + at)
-      and is_in_prefix(chars, affixes, other, other.name_start + at))
+    and not (is_in_prefix(chars, affixes, one.word(), one.name_start + at)
+      and is_in_prefix(chars, affixes, other.word(), other.name_start + at))
 }
 
 spec fn differ_at(chars: [Char], one: Reading, other: Reading, at: Size) -> Bool {
   one.name_start + at < one.name_end <= chars.size
     and other.name_start + at < other.name_end <= chars.size
     and name_letter(chars, one, at) != name_letter(chars, other, at)
-}
-
-// The word begins with a listed prefix that has the position `at`, and leaves two letters or more
-// for a name. It doesn't matter where `reading` says that the name starts.
-pub spec fn is_in_prefix(chars: [Char], affixes: Affixes, reading: Reading, at: Int) -> Bool {
-  reading.end <= chars.size and any prefix in affixes.prefixes {
-    reading.start <= at < reading.start + prefix.size <= reading.end - 2
-      and prefix == chars[reading.start..reading.start + prefix.size]
-  }
-}
-
-// Where the word's longest listed prefix ends, or else where the word starts.
-pub fn prefix_end(chars: [Char], affixes: Affixes, reading: Reading) -> Size {
-  claim reading.start <= result <= reading.end
-  claim every at in reading.start..reading.end {
-    is_in_prefix(chars, affixes, reading, at) == (at < result)
-  }
-
-  word = chars[reading.start..reading.end]
-  var longest: Size = 0
-  for prefix in affixes.prefixes {
-    if prefix.size + min_name_size <= word.size and word.starts_with(prefix) {
-      longest = max(longest, prefix.size)
-    }
-  }
-
-  reading.start + longest
 }
 
 spec fn is_grouped(
@@ -227,7 +196,7 @@ spec fn differ_among(
 
 spec fn is_in_every_prefix(chars: [Char], affixes: Affixes, readings: [Reading], at: Int) -> Bool {
   every reading in readings {
-    is_in_prefix(chars, affixes, reading, reading.name_start + at)
+    is_in_prefix(chars, affixes, reading.word(), reading.name_start + at)
   }
 }
 

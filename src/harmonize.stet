@@ -1,8 +1,9 @@
 // Gives the words of a name one spelling.
 import ./affixes { Affixes }
 import ./document { Document }
-import ./groups { Letters, Reading, is_in_prefix, is_reading_of, prefix_end }
-import ./letters { Letter, letter_of, with_consonant }
+import ./groups { Reading, is_reading_of }
+import ./letters { Letter, Letters, letter_of, with_consonant }
+import ./prefixes { is_in_prefix, prefix_end }
 import ./sounds { sixth_form_carries_the_sound, sound_of }
 import ./suffixes { is_in_suffix, suffix_start }
 
@@ -101,7 +102,8 @@ pub spec fn is_respelled(
 ) -> Bool {
   was = chars.get(at) else return false
   picked = spelling.get(at - reading.name_start) else return false
-  if is_in_prefix(chars, affixes, reading, at) or is_in_suffix(chars, affixes, reading.word(), at) {
+  if is_in_prefix(chars, affixes, reading.word(), at)
+      or is_in_suffix(chars, affixes, reading.word(), at) {
     now == was
   } else if reading.is_merged and at == reading.name_end - 1 {
     letter_of(now) is some(Letter { consonant, vowel })
@@ -123,7 +125,8 @@ pub fn respelled(chars: [Char], affixes: Affixes, reading: Reading, spelling: [C
     is_respelled(chars, affixes, reading, spelling, at, result[at - reading.name_start])
   }
 
-  (from, to) = (prefix_end(chars, affixes, reading), suffix_start(chars, affixes, reading.word()))
+  (from, to) =
+    (prefix_end(chars, affixes, reading.word()), suffix_start(chars, affixes, reading.word()))
   List.filled_by(spelling.size, index => {
     at = reading.name_start + index
     if from <= at < to { picked_letter(chars, reading, spelling, at) } else { chars[at] }
@@ -145,7 +148,7 @@ pub fn is_held_by_prefix(
   reading: Reading,
   spelling: [Char],
 ) -> Bool {
-  any at in reading.name_start..min(prefix_end(chars, affixes, reading), reading.name_end) {
+  any at in reading.name_start..min(prefix_end(chars, affixes, reading.word()), reading.name_end) {
     chars[at] != picked_letter(chars, reading, spelling, at)
   }
 }

@@ -1,9 +1,10 @@
 // The names that the officer has looked at, and that need nothing.
 import ./affixes { Affixes }
 import ./groups {
-  Group, Letters, differs_without_suffixes, every_group_differs_while_off, find_groups, has_reading,
+  Group, differs_without_suffixes, every_group_differs_while_off, find_groups, has_reading,
   spelling_has_its_groups_sound, spelling_is_a_reading, spellings_in_every_reading,
 }
+import ./letters { Letters }
 import ./sounds { sound_of }
 
 // A name is known by the spellings that its words had when she ignored it, however they're read. So

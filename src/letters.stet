@@ -1,5 +1,8 @@
 // The Amharic alphabet: a row for each consonant, and a column for each vowel.
 
+// A name, a prefix or a suffix, as it's spelled.
+pub type Letters = List<Char>
+
 // Which vowels a consonant takes with a w before them, as in ሏ (lwa) and ኰ (kwe).
 pub type Rounding = unrounded | wa_only | fully_rounded
 

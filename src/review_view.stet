@@ -5,7 +5,8 @@ import extra/tui { Run, Style }
 import ./affixes { Affixes }
 import ./app { App }
 import ./encoding { text_of }
-import ./groups { Group, Letters, Reading }
+import ./groups { Group, Reading }
+import ./letters { Letters }
 import ./review { Review, title_of }
 
 const context_before = 14
