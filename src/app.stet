@@ -3,13 +3,14 @@ import ./affixes { Affixes }
 import ./chart
 import ./document { Document }
 import ./encoding { byte_order_mark, text_of }
-import ./groups { Group, Reading, find_groups, is_reading_of }
+import ./groups { Group, find_groups }
 import ./harmonize { harmonize, is_held_by_prefix, is_held_by_suffix, is_respelled, respelled }
 import ./ignoring { Ignored, adds_spellings, groups_to_list, only_that_name_is_ignored }
 import ./keyboard { Pending }
 import ./letters { Letter }
 import ./page { Motion, Page }
 import ./prefixes { is_in_prefix }
+import ./readings { Reading, is_reading_of }
 import ./review { Review, title_of }
 import ./sounds
 import ./suffixes { is_in_suffix }

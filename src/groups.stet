@@ -1,73 +1,22 @@
 // Gathers the words that are one name in different spellings.
 //
-// A word that begins like a prefix can be read in two ways. ከሚሴ is a town, and could also be "from
-// ሚሴ". So can one that ends like a suffix. Every reading of every word is filed under the sound of
-// its name, and a group is dropped if another has all of its words and shows how they differ.
+// Every reading of every word is filed under the sound of its name, so a word can be in several
+// groups. A group is dropped if another has all of its words and shows how they differ.
 part covering, proofs/groups
 
 import ./affixes { Affixes }
-import ./letters { Letters, sixth_form }
-import ./prefixes { is_in_prefix, min_name_size, prefix_end }
-import ./sounds { match_in_a_name, sound_of, sound_of_matches_the_rule }
-import ./suffixes { Ending, endings, has_suffix, is_in_suffix, min_letters_before_suffix }
-import ./words { Word, is_whole_word, letter_count, words_of }
-
-// A word, read as a prefix from `start` to `name_start`, a name from there to `name_end`, and a
-// suffix from there to `end`. A suffix that has merged also has the vowel of the name's last
-// letter.
-pub data Reading { start: Size, name_start: Size, name_end: Size, end: Size, is_merged: Bool }
-
-pub fn Reading.word(self) -> Word { Word { start: @start, end: @end } }
-
-fn Reading.ending(self) -> Ending { Ending { name_end: @name_end, is_merged: @is_merged } }
-
-pub data Spelling { letters: Letters, count: Size }
+import ./letters { Letters }
+import ./prefixes { is_in_prefix, prefix_end }
+import ./readings {
+  Reading, is_counted, is_counted_as, is_spelled, name_letter, name_of, name_sound, readings_of,
+}
+import ./sounds { sound_of }
+import ./spellings { Spelling, count_spellings, lists_spellings }
+import ./suffixes { Ending }
+import ./words { Word, words_of }
 
 // The readings are in the report's order, and the commonest spelling is first.
 pub data Group { sound: Letters, readings: List<Reading>, spellings: List<Spelling> }
-
-// It's a reading, and its name has this sound.
-pub fn is_reading_of(chars: [Char], affixes: Affixes, reading: Reading, sound: [Char]) -> Bool {
-  is_reading(chars, affixes, reading)
-    and reading.name_start + sound.size == reading.name_end
-    and every at in 0..sound.size { sound_of(name_letter(chars, reading, at)) == sound[at] }
-}
-
-// It's a whole word of the report: a listed prefix or none, a name, and a listed suffix or none.
-fn is_reading(chars: [Char], affixes: Affixes, reading: Reading) -> Bool {
-  is_whole_word(chars, reading.start, reading.end)
-    and reading.start <= reading.name_start < reading.name_end <= reading.end
-    and (reading.name_start == reading.start
-      or affixes.prefixes.any(prefix => prefix == chars[reading.start..reading.name_start]))
-    and (reading.ending() == Ending { name_end: reading.end }
-      or (letter_count(chars[reading.name_start..reading.name_end]) >= 3
-        and has_suffix(chars, affixes, reading.word(), reading.ending())))
-}
-
-// A letter of the name, by its position there. One that a suffix has merged with is given in its
-// sixth form.
-fn name_letter(chars: [Char], reading: Reading, at: Size) -> Char {
-  require reading.name_start + at < chars.size
-
-  claim never panics
-
-  char = chars[reading.name_start + at]
-  if reading.is_merged and reading.name_start + at == reading.name_end - 1 {
-    sixth_form(char)
-  } else {
-    char
-  }
-}
-
-// It's the one reading of its word that counts for the name with this sound. If the word has that
-// name in two places, which takes a prefix that sounds like a suffix, the longer prefix wins.
-spec fn is_counted_as(chars: [Char], affixes: Affixes, reading: Reading, sound: [Char]) -> Bool {
-  is_reading_of(chars, affixes, reading, sound) and every other: Reading {
-    if other.word() == reading.word() and is_reading_of(chars, affixes, other, sound) {
-      other.name_start <= reading.name_start
-    }
-  }
-}
 
 // Returns the names that are spelled in more than one way, in the order that they first appear.
 pub fn find_groups(chars: [Char], affixes: Affixes) -> List<Group> {
@@ -200,45 +149,6 @@ spec fn is_in_every_prefix(chars: [Char], affixes: Affixes, readings: [Reading],
   }
 }
 
-// While suffixes are off, every reading counts, and its name is the rest of the word just
-// as it's written. So no claim about groups or picks then makes an exception for a suffix.
-pub proof fn no_suffix_counts_while_off(
-  chars: [Char],
-  affixes: Affixes,
-  reading: Reading,
-  sound: [Char],
-) {
-  require not affixes.uses_suffixes, is_reading_of(chars, affixes, reading, sound)
-
-  claim is_counted_as(chars, affixes, reading, sound)
-    and reading.name_end == reading.end
-    and not reading.is_merged
-  claim every at in 0..sound.size {
-    name_letter(chars, reading, at) == chars[reading.name_start + at]
-  }
-
-  claim every at in 0..chars.size { not is_in_suffix(chars, affixes, reading.word(), at) }
-}
-
-// So two words of one group have names that match letter by letter, apart from rows that sound the
-// same and the sets of ሀ and አ.
-pub proof fn grouped_names_sound_alike(
-  chars: [Char],
-  affixes: Affixes,
-  sound: [Char],
-  one: Reading,
-  other: Reading,
-  at: Size,
-) {
-  require is_reading_of(chars, affixes, one, sound), is_reading_of(chars, affixes, other, sound)
-  require at < one.name_end - one.name_start
-
-  claim one.name_end - one.name_start == other.name_end - other.name_start
-  claim match_in_a_name(name_letter(chars, one, at), name_letter(chars, other, at))
-
-  sound_of_matches_the_rule(name_letter(chars, one, at), name_letter(chars, other, at))
-}
-
 // A word of the group can be read as a name with these letters. Turning suffixes on only adds
 // readings, so this covers both settings.
 pub spec fn has_reading(chars: [Char], affixes: Affixes, group: Group, letters: [Char]) -> Bool {
@@ -335,192 +245,8 @@ spec fn has_only_counted(chars: [Char], affixes: Affixes, by_sound: BySound) -> 
   }
 }
 
-// It's a reading whose name is long enough to be grouped.
-spec fn is_candidate(chars: [Char], affixes: Affixes, reading: Reading) -> Bool {
-  is_reading(chars, affixes, reading) and reading.name_end - reading.name_start >= 2
-}
-
-// It's a candidate, and counts for its own name. These are the readings that are grouped.
-spec fn is_counted(chars: [Char], affixes: Affixes, reading: Reading) -> Bool {
-  is_candidate(chars, affixes, reading)
-    and is_counted_as(chars, affixes, reading, name_sound(chars, reading))
-}
-
 spec fn is_filed(chars: [Char], by_sound: BySound, reading: Reading) -> Bool {
   reading.name_start <= reading.name_end <= chars.size
     and by_sound.get(name_sound(chars, reading)) is some(readings)
     and readings.has(reading)
-}
-
-// Returns the readings of the word that count, which is one for each name that it may have.
-fn readings_of(chars: [Char], affixes: Affixes, word: Word) -> List<Reading> {
-  require is_whole_word(chars, word.start, word.end)
-
-  claim every reading in result {
-    is_counted(chars, affixes, reading) and reading.word() == word
-  }
-
-  claim every reading: Reading {
-    if is_counted(chars, affixes, reading) and reading.word() == word { result.has(reading) }
-  }
-
-  candidates = candidates_of(chars, affixes, word)
-  if not affixes.uses_suffixes { return candidates }
-  prove every reading in candidates {
-    is_counted(chars, affixes, reading) == not is_repeated(chars, candidates, reading)
-  } by {
-    last_reading_counts(chars, affixes, candidates, reading)
-  }
-
-  candidates.filter(reading => not is_repeated(chars, candidates, reading))
-}
-
-// Whether the word has the same name again, after a longer prefix.
-fn is_repeated(chars: [Char], candidates: [Reading], reading: Reading) -> Bool {
-  proved require reading.name_start <= reading.name_end <= chars.size
-  proved require every later in candidates { later.name_start <= later.name_end <= chars.size }
-
-  claim never panics
-
-  candidates.any(
-    later => later.name_start > reading.name_start and has_same_sound(chars, reading, later)
-  )
-}
-
-// Returns the word's candidates, by the shorter prefix and then the shorter suffix.
-fn candidates_of(chars: [Char], affixes: Affixes, word: Word) -> List<Reading> {
-  require is_whole_word(chars, word.start, word.end)
-
-  claim every reading in result {
-    is_candidate(chars, affixes, reading) and reading.word() == word
-  }
-
-  claim every reading: Reading {
-    if is_candidate(chars, affixes, reading) and reading.word() == word { result.has(reading) }
-  }
-
-  var candidates = List<Reading>()
-  word_endings = endings(chars, affixes, word)
-  longest = affixes.prefixes.map(prefix => prefix.size).max() else 0
-  for name_start in word.start..=min(word.start + longest, word.end - min_name_size) {
-    invariant every reading in candidates {
-      is_candidate(chars, affixes, reading) and reading.word() == word
-    }
-
-    invariant every reading: Reading {
-      if is_candidate(chars, affixes, reading)
-          and reading.word() == word
-          and reading.name_start < name_start {
-        candidates.has(reading)
-      }
-    }
-
-    if name_start > word.start
-        and not affixes.prefixes.any(prefix => prefix == chars[word.start..name_start]) {
-      continue
-    }
-
-    for done, Ending { name_end, is_merged } in word_endings {
-      invariant every reading in candidates {
-        is_candidate(chars, affixes, reading) and reading.word() == word
-      }
-
-      invariant every reading: Reading {
-        if is_candidate(chars, affixes, reading)
-            and reading.word() == word
-            and (reading.name_start < name_start
-              or reading.name_start == name_start and word_endings[..done].has(reading.ending())) {
-          candidates.has(reading)
-        }
-      }
-
-      if (name_end == word.end and not is_merged)
-          or (name_start < name_end
-            and letter_count(chars[name_start..name_end]) >= min_letters_before_suffix) {
-        candidates.push(Reading {
-          start: word.start,
-          name_start,
-          name_end,
-          end: word.end,
-          is_merged,
-        })
-      }
-    }
-  }
-
-  candidates
-}
-
-fn has_same_sound(chars: [Char], one: Reading, other: Reading) -> Bool {
-  require one.name_start <= one.name_end <= chars.size
-  require other.name_start <= other.name_end <= chars.size
-
-  claim never panics
-
-  size = one.name_end - one.name_start
-  size == other.name_end - other.name_start and every at in 0..size {
-    sound_of(name_letter(chars, one, at)) == sound_of(name_letter(chars, other, at))
-  }
-}
-
-fn name_of(chars: [Char], reading: Reading) -> Letters {
-  require reading.name_start <= reading.name_end <= chars.size
-
-  claim never panics
-
-  List.filled_by(reading.name_end - reading.name_start, at => name_letter(chars, reading, at))
-}
-
-fn name_sound(chars: [Char], reading: Reading) -> Letters {
-  require reading.name_start <= reading.name_end <= chars.size
-
-  claim never panics
-
-  List.filled_by(
-    reading.name_end - reading.name_start,
-    at => sound_of(name_letter(chars, reading, at)),
-  )
-}
-
-pub fn is_spelled(chars: [Char], reading: Reading, letters: [Char]) -> Bool {
-  reading.name_start <= reading.name_end <= chars.size and name_of(chars, reading) == letters
-}
-
-// These are just the spellings that are used, each once and with its count, the commonest first.
-spec fn lists_spellings(chars: [Char], readings: [Reading], spellings: [Spelling]) -> Bool {
-  (every reading in readings {
-    any spelling in spellings { is_spelled(chars, reading, spelling.letters) }
-  })
-    and (every spelling in spellings {
-      spelling.count > 0
-        and spelling.count
-          == readings.count(reading => is_spelled(chars, reading, spelling.letters))
-    })
-    and every later in 0..spellings.size {
-      every earlier in 0..later {
-        spellings[earlier].letters != spellings[later].letters
-          and spellings[earlier].count >= spellings[later].count
-      }
-    }
-}
-
-fn count_spellings(chars: [Char], readings: [Reading]) -> List<Spelling> {
-  claim lists_spellings(chars, readings, result)
-
-  var counts = Map<Letters, Int>()
-  for done, reading in readings {
-    invariant every _, count in counts { 0 < count <= done }
-    invariant every letters: Letters {
-      (counts.get(letters) else 0)
-        == readings[..done].count(seen => is_spelled(chars, seen, letters))
-    }
-
-    invariant every seen in readings[..done] {
-      seen.name_start <= seen.name_end <= chars.size and counts.has(name_of(chars, seen))
-    }
-
-    counts.increment(name_of(chars, reading))
-  }
-
-  counts.map((letters, count) => Spelling { letters, count }).sorted_by(spelling => -spelling.count)
 }

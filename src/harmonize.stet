@@ -1,9 +1,9 @@
 // Gives the words of a name one spelling.
 import ./affixes { Affixes }
 import ./document { Document }
-import ./groups { Reading, is_reading_of }
 import ./letters { Letter, Letters, letter_of, with_consonant }
 import ./prefixes { is_in_prefix, prefix_end }
+import ./readings { Reading, is_reading_of }
 import ./sounds { sixth_form_carries_the_sound, sound_of }
 import ./suffixes { is_in_suffix, suffix_start }
 

@@ -1,10 +1,11 @@
 // The officer's way through the names that are spelled in more than one way.
 import ./affixes { Affixes }
 import ./encoding { text_of }
-import ./groups { Group, Reading, find_groups }
+import ./groups { Group, find_groups }
 import ./harmonize { respelled }
 import ./ignoring { Ignored, groups_to_list }
 import ./letters { Letters }
+import ./readings { Reading }
 
 pub type Review {
   pub readonly groups: Frozen<List<Group>>,

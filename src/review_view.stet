@@ -5,8 +5,9 @@ import extra/tui { Run, Style }
 import ./affixes { Affixes }
 import ./app { App }
 import ./encoding { text_of }
-import ./groups { Group, Reading }
+import ./groups { Group }
 import ./letters { Letters }
+import ./readings { Reading }
 import ./review { Review, title_of }
 
 const context_before = 14

@@ -80,31 +80,6 @@ proof fn difference_is_kept(
   }
 }
 
-proof fn last_reading_counts(
-  chars: [Char],
-  affixes: Affixes,
-  candidates: [Reading],
-  reading: Reading,
-) {
-  require is_candidate(chars, affixes, reading)
-  require every other in candidates {
-    is_candidate(chars, affixes, other) and other.word() == reading.word()
-  }
-
-  require every other: Reading {
-    if is_candidate(chars, affixes, other) and other.word() == reading.word() {
-      candidates.has(other)
-    }
-  }
-
-  claim is_counted(chars, affixes, reading) == not is_repeated(chars, candidates, reading)
-
-  sound = name_sound(chars, reading)
-  prove every other in candidates {
-    is_reading_of(chars, affixes, other, sound) == has_same_sound(chars, reading, other)
-  }
-}
-
 spec fn is_settled(chars: [Char], affixes: Affixes, by_sound: BySound, groups: [Group]) -> Bool {
   every _, readings in by_sound {
     has_one_spelling(chars, readings)
