@@ -10,9 +10,7 @@ import ./prefixes { is_in_prefix, prefix_end }
 import ./readings {
   Reading, is_counted, is_counted_as, is_spelled, name_letter, name_of, name_sound, readings_of,
 }
-import ./sounds { sound_of }
 import ./spellings { Spelling, count_spellings, lists_spellings }
-import ./suffixes { Ending }
 import ./words { Word, words_of }
 
 // The readings are in the report's order, and the commonest spelling is first.
@@ -147,60 +145,6 @@ spec fn is_in_every_prefix(chars: [Char], affixes: Affixes, readings: [Reading],
   every reading in readings {
     is_in_prefix(chars, affixes, reading.word(), reading.name_start + at)
   }
-}
-
-// A word of the group can be read as a name with these letters. Turning suffixes on only adds
-// readings, so this covers both settings.
-pub spec fn has_reading(chars: [Char], affixes: Affixes, group: Group, letters: [Char]) -> Bool {
-  any reading in group.readings {
-    any other: Reading {
-      other.word() == reading.word()
-        and is_counted(chars, affixes.with_suffixes(), other)
-        and is_spelled(chars, other, letters)
-    }
-  }
-}
-
-// Returns how the group's words are spelled in every reading, with suffixes on or off.
-pub fn spellings_in_every_reading(chars: [Char], affixes: Affixes, group: Group) -> Set<Letters> {
-  claim every letters: Letters {
-    result.has(letters) == has_reading(chars, affixes, group, letters)
-  }
-
-  with_suffixes = affixes.with_suffixes()
-  var spellings = Set<Letters>()
-  for reading in group.readings {
-    for other in readings_of(chars, with_suffixes, reading.word()) {
-      spellings.add(name_of(chars, other))
-    }
-  }
-
-  spellings
-}
-
-// Whether the name is spelled in several ways by the words in which it has no suffix.
-pub fn differs_without_suffixes(chars: [Char], group: Group) -> Bool {
-  claim never panics
-
-  group.spellings.all(spelling => {
-    group.readings.any(reading => {
-      reading.ending() == Ending { name_end: reading.end }
-        and not is_spelled(chars, reading, spelling.letters)
-    })
-  })
-}
-
-pub proof fn spelling_has_its_groups_sound(
-  chars: [Char],
-  affixes: Affixes,
-  group: Group,
-  spelling: Spelling,
-) {
-  require find_groups(chars, affixes).has(group), group.spellings.has(spelling)
-
-  claim spelling.letters.map(char => sound_of(char)) == group.sound
-
-  prove any reading in group.readings { is_spelled(chars, reading, spelling.letters) }
 }
 
 type BySound = Map<Letters, List<Reading>>

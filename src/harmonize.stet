@@ -1,4 +1,6 @@
 // Gives the words of a name one spelling.
+part proofs/harmonize
+
 import ./affixes { Affixes }
 import ./document { Document }
 import ./letters { Letter, Letters, letter_of, with_consonant }
@@ -72,23 +74,6 @@ pub fn harmonize(edit document: Document, affixes: Affixes, readings: [Reading],
       document.chars[at],
     )
   }
-}
-
-proof fn respelling_keeps_the_sound(
-  chars: [Char],
-  affixes: Affixes,
-  reading: Reading,
-  spelling: [Char],
-  at: Size,
-  now: Char,
-) {
-  require is_reading_of(chars, affixes, reading, spelling.map(char => sound_of(char)))
-  require reading.name_start <= at < reading.name_end
-  require is_respelled(chars, affixes, reading, spelling, at, now)
-
-  claim sound_of(now) == sound_of(chars[at])
-
-  sixth_form_carries_the_sound(chars[at], spelling[at - reading.name_start], now)
 }
 
 // A pick turns the letter at `at`, which is in this reading's name, into `now`.

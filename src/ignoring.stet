@@ -1,11 +1,14 @@
 // The names that the officer has looked at, and that need nothing.
+part proofs/ignoring
+
 import ./affixes { Affixes }
-import ./groups {
-  Group, differs_without_suffixes, every_group_differs_while_off, find_groups, has_reading,
-  spelling_has_its_groups_sound, spelling_is_a_reading, spellings_in_every_reading,
-}
+import ./groups { Group, find_groups }
 import ./letters { Letters }
+import ./readings {
+  Reading, is_counted, is_counted_as, is_spelled, name_of, name_sound, readings_of,
+}
 import ./sounds { sound_of }
+import ./spellings { Spelling }
 
 // A name is known by the spellings that its words had when she ignored it, however they're read. So
 // it stays ignored wherever its words move, but a spelling that she hasn't seen is never hidden.
@@ -37,6 +40,46 @@ pub fn Ignored.add(edit self, chars: [Char], affixes: Affixes, listed: [Group], 
   in_other_names = spellings_of_others(listed, group)
   @spellings.add_all(spellings.difference(in_other_names))
   if not affixes.uses_suffixes { @shared.add_all(spellings.intersection(in_other_names)) }
+}
+
+// A word of the group can be read as a name with these letters. Turning suffixes on only adds
+// readings, so this covers both settings.
+spec fn has_reading(chars: [Char], affixes: Affixes, group: Group, letters: [Char]) -> Bool {
+  any reading in group.readings {
+    any other: Reading {
+      other.word() == reading.word()
+        and is_counted(chars, affixes.with_suffixes(), other)
+        and is_spelled(chars, other, letters)
+    }
+  }
+}
+
+// Returns how the group's words are spelled in every reading, with suffixes on or off.
+fn spellings_in_every_reading(chars: [Char], affixes: Affixes, group: Group) -> Set<Letters> {
+  claim every letters: Letters {
+    result.has(letters) == has_reading(chars, affixes, group, letters)
+  }
+
+  with_suffixes = affixes.with_suffixes()
+  var spellings = Set<Letters>()
+  for reading in group.readings {
+    for other in readings_of(chars, with_suffixes, reading.word()) {
+      spellings.add(name_of(chars, other))
+    }
+  }
+
+  spellings
+}
+
+// Whether the name is spelled in several ways by the words in which it has no suffix.
+fn differs_without_suffixes(chars: [Char], group: Group) -> Bool {
+  claim never panics
+
+  group.spellings.all(spelling => {
+    group.readings.any(reading => {
+      reading.has_no_suffix() and not is_spelled(chars, reading, spelling.letters)
+    })
+  })
 }
 
 fn spellings_of_others(listed: [Group], group: Group) -> Set<Letters> {
@@ -77,51 +120,4 @@ pub spec fn adds_spellings(
 // What the list of names has to show.
 pub spec fn groups_to_list(chars: [Char], affixes: Affixes, ignored: Ignored) -> [Group] {
   find_groups(chars, affixes).filter(group => not ignored.has(chars, group))
-}
-
-// Two names may share a word, but never a spelling. So all of the selected name's spellings are
-// recorded, and none of another's is, except as `shared`.
-pub proof fn only_that_name_is_ignored(
-  chars: [Char],
-  affixes: Affixes,
-  before: Ignored,
-  selected: Group,
-  after: Ignored,
-  group: Group,
-) {
-  require groups_to_list(chars, affixes, before).has(selected),
-    adds_spellings(chars, affixes, groups_to_list(chars, affixes, before), before, selected, after)
-
-  claim groups_to_list(chars, affixes, after).has(group)
-    == (groups_to_list(chars, affixes, before).has(group) and group != selected)
-
-  listed = groups_to_list(chars, affixes, before)
-  if group == selected {
-    prove every spelling in selected.spellings { after.spellings.has(spelling.letters) } by {
-      spelling_is_a_reading(chars, affixes, selected, spelling)
-      spelling_has_its_groups_sound(chars, affixes, selected, spelling)
-      prove every other in listed {
-        every theirs in other.spellings {
-          theirs.letters.map(char => sound_of(char)) == other.sound
-        }
-      } by {
-        spelling_has_its_groups_sound(chars, affixes, other, theirs)
-      }
-
-      prove not is_in_another(listed, selected, spelling.letters)
-    }
-  } else if listed.has(group) {
-    prove group.sound != selected.sound
-    prove every spelling in group.spellings { is_in_another(listed, selected, spelling.letters) }
-    if not affixes.uses_suffixes { every_group_differs_while_off(chars, affixes, group) }
-    prove not after.has(chars, group)
-  } else if find_groups(chars, affixes).has(group) {
-    prove before.has(chars, group)
-    prove every spelling in group.spellings {
-      (after.spellings.has(spelling.letters) or not before.spellings.has(spelling.letters))
-        and (after.has_seen(spelling.letters) or not before.has_seen(spelling.letters))
-    }
-
-    prove after.has(chars, group)
-  }
 }

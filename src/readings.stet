@@ -24,14 +24,16 @@ pub data Reading { start: Size, name_start: Size, name_end: Size, end: Size, is_
 
 pub fn Reading.word(self) -> Word { Word { start: @start, end: @end } }
 
-pub fn Reading.ending(self) -> Ending { Ending { name_end: @name_end, is_merged: @is_merged } }
+fn Reading.ending(self) -> Ending { Ending { name_end: @name_end, is_merged: @is_merged } }
+
+pub fn Reading.has_no_suffix(self) -> Bool { @ending() == Ending { name_end: @end } }
 
 fn is_reading(chars: [Char], affixes: Affixes, reading: Reading) -> Bool {
   is_whole_word(chars, reading.start, reading.end)
     and reading.start <= reading.name_start < reading.name_end <= reading.end
     and (reading.name_start == reading.start
       or affixes.prefixes.any(prefix => prefix == chars[reading.start..reading.name_start]))
-    and (reading.ending() == Ending { name_end: reading.end }
+    and (reading.has_no_suffix()
       or (letter_count(chars[reading.name_start..reading.name_end]) >= 3
         and has_suffix(chars, affixes, reading.word(), reading.ending())))
 }

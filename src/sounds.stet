@@ -1,4 +1,6 @@
 // The consonant rows that sound the same in Amharic, and the letters that match in a name.
+part proofs/sounds
+
 import ./letters { Consonant, Letter, Vowel, letter_of, sixth_form }
 
 // The row that stands for all that sound like it. It's the one with the most rounded letters, so
@@ -72,18 +74,4 @@ spec fn rows_sound_alike(a: Char, b: Char) -> Bool {
     or (a is 'ሰ' | 'ሠ' and b is 'ሰ' | 'ሠ')
     or (a is 'አ' | 'ዐ' and b is 'አ' | 'ዐ')
     or (a is 'ጸ' | 'ፀ' and b is 'ጸ' | 'ፀ')
-}
-
-pub proof fn sound_of_matches_the_rule(a: Char, b: Char) {
-  claim (sound_of(a) == sound_of(b)) == match_in_a_name(a, b)
-}
-
-// A letter that takes the consonant of one that sounds like its sixth form keeps its own sound.
-pub proof fn sixth_form_carries_the_sound(was: Char, picked: Char, now: Char) {
-  claim if sound_of(sixth_form(was)) == sound_of(picked)
-      and letter_of(now) is some(Letter { consonant, vowel })
-      and letter_of(picked)?.consonant == some(consonant)
-      and letter_of(was)?.vowel == some(vowel) {
-    sound_of(now) == sound_of(was)
-  }
 }

@@ -1,4 +1,4 @@
-// Why dropping the covered groups hides no difference of spelling, and what ignoring relies on.
+// Why dropping the covered groups hides no difference of spelling.
 part of groups
 
 proof fn clash_is_grouped(
@@ -125,30 +125,4 @@ spec fn keeps_differences(
       }
     }
   }
-}
-
-pub proof fn spelling_is_a_reading(
-  chars: [Char],
-  affixes: Affixes,
-  group: Group,
-  spelling: Spelling,
-) {
-  require find_groups(chars, affixes).has(group), group.spellings.has(spelling)
-
-  claim has_reading(chars, affixes, group, spelling.letters)
-
-  prove every reading in group.readings { is_counted(chars, affixes.with_suffixes(), reading) } by {
-    prove is_counted_as(chars, affixes, reading, group.sound)
-    prove name_sound(chars, reading) == group.sound
-  }
-}
-
-pub proof fn every_group_differs_while_off(chars: [Char], affixes: Affixes, group: Group) {
-  require not affixes.uses_suffixes, find_groups(chars, affixes).has(group)
-
-  claim differs_without_suffixes(chars, group)
-
-  prove every reading in group.readings { reading.ending() == Ending { name_end: reading.end } }
-  prove any reading in group.readings { is_spelled(chars, reading, group.spellings[0].letters) }
-  prove any reading in group.readings { is_spelled(chars, reading, group.spellings[1].letters) }
 }

@@ -1,0 +1,83 @@
+// Why ignoring a name takes just that name off the list.
+part of ignoring
+
+// Two names may share a word, but never a spelling. So all of the selected name's spellings are
+// recorded, and none of another's is, except as `shared`.
+pub proof fn only_that_name_is_ignored(
+  chars: [Char],
+  affixes: Affixes,
+  before: Ignored,
+  selected: Group,
+  after: Ignored,
+  group: Group,
+) {
+  require groups_to_list(chars, affixes, before).has(selected),
+    adds_spellings(chars, affixes, groups_to_list(chars, affixes, before), before, selected, after)
+
+  claim groups_to_list(chars, affixes, after).has(group)
+    == (groups_to_list(chars, affixes, before).has(group) and group != selected)
+
+  listed = groups_to_list(chars, affixes, before)
+  if group == selected {
+    prove every spelling in selected.spellings { after.spellings.has(spelling.letters) } by {
+      spelling_is_a_reading(chars, affixes, selected, spelling)
+      spelling_has_its_groups_sound(chars, affixes, selected, spelling)
+      prove every other in listed {
+        every theirs in other.spellings {
+          theirs.letters.map(char => sound_of(char)) == other.sound
+        }
+      } by {
+        spelling_has_its_groups_sound(chars, affixes, other, theirs)
+      }
+
+      prove not is_in_another(listed, selected, spelling.letters)
+    }
+  } else if listed.has(group) {
+    prove group.sound != selected.sound
+    prove every spelling in group.spellings { is_in_another(listed, selected, spelling.letters) }
+    if not affixes.uses_suffixes { every_group_differs_while_off(chars, affixes, group) }
+    prove not after.has(chars, group)
+  } else if find_groups(chars, affixes).has(group) {
+    prove before.has(chars, group)
+    prove every spelling in group.spellings {
+      (after.spellings.has(spelling.letters) or not before.spellings.has(spelling.letters))
+        and (after.has_seen(spelling.letters) or not before.has_seen(spelling.letters))
+    }
+
+    prove after.has(chars, group)
+  }
+}
+
+proof fn spelling_has_its_groups_sound(
+  chars: [Char],
+  affixes: Affixes,
+  group: Group,
+  spelling: Spelling,
+) {
+  require find_groups(chars, affixes).has(group), group.spellings.has(spelling)
+
+  claim spelling.letters.map(char => sound_of(char)) == group.sound
+
+  prove any reading in group.readings { is_spelled(chars, reading, spelling.letters) }
+}
+
+proof fn spelling_is_a_reading(chars: [Char], affixes: Affixes, group: Group, spelling: Spelling) {
+  require find_groups(chars, affixes).has(group), group.spellings.has(spelling)
+
+  claim has_reading(chars, affixes, group, spelling.letters)
+
+  prove every reading in group.readings { is_counted(chars, affixes.with_suffixes(), reading) } by {
+    prove is_counted_as(chars, affixes, reading, group.sound)
+    prove name_sound(chars, reading) == group.sound
+  }
+}
+
+proof fn every_group_differs_while_off(chars: [Char], affixes: Affixes, group: Group) {
+  require not affixes.uses_suffixes, find_groups(chars, affixes).has(group)
+
+  claim differs_without_suffixes(chars, group)
+
+  prove every reading in group.readings { reading.has_no_suffix() }
+  prove any reading in group.readings { is_spelled(chars, reading, group.spellings[0].letters) }
+  prove any reading in group.readings { is_spelled(chars, reading, group.spellings[1].letters) }
+}
