@@ -27,17 +27,17 @@ pub fn Review.new(chars: [Char], affixes: Affixes, ignored: Ignored) -> Review {
   // Whatever is ignored, a spelling that she hasn't seen is shown.
   claim every group in find_groups(chars, affixes) {
     result.groups.value.has(group)
-      or every spelling in group.spellings { ignored.has_seen(spelling.letters) }
+      or every spelling in group.spellings { ignored.was_shown(spelling.letters) }
   }
 
   var groups = find_groups(chars, affixes)
-  empty_message: Text? = if groups.all(group => ignored.has(chars, group)) {
+  empty_message: Text? = if groups.all(group => ignored.hides(chars, group)) {
     no_names_message(chars, affixes, ignored, groups)
   } else {
     none
   }
 
-  groups.retain(group => not ignored.has(chars, group))
+  groups.retain(group => not ignored.hides(chars, group))
   Review { groups: Frozen.of(groups), empty_message }
 }
 
@@ -49,7 +49,7 @@ fn no_names_message(chars: [Char], affixes: Affixes, ignored: Ignored, groups: [
     find_groups(chars, affixes.with_suffixes())
   }
 
-  if with_suffixes.any(group => not ignored.has(chars, group)) {
+  if with_suffixes.any(group => not ignored.hides(chars, group)) {
     "Some names differ before a suffix. Press s in the list of names."
   } else if groups.is_empty() and with_suffixes.is_empty() {
     "Every name is spelled in one way."

@@ -1,8 +1,8 @@
 // Why ignoring a name takes just that name off the list.
 part of ignoring
 
-// Two names may share a word, but never a spelling. So all of the selected name's spellings are
-// recorded, and none of another's is, except as `shared`.
+// Two names may share a word, but never a spelling. So the selected name owns all of its own
+// spellings, and none of another's.
 pub proof fn only_that_name_is_ignored(
   chars: [Char],
   affixes: Affixes,
@@ -19,7 +19,9 @@ pub proof fn only_that_name_is_ignored(
 
   listed = groups_to_list(chars, affixes, before)
   if group == selected {
-    prove every spelling in selected.spellings { after.spellings.has(spelling.letters) } by {
+    prove every spelling in selected.spellings {
+      after.has_owner(spelling.letters, :ignored_name)
+    } by {
       spelling_is_a_reading(chars, affixes, selected, spelling)
       spelling_has_its_groups_sound(chars, affixes, selected, spelling)
       prove every other in listed {
@@ -36,16 +38,33 @@ pub proof fn only_that_name_is_ignored(
     prove group.sound != selected.sound
     prove every spelling in group.spellings { is_in_another(listed, selected, spelling.letters) }
     if not affixes.uses_suffixes { every_group_differs_while_off(chars, affixes, group) }
-    prove not after.has(chars, group)
-  } else if find_groups(chars, affixes).has(group) {
-    prove before.has(chars, group)
     prove every spelling in group.spellings {
-      (after.spellings.has(spelling.letters) or not before.spellings.has(spelling.letters))
-        and (after.has_seen(spelling.letters) or not before.has_seen(spelling.letters))
+      after.is_settled(chars, group, spelling.letters)
+        == before.is_settled(chars, group, spelling.letters)
+    } by {
+      settled_by_an_owner(chars, before, group, spelling.letters)
+      settled_by_an_owner(chars, after, group, spelling.letters)
     }
 
-    prove after.has(chars, group)
+    prove not after.hides(chars, group)
+  } else if find_groups(chars, affixes).has(group) {
+    prove before.hides(chars, group)
+    prove every spelling in group.spellings {
+      after.is_settled(chars, group, spelling.letters)
+    } by {
+      settled_by_an_owner(chars, before, group, spelling.letters)
+      settled_by_an_owner(chars, after, group, spelling.letters)
+    }
+
+    prove after.hides(chars, group)
   }
+}
+
+proof fn settled_by_an_owner(chars: [Char], ignored: Ignored, group: Group, letters: Letters) {
+  claim ignored.is_settled(chars, group, letters)
+    == (ignored.has_owner(letters, :ignored_name)
+      or (ignored.has_owner(letters, :other_name(uses_suffixes: false))
+        and not differs_in_list(chars, group, uses_suffixes: false)))
 }
 
 proof fn spelling_has_its_groups_sound(
@@ -75,7 +94,7 @@ proof fn spelling_is_a_reading(chars: [Char], affixes: Affixes, group: Group, sp
 proof fn every_group_differs_while_off(chars: [Char], affixes: Affixes, group: Group) {
   require not affixes.uses_suffixes, find_groups(chars, affixes).has(group)
 
-  claim differs_without_suffixes(chars, group)
+  claim differs_in_list(chars, group, uses_suffixes: false)
 
   prove every reading in group.readings { reading.has_no_suffix() }
   prove any reading in group.readings { is_spelled(chars, reading, group.spellings[0].letters) }
