@@ -8,6 +8,7 @@ import ./harmonize { harmonize, is_held_by_prefix, is_held_by_suffix, is_respell
 import ./ignoring { Ignored, adds_spellings, groups_to_list, only_that_name_is_ignored }
 import ./keyboard { Pending }
 import ./letters { Letter }
+import ./listing { Listing }
 import ./page { Motion, Page }
 import ./prefixes { is_in_prefix }
 import ./readings { Reading, is_reading_of }
@@ -50,13 +51,9 @@ pub fn App.new(take chars: List<Char>, take affixes: Affixes) -> App {
   claim result.saved.value == old chars
 
   var app = App { document: Document.new(chars), saved: Frozen.of(chars), affixes }
-  count = find_groups(app.document.chars, app.affixes).size
-  app.notice = :info(if count == 0 { how_to_type } else { names_left(count) })
+  listing = Listing.new(app.document.chars, app.affixes, app.ignored)
+  app.notice = :info(listing.names_left() else how_to_type)
   app
-}
-
-fn names_left(count: Size) -> Text {
-  "{count.with_noun("name is", "names are")} spelled in more than one way. Press Ctrl-G to choose."
 }
 
 pub fn App.has_unsaved_changes(self) -> Bool { @document.chars != @saved.value }
@@ -78,8 +75,8 @@ pub fn App.ask_to(edit self, request: Request) {
 
 pub fn App.mark_saved(edit self) {
   @saved = Frozen.of(@document.chars)
-  names = Review.new(@document.chars, @affixes, @ignored)
-  @notice = :info("Saved. {names.empty_message else names_left(names.groups.value.size)}")
+  listing = Listing.new(@document.chars, @affixes, @ignored)
+  @notice = :info("Saved. {listing.summary(@document.chars, @affixes, @ignored)}")
 }
 
 // What a key is about to do, as far as the keys before it are concerned.

@@ -146,8 +146,10 @@ pub fn listed_in(chars: [Char], affixes: Affixes, seen: [Shown]) -> List<List<Re
   groups_in(chars, affixes).filter(group => not is_ignored(chars, group, seen))
 }
 
-// How the message begins that stands in for an empty list.
-pub fn empty_message(chars: [Char], affixes: Affixes, seen: [Shown]) -> Text {
+// How the sentence begins that counts the names, or stands in for an empty list.
+pub fn summary(chars: [Char], affixes: Affixes, seen: [Shown]) -> Text {
+  count = listed_in(chars, affixes, seen).size
+  if count > 0 { return "{count} name" }
   switched_on = Affixes { ..affixes, uses_suffixes: true }
   if not listed_in(chars, switched_on, seen).is_empty() { return "Some names" }
   all = groups_in(chars, affixes) + groups_in(chars, switched_on)

@@ -1,15 +1,16 @@
 // The officer's way through the names that are spelled in more than one way.
 import ./affixes { Affixes }
 import ./encoding { text_of }
-import ./groups { Group, find_groups }
+import ./groups { Group }
 import ./harmonize { respelled }
 import ./ignoring { Ignored, groups_to_list }
 import ./letters { Letters }
+import ./listing { Listing }
 import ./readings { Reading }
 
 pub type Review {
   pub readonly groups: Frozen<List<Group>>,
-  pub readonly empty_message: Text?,  // shown in place of the list if there are no groups
+  pub readonly summary: Text,  // kept because it's slow to work out, and an empty list shows it
   pub readonly selected: Size = 0,
   pub readonly spelling: Size = 0,  // the one that she would pick, among the selected group's
   pub row: Size = 0,                // the selected word
@@ -24,38 +25,9 @@ pub type Review {
 pub fn Review.new(chars: [Char], affixes: Affixes, ignored: Ignored) -> Review {
   claim result.groups.value == groups_to_list(chars, affixes, ignored)
 
-  // Whatever is ignored, a spelling that she hasn't seen is shown.
-  claim every group in find_groups(chars, affixes) {
-    result.groups.value.has(group)
-      or every spelling in group.spellings { ignored.was_shown(spelling.letters) }
-  }
-
-  var groups = find_groups(chars, affixes)
-  empty_message: Text? = if groups.all(group => ignored.hides(chars, group)) {
-    no_names_message(chars, affixes, ignored, groups)
-  } else {
-    none
-  }
-
-  groups.retain(group => not ignored.hides(chars, group))
-  Review { groups: Frozen.of(groups), empty_message }
-}
-
-// What to say of a report whose groups, if it has any, are all ignored. It may group it again.
-fn no_names_message(chars: [Char], affixes: Affixes, ignored: Ignored, groups: [Group]) -> Text {
-  with_suffixes: List<Group> = if affixes.uses_suffixes {
-    []
-  } else {
-    find_groups(chars, affixes.with_suffixes())
-  }
-
-  if with_suffixes.any(group => not ignored.hides(chars, group)) {
-    "Some names differ before a suffix. Press s in the list of names."
-  } else if groups.is_empty() and with_suffixes.is_empty() {
-    "Every name is spelled in one way."
-  } else {
-    "Every other name is spelled in one way."
-  }
+  listing = Listing.new(chars, affixes, ignored)
+  summary = listing.summary(chars, affixes, ignored)
+  Review { groups: Frozen.of(listing.groups), summary }
 }
 
 // A name as the list shows it, such as ሐረር / ሀረር.

@@ -17,8 +17,8 @@ const muted = Style { dim: true }
 pub fn show(edit app: App) {
   :review(review) = edit app.screen else panic("this screen is shown only during a review")
   groups = copy review.groups
-  if review.empty_message is some(message) {
-    ui.panel("Names", height: :fill, () => ui.text(message))
+  if groups.value.is_empty() {
+    ui.panel("Names", height: :fill, () => ui.text(review.summary))
   } else {
     ui.row(height: :fill, () => {
       ui.panel("Names", width: :percent(35), () => {

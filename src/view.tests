@@ -278,10 +278,7 @@ fn Checker.check_list(edit self) {
     )
   )
 
-  expect (review.empty_message is not none) == listed.is_empty()
-  if review.empty_message is some(message) {
-    expect message.starts_with(model.empty_message(now, @affixes, @ignored))
-  }
+  expect review.summary.starts_with(model.summary(now, @affixes, @ignored))
 }
 
 const any_keys: List<Text> = [
