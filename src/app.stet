@@ -260,8 +260,7 @@ pub fn App.switch_suffixes(edit self) {
 
   :review(review) = edit @screen else return
   @affixes.uses_suffixes = not @affixes.uses_suffixes
-  review.refresh(@document.chars, @affixes, @ignored)
-  review.select(0)
+  review.rebuild(@document.chars, @affixes, @ignored, done: none)
 }
 
 // Takes the selected name off the list, and goes on to the next name.
@@ -295,8 +294,7 @@ pub fn App.ignore_name(edit self) {
   }
 
   @notice = :info("{title_of(group)} is ignored. Press r to list it again.")
-  review.refresh(@document.chars, @affixes, @ignored)
-  review.select_after(group)
+  review.rebuild(@document.chars, @affixes, @ignored, done: group)
 }
 
 pub fn App.list_ignored_again(edit self) {
@@ -312,8 +310,7 @@ pub fn App.list_ignored_again(edit self) {
   :review(review) = edit @screen else return
   if @ignored.is_empty() { return }
   @ignored = Ignored.new()
-  review.refresh(@document.chars, @affixes, @ignored)
-  review.select(0)
+  review.rebuild(@document.chars, @affixes, @ignored, done: none)
 }
 
 // Gives the selected name the selected spelling, and goes on to the next name.
@@ -321,7 +318,7 @@ pub fn App.pick_spelling(edit self) {
   spec before = old @document.chars
   claim if old @screen is :review(shown)
       and shown.group() is some(selected)
-      and selected.spellings.get(shown.spelling) is some(picked) {
+      and selected.spellings.get(shown.highlighted()) is some(picked) {
     changes_only_the_name(before, @document.chars, @affixes, shown, selected, picked.letters)
       and respells_each_word(before, @document.chars, @affixes, shown, selected, picked.letters)
   } else {
@@ -332,7 +329,7 @@ pub fn App.pick_spelling(edit self) {
 
   :review(review) = edit @screen else return
   group = copy (review.group() else return)
-  spelling = group.spellings[review.spelling].letters
+  spelling = group.spellings[review.highlighted()].letters
   included = group.readings.filter(reading => not review.is_left_out(reading))
   @notice = describe_pick(@document.chars, @affixes, included, spelling)
   cursor = @document.cursor
@@ -343,13 +340,12 @@ pub fn App.pick_spelling(edit self) {
     group.readings.has(reading) and not review.is_left_out(reading)
   }
 
-  // Refreshing the list doesn't touch the report, so the claim is settled here.
+  // Rebuilding the list doesn't touch the report, so the claim is settled here.
   prove changes_only_the_name(before, @document.chars, @affixes, review, group, spelling)
 
   @document.move_to(cursor)
   review.remember_pick(group, spelling)
-  review.refresh(@document.chars, @affixes, @ignored)
-  review.select_after(group)
+  review.rebuild(@document.chars, @affixes, @ignored, done: group)
 }
 
 // A character changes only into one that sounds the same. It's in the name of a word of the group

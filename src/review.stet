@@ -12,9 +12,8 @@ pub type Review {
   pub readonly groups: Frozen<List<Group>>,
   pub readonly summary: Text,  // kept because it's slow to work out, and an empty list shows it
   pub readonly selected: Size = 0,
-  pub readonly spelling: Size = 0,  // the one that she would pick, among the selected group's
-  pub row: Size = 0,                // the selected word
-  // That spelling, if she chose it with the arrows and it wasn't just offered.
+  pub row: Size = 0,  // the selected word
+  // The selected name's spelling that she chose with the arrows, if she has.
   chosen: Letters? = none,
   // Where the words start that only sound like a name, and that she wants left as they are.
   left_out: Set<Size> = Set(),
@@ -35,16 +34,14 @@ pub fn title_of(group: Group) -> Text {
   group.spellings.map(spelling => text_of(spelling.letters)).join(" / ")
 }
 
-// Rebuilds the list, for a report whose words are where they were.
-pub fn Review.refresh(edit self, chars: [Char], affixes: Affixes, ignored: Ignored) {
+// Rebuilds the list, for a report whose words are where they were. It selects the next name after
+// `done`, or the first name if that's none.
+pub fn Review.rebuild(edit self, chars: [Char], affixes: Affixes, ignored: Ignored, done: Group?) {
   claim @groups.value == groups_to_list(chars, affixes, ignored)
   claim every reading: Reading { @is_left_out(reading) == (old self).is_left_out(reading) }
 
-  var fresh = Review.new(chars, affixes, ignored)
-  fresh.picks = @picks
-  fresh.start_on(max(min(@selected, fresh.groups.value.size - 1), 0))
-  fresh.left_out = @left_out
-  self = fresh
+  @list_names(chars, affixes, ignored)
+  @start_on(if done is some(group) { @index_after(group) } else { 0 })
 }
 
 // Rebuilds the list after an undo or a redo that moved none of the first `unmoved` characters.
@@ -64,18 +61,20 @@ pub fn Review.follow_undo(
   claim if old @chosen is some(letters)
       and @group() is some(group)
       and group.spellings.any(spelling => spelling.letters == letters) {
-    @chosen == some(letters) and group.spellings.get(@spelling)?.letters == some(letters)
+    @chosen == some(letters) and group.spellings.get(@highlighted())?.letters == some(letters)
   }
 
-  chosen = @chosen.take()
   @left_out.retain(start => start < unmoved)
-  @refresh(chars, affixes, ignored)
+  @list_names(chars, affixes, ignored)
+  (@selected, @row) = (min(@selected, @last_index()), 0)
 
   // Two names never share a spelling, so one that has it is the same name.
-  group = @group() else return
-  if group.spellings.find_where(spelling => some(spelling.letters) == chosen) is some(at) {
-    (@spelling, @chosen) = (at, chosen)
-  }
+  if @position_of(@chosen) is none { @chosen = none }
+}
+
+fn Review.list_names(edit self, chars: [Char], affixes: Affixes, ignored: Ignored) {
+  fresh = Review.new(chars, affixes, ignored)
+  (@groups, @summary) = (fresh.groups, fresh.summary)
 }
 
 // Returns none once no name is listed.
@@ -85,24 +84,31 @@ pub fn Review.select(edit self, index: Size) {
   if index != @selected { @start_on(index) }
 }
 
-// Offers the spelling that she has already picked, so that another Enter doesn't reverse it.
-fn Review.start_on(edit self, index: Size) {
-  group = @groups.value.get(index) else return
-  picked = @picks.get(group.sound) else group.spellings[0].letters
-  @spelling = group.spellings.find_where(spelling => spelling.letters == picked) else 0
-  (@selected, @row, @chosen) = (index, 0, none)
+fn Review.start_on(edit self, index: Size) { (@selected, @row, @chosen) = (index, 0, none) }
+
+// Which of the selected name's spellings Enter would pick. Unless she has chosen one, it's the one
+// that she last picked, so that another Enter doesn't reverse that, or else the commonest.
+pub fn Review.highlighted(self) -> Size {
+  group = @group() else return 0
+  @position_of(@chosen) else @position_of(@picks.get(group.sound)) else 0
+}
+
+// Where this is among the selected name's spellings.
+fn Review.position_of(self, letters: Letters?) -> Size? {
+  (try @group()).spellings.find_where(spelling => some(spelling.letters) == letters)
 }
 
 pub fn Review.remember_pick(edit self, group: Group, spelling: [Char]) {
   @picks[group.sound] = spelling
 }
 
-// Selects the next name in the report after this one, or else the last. It goes by the report and
-// not by the list, since a pick can leave its own name listed, and add or remove earlier ones.
-pub fn Review.select_after(edit self, picked: Group) {
-  next = @groups.value.find_where(group => first_place(group) > first_place(picked))
-  @select(next else max(@groups.value.size - 1, 0))
+// The next name in the report after this one, or else the last. It goes by the report and not by
+// the list, since a pick can leave its own name listed, and add or remove earlier ones.
+fn Review.index_after(self, done: Group) -> Size {
+  @groups.value.find_where(group => first_place(group) > first_place(done)) else @last_index()
 }
+
+fn Review.last_index(self) -> Size { max(@groups.value.size - 1, 0) }
 
 // Two names can start at the same letter, and then the one with the shorter suffix is listed first.
 fn first_place(group: Group) -> (Size, Int, Bool) {
@@ -111,10 +117,9 @@ fn first_place(group: Group) -> (Size, Int, Bool) {
 }
 
 pub fn Review.step_spelling(edit self, distance: Int) {
-  if @group() is some(group) {
-    at = (@spelling + distance).floor_mod(group.spellings.size)
-    (@spelling, @chosen) = (at, copy group.spellings[at].letters)
-  }
+  group = @group() else return
+  at = (@highlighted() + distance).floor_mod(group.spellings.size)
+  @chosen = copy group.spellings[at].letters
 }
 
 pub fn Review.is_left_out(self, reading: Reading) -> Bool { @left_out.has(reading.start) }

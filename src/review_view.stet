@@ -54,9 +54,9 @@ fn show_affixes(affixes: Affixes) {
 fn spaced(entries: [Letters]) -> Text { entries.map(entry => text_of(entry)).join(" ") }
 
 fn show_group(edit review: Review, group: Group, chars: [Char], affixes: Affixes) {
-  spelling = group.spellings[review.spelling].letters
+  spelling = group.spellings[review.highlighted()].letters
   ui.column(width: :fill, () => {
-    ui.panel("← → Spelling", () => ui.styled_text(spelling_runs(group, review.spelling)))
+    ui.panel("← → Spelling", () => ui.styled_text(spelling_runs(group, review.highlighted())))
     ui.panel("Tab: where it's used", height: :fill, () => {
       review.row = ui.list("readings", group.readings.size, review.row, row => {
         ui.styled_text(
@@ -72,10 +72,10 @@ fn show_group(edit review: Review, group: Group, chars: [Char], affixes: Affixes
   })
 }
 
-fn spelling_runs(group: Group, chosen: Size) -> List<Run> {
+fn spelling_runs(group: Group, highlighted: Size) -> List<Run> {
   var runs = List<Run>()
   for index, spelling in group.spellings {
-    style = Style { reverse: index == chosen, bold: index == chosen }
+    style = Style { reverse: index == highlighted, bold: index == highlighted }
     runs.push(Run { text: " {text_of(spelling.letters)} ", style })
     runs.push(Run { text: "×{spelling.count}  ", style: muted })
   }

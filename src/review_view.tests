@@ -122,6 +122,11 @@ test "it stays though its place among the spellings changes, and goes if no word
     == "ሐረር ሐረር|"
 }
 
+test "a chosen spelling that an undo took away isn't chosen again after the redo" {
+  keys = to_end + pasted(" ኀረር") + names + left + ctrl('z') + ctrl('y')
+  expect report_after("ሐረር ሀረር", keys + "\r") == "ሐረር ሐረር ሐረር|"
+}
+
 test "selecting another name drops the chosen spelling, and an undo doesn't bring it back" {
   var driver = Driver.new("ሐረር ሀረር ፀሐይ ጸሀይ\n")
   driver.press(to_end + "selam" + names + right + down + up)

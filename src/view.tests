@@ -190,7 +190,7 @@ fn Checker.follow_choice(edit self, before: App, key: Str) {
 
 fn highlighted(app: App) -> List<Char>? {
   :review(review) = app.screen else return none
-  (try review.group()).spellings[review.spelling].letters
+  (try review.group()).spellings[review.highlighted()].letters
 }
 
 // The text ends in the first letter of a word, and has had another word since its last space.
@@ -219,7 +219,7 @@ fn Checker.check_choice(self, before: App, has_step: Bool) {
   if not has_step { expect now == was }
   chosen = @chosen else return
   if now.group() is some(group) and group.spellings.any(spelling => spelling.letters == chosen) {
-    expect group.spellings[now.spelling].letters == chosen
+    expect group.spellings[now.highlighted()].letters == chosen
   }
 }
 
@@ -228,7 +228,8 @@ fn Checker.check_review_key(edit self, review: Review, was: [Char], key: Str) {
   if key == "\r" and review.group() is some(group) {
     readings = model.listed_in(was, @affixes, @ignored)[review.selected]
     picked = readings.filter(reading => not @left_out.has(reading.start))
-    expected = model.after_pick(was, @affixes, picked, group.spellings[review.spelling].letters)
+    expected =
+      model.after_pick(was, @affixes, picked, group.spellings[review.highlighted()].letters)
   }
 
   expect text_of(@driver.app.document.chars) == text_of(expected)
