@@ -8,7 +8,7 @@ import ./document { Document }
 import ./encoding { byte_order_mark, text_of }
 import ./groups { Group, find_groups }
 import ./harmonize { harmonize, is_held_by_prefix, is_held_by_suffix, is_respelled, respelled }
-import ./ignoring { Ignored, adds_spellings, groups_to_list, only_that_name_is_ignored }
+import ./ignoring { Ignored, adds_spellings, groups_to_list }
 import ./keyboard { Pending }
 import ./letters { Letter }
 import ./listing { Listing }

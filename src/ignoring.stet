@@ -76,6 +76,15 @@ fn differs_in_list(chars: [Char], group: Group, uses_suffixes: Bool) -> Bool {
 pub fn Ignored.add(edit self, chars: [Char], affixes: Affixes, listed: [Group], group: Group) {
   claim adds_spellings(chars, affixes, listed, old self, group, self)
 
+  // That name leaves the list, no other does, and none joins it.
+  claim every other: Group {
+    if listed == groups_to_list(chars, affixes, old self) and listed.has(group) {
+      groups_to_list(chars, affixes, self).has(other) == (listed.has(other) and other != group)
+    }
+  } by {
+    only_that_name_is_ignored(chars, affixes, old self, group, self, other)
+  }
+
   spellings = spellings_in_every_reading(chars, affixes, group)
   in_other_names = spellings_of_others(listed, group)
   @record(spellings.difference(in_other_names), :ignored_name)

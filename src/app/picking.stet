@@ -15,7 +15,7 @@ pub fn App.pick_spelling(edit self) {
 
   claim @document.cursor == old @document.cursor
 
-  :review(review) = edit @screen else return
+  edit review = @review() else return
   group = copy (review.group() else return)
   spelling = group.spellings[review.highlighted()].letters
   included = group.readings.filter(reading => not review.is_left_out(reading))
@@ -33,7 +33,7 @@ pub fn App.pick_spelling(edit self) {
 
   @document.move_to(cursor)
   review.remember_pick(group, spelling)
-  review.rebuild(@document.chars, @affixes, @ignored, done: group)
+  @rebuild_list(done: group)
 }
 
 // A character changes only into one that sounds the same. It's in the name of a word of the group

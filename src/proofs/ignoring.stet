@@ -3,7 +3,7 @@ part of ignoring
 
 // Two names may share a word, but never a spelling. So the selected name owns all of its own
 // spellings, and none of another's.
-pub proof fn only_that_name_is_ignored(
+proof fn only_that_name_is_ignored(
   chars: [Char],
   affixes: Affixes,
   before: Ignored,
