@@ -18,7 +18,7 @@ import ./readings { Reading, is_reading_of }
 import ./review { Review, title_of }
 import ./sounds
 import ./suffixes { is_in_suffix }
-import ./words { begins_unspaced_word }
+import ./undo_steps { KeyKind }
 
 pub data App {
   document: Document,
@@ -81,16 +81,13 @@ pub fn App.mark_saved(edit self) {
   @notice = :info("Saved. {listing.summary(@document.chars, @affixes, @ignored)}")
 }
 
-// What a key is about to do, as far as the keys before it are concerned.
-pub type KeyKind = typing | word_end | other
-
-// Call this before any key is handled. Only typing carries on a letter that's waiting for its
-// vowel, and typing is undone a word at a time.
-pub fn App.begin_key(edit self, kind: KeyKind) {
+// Call this before any key is handled. Only a character carries on a letter that's waiting for its
+// vowel.
+pub fn App.begin_key(edit self, key: KeyKind) {
   @notice = none
-  if kind is not :typing { @pending = :nothing }
-  if kind is not :typing or @last_key is :other { @document.end_step() }
-  @last_key = kind
+  if key is not :character { @pending = :nothing }
+  undo_steps.begin_key(edit @document, @last_key, key)
+  @last_key = key
 }
 
 pub fn App.undo(edit self) {

@@ -1,17 +1,18 @@
 // What the screen shows, and what each key does.
 import extra/term_ui as ui
-import extra/tui { Event, Style }
-import ./app { App, KeyKind }
+import extra/tui { Style }
+import ./app { App }
 import ./chart_view
 import ./help_view
 import ./questions_view
 import ./report_view
 import ./review_view
+import ./undo_steps
 
 // This runs again after every key, so the state changes only inside a handler.
 pub fn show(edit app: App, file_name: Str) {
   ui.intercept_keys(event => {
-    app.begin_key(kind_of(event))
+    app.begin_key(undo_steps.kind_of(event))
     false
   })
 
@@ -56,12 +57,6 @@ fn title_bar(app: App, file_name: Str) {
     if app.has_unsaved_changes() { ui.label("not saved") }
     ui.label(if app.types_latin { "typing Latin" } else { "typing አማርኛ" })
   })
-}
-
-table kind_of(event: Event) -> KeyKind {
-  :key(:char(' '), :plain) => :word_end
-  :key(:char(_), :plain)   => :typing
-  else                     => :other
 }
 
 fn notice_line(app: App) {

@@ -18,6 +18,11 @@ test "typing is undone a word at a time" {
   expect report_after("", "adis abeba" + undo + undo + redo) == "አዲስ|"
 }
 
+test "a space is undone with the word after it, and punctuation with the word before it" {
+  expect report_after("", "selam new:Herer" + undo) == "ሰላም ነው፡|"
+  expect report_after("", "selam new:Herer" + undo + undo) == "ሰላም|"
+}
+
 test "so it is if punctuation parts the words, and each mark stays with the word before it" {
   var driver = Driver.new("")
   driver.press("selam:new:Herer:ketema")

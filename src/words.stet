@@ -17,6 +17,8 @@ fn kind_of(char: Char) -> Kind {
   :gap
 }
 
+pub fn is_letter(char: Char) -> Bool { kind_of(char) is :letter }
+
 // Marks and invisible characters don't count.
 pub fn letter_count(chars: [Char]) -> Size {
   claim result <= chars.size
@@ -40,13 +42,9 @@ fn goes_on_before(chars: [Char], start: Size) -> Bool {
     and kind_of(chars[at]) is :letter
 }
 
-// Whether `char` would begin a word that has no space, tab or line break after the word before it.
-pub fn begins_unspaced_word(before: [Char], char: Char) -> Bool {
-  kind_of(char) is :letter
-    and not goes_on_before(before, before.size)
-    and before.last_where(earlier => earlier is ' ' | '\t' | '\n' or kind_of(earlier) is :letter)
-      is some(nearest)
-    and kind_of(nearest) is :letter
+// Whether `char` would be the first letter of a word if it came after `before`.
+pub fn begins_word(before: [Char], char: Char) -> Bool {
+  is_letter(char) and not goes_on_before(before, before.size)
 }
 
 fn goes_on_after(chars: [Char], end: Size) -> Bool {

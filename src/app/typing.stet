@@ -31,23 +31,16 @@ pub fn App.type_key(edit self, key: Char) {
       and chart.current_letter(@document) == some(letter_asked_for(was, old @pending, key))
   }
 
-  if @types_latin { return @insert_typed(key) }
+  if @types_latin { return undo_steps.insert_typed(edit @document, key) }
   if key == keyboard.next_row_key { return @next_same_sounding_row() }
   (stroke, pending) = keyboard.press(key, @document.char_before_cursor(), @pending)
   @pending = pending
   match stroke {
-    :insert(char) => @insert_typed(char)
+    :insert(char) => undo_steps.insert_typed(edit @document, char)
     :replace(char) => @document.replace_before_cursor(char)
     :end_letter => {}
     :no_such_letter => @notice = :warning(no_such_letter)
   }
-}
-
-// A word after a space is undone with that space. Any other begins a step of its own, which leaves
-// the punctuation with the word before it.
-fn App.insert_typed(edit self, char: Char) {
-  if begins_unspaced_word(@document.chars[..@document.cursor], char) { @document.end_step() }
-  @document.insert([char])
 }
 
 // A terminal sends a pasted line break as CR, LF or both, and a copied file may bring its
