@@ -38,11 +38,17 @@ pub data App {
 
 pub type Screen = report | chart | review(Review) | help
 
-// Only the question remembers that she was quitting, so closing it calls that off.
-pub type Question = quit_unsaved | file_changed(is_quitting: Bool) | save_failed(Text)
+// `file_changed` holds the save that she can go ahead with. Only that remembers that she was
+// quitting, so closing the question calls it off.
+pub type Question = quit_unsaved | file_changed(Save) | save_failed(Text)
 
 // Work on the file, which main does as soon as the key has been handled.
-pub type Request = save | save_and_quit | overwrite | overwrite_and_quit | keep_copy
+pub type Request = save(Save) | keep_copy
+
+pub data Save {
+  overwrites: Bool = false,  // even if something else has changed the file
+  quits: Bool = false,       // once the save has succeeded
+}
 
 const how_to_type = "Type Amharic with Latin keys, as in selam. F1 lists them."
 

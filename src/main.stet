@@ -8,7 +8,7 @@ import tasks
 import terminal
 import extra/term_ui as ui
 import ./affixes { Affixes, NotAnAffix }
-import ./app { App, Request }
+import ./app { App, Question, Request, Save }
 import ./report_file { ReportFile }
 import ./stoppable_screen { StoppableScreen }
 import ./view
@@ -35,7 +35,8 @@ fn carry_out(edit state: State, request: Request, path: Path) {
   claim before ReportFile.save(_, saved_to, saved, overwrites) {
     saved_to == path
       and saved == old state.app.document.chars
-      and overwrites == (request is :overwrite | :overwrite_and_quit)
+      and request is :save(asked)
+      and overwrites == asked.overwrites
   }
 
   // The report counts as saved, and the program quits, only once the save has succeeded.
@@ -45,10 +46,10 @@ fn carry_out(edit state: State, request: Request, path: Path) {
   }
 
   claim state.app.has_quit
-    == (old state.app.has_quit or (succeeds and request is :save_and_quit | :overwrite_and_quit))
+    == (old state.app.has_quit or (succeeds and request is :save(asked) and asked.quits))
 
   claim state.app.saved.value
-    == if succeeds and request is not :keep_copy {
+    == if succeeds and request is :save(_) {
       state.app.document.chars
     } else {
       old state.app.saved.value
@@ -59,10 +60,10 @@ fn carry_out(edit state: State, request: Request, path: Path) {
   chars = state.app.document.chars
   match request {
     :keep_copy => state.app.notice = :info("A copy is in {state.file.keep_copy(chars)}.")
-    :save | :save_and_quit | :overwrite | :overwrite_and_quit => {
-      state.file.save(path, chars, overwrites: request is :overwrite | :overwrite_and_quit)
+    :save(save) => {
+      state.file.save(path, chars, save.overwrites)
       state.app.mark_saved()
-      if request is :save_and_quit | :overwrite_and_quit { state.app.has_quit = true }
+      if save.quits { state.app.has_quit = true }
     }
   }
 }
@@ -73,13 +74,15 @@ fn show(edit state: State, path: Path, name: Str) {
   if not tasks.yield_now() { return ui.quit() }
   view.show(edit state.app, name)
   request = state.app.request.take() else return
-  carry_out(edit state, request, path) catch e {
-    state.app.question = if e.reason is :changed {
-      :file_changed(is_quitting: request is :save_and_quit)
-    } else {
-      :save_failed("{e}")
-    }
-  }
+  carry_out(edit state, request, path) catch e { state.app.question = question_after(request, e) }
+}
+
+// If the file has changed, she's offered an overwrite. That carries on a "save and quit", but an
+// overwrite that fails has called off the quitting, as any other failure does.
+fn question_after(request: Request, failure: io.Error) -> Question {
+  if failure.reason is not :changed { return :save_failed("{failure}") }
+  quits = request is :save(save) and save.quits and not save.overwrites
+  :file_changed(Save { overwrites: true, quits })
 }
 
 // After a signal or a lost terminal there's nobody to ask, so the report's own file is left alone.

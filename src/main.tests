@@ -373,6 +373,12 @@ test "Esc, keeping a copy or a failed overwrite calls off the quitting" with sce
   })
 }
 
+test "an overwrite that fails because the file changes again calls off the quitting" {
+  request: Request = :save(Save { overwrites: true, quits: true })
+  expect question_after(request, io.error("report.txt", :changed))
+    == :file_changed(Save { overwrites: true, quits: false })
+}
+
 // A model of saving and quitting, written from NOTES.md.
 type Asked = nothing | to_quit | to_overwrite | about_failure
 

@@ -1,19 +1,19 @@
 // The questions that have to be answered before the officer goes on.
 import extra/term_ui as ui
-import ./app { App, Question }
+import ./app { App, Question, Save }
 
 pub fn show(edit app: App, question: Question) {
   ui.dialog("question", title(question), width: :fixed(66), gap: 1, () => {
     match question {
       :quit_unsaved => {
         ui.text("The report has changes that aren't saved.")
-        if is_answered('s', "save and quit") { app.ask_to(:save_and_quit) }
+        if is_answered('s', "save and quit") { app.ask_to(:save(Save { quits: true })) }
         if is_answered('d', "discard them") { app.has_quit = true }
       }
-      :file_changed(is_quitting) => {
+      :file_changed(save) => {
         ui.text("Something else has changed the file. Saving over it would lose those changes.")
-        if is_answered('o', if is_quitting { "overwrite and quit" } else { "overwrite" }) {
-          app.ask_to(if is_quitting { :overwrite_and_quit } else { :overwrite })
+        if is_answered('o', if save.quits { "overwrite and quit" } else { "overwrite" }) {
+          app.ask_to(:save(save))
         }
       }
       :save_failed(reason) => ui.text(reason)

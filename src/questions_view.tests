@@ -4,8 +4,8 @@ import ./driver { Driver, backspace, pasted }
 test "nothing that's typed or pasted answers a question" {
   question: Question = each(
     :quit_unsaved,
-    :file_changed(false),
-    :file_changed(true),
+    :file_changed(Save { overwrites: true }),
+    :file_changed(Save { overwrites: true, quits: true }),
     :save_failed("The disk is full."),
   )
   var driver = Driver.new("ሐረር")
@@ -23,7 +23,7 @@ test "nothing that's typed or pasted answers a question" {
 test "an overwrite that will quit says so, beside the other answers" {
   is_quitting = each(false, true)
   var driver = Driver.new("ሐረር")
-  driver.app.question = :file_changed(is_quitting)
+  driver.app.question = :file_changed(Save { overwrites: true, quits: is_quitting })
   driver.press("")
   expect driver.shows("overwrite and quit") == is_quitting
   expect driver.frame.text()

@@ -1,7 +1,7 @@
 // What the screen shows, and what each key does.
 import extra/term_ui as ui
 import extra/tui { Style }
-import ./app { App }
+import ./app { App, Save }
 import ./chart_view
 import ./help_view
 import ./questions_view
@@ -43,7 +43,7 @@ pub fn show(edit app: App, file_name: Str) {
   if ui.is_pressed(:char('z'), mods: :ctrl) and app.screen is not :help { app.undo() }
   if ui.is_pressed(:char('y'), mods: :ctrl) and app.screen is not :help { app.redo() }
 
-  if ui.is_pressed(:char('s'), mods: :ctrl, help: "save") { app.ask_to(:save) }
+  if ui.is_pressed(:char('s'), mods: :ctrl, help: "save") { app.ask_to(:save(Save {})) }
   if ui.is_pressed(:char('q'), mods: :ctrl, help: "quit") { app.quit() }
   if ui.is_pressed(:char('c'), mods: :ctrl) { app.quit() }
   ui.column(height: :at_most(2), () => ui.key_help())
