@@ -68,7 +68,9 @@ fn carry_out(edit state: State, request: Request, path: Path) {
   }
 }
 
-fn show(edit state: State, path: Path, name: Str) {
+// Handles the key that has come, if any, does the work on the file that it asks for, and draws the
+// screen. After a signal it only leaves the screen.
+fn take_turn(edit state: State, path: Path, name: Str) {
   // A signal is noticed only at a wait, and there's no other between keys that arrive together.
   // Quitting the screen drops those that are still waiting.
   if not tasks.yield_now() { return ui.quit() }
@@ -86,7 +88,8 @@ fn question_after(request: Request, failure: io.Error) -> Question {
 }
 
 // After a signal or a lost terminal there's nobody to ask, so the report's own file is left alone.
-fn report_interruption(state: State) -> u8 {
+// Returns the exit code.
+fn keep_unsaved_work(state: State) -> u8 {
   if not state.app.has_unsaved_changes() { return 1 }
   name = state.file.keep_copy(state.app.document.chars) catch e {
     return io.report(1, "harmonizer: the unsaved changes are lost: {e}")
@@ -102,13 +105,13 @@ fn run_on_screen(edit state: State, path: Path, name: Str) -> u8 {
   (exit_code, received) = terminal.full_screen(time_to_stop, screen => {
     _ = with ScreenIo = screen.io(), ScreenIo = StoppableScreen {} {
       ui.run(edit state, options, (edit draft, edit provider) => with ui.View = edit provider {
-        show(edit draft, path, name)
+        take_turn(edit draft, path, name)
       })
     }
 
     // The copy is kept before the screen is left, since that waits for the terminal.
     if state.app.has_quit { return 0 }
-    tasks.uncanceled(time_to_stop, () => report_interruption(state))
+    tasks.uncanceled(time_to_stop, () => keep_unsaved_work(state))
   })
 
   // If a signal stopped the program, it exits by that signal once main has returned.
