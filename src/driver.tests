@@ -4,6 +4,7 @@ import extra/tui { Frame }
 import ./affixes { Affixes }
 import ./app { App }
 import ./encoding { text_of }
+import ./review { Review, title_of }
 import ./view
 
 pub const up = "\x1b[A"
@@ -18,6 +19,10 @@ pub const to_end = "\x1b[1;5F"
 pub const f1 = "\x1bOP"
 pub const backspace = "\x7f"
 pub const delete = "\x1b[3~"
+pub const escape = "\x1b"
+pub const names = ctrl('g')
+pub const undo = ctrl('z')
+pub const redo = ctrl('y')
 
 pub fn ctrl(key: Char) -> Text { "{Char(u8(Int(key) % 32))}" }
 
@@ -55,8 +60,22 @@ pub fn Driver.report(self) -> Text {
   "{text_of(document.chars[..document.cursor])}|{text_of(document.chars[document.cursor..])}"
 }
 
-pub fn report_after(report: Str, keys: Str) -> Text {
+// Does what main does once a save has succeeded.
+pub fn Driver.save(edit self) {
+  @app.mark_saved()
+  @press("")
+}
+
+pub fn Driver.review(self) -> Review { @app.review() else panic("the list is open") }
+
+pub fn Driver.listed(self) -> List<Text> { @review().groups.value.map(group => title_of(group)) }
+
+pub fn Driver.selected(self) -> Text? { @listed().get(@review().selected) }
+
+pub fn after_keys(report: Str, keys: Str) -> Driver {
   var driver = Driver.new(report)
   driver.press(keys)
-  driver.report()
+  driver
 }
+
+pub fn report_after(report: Str, keys: Str) -> Text { after_keys(report, keys).report() }

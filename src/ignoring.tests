@@ -1,33 +1,9 @@
 // Ignoring a name, by the keys.
 import random
-import ./driver { Driver, backspace, ctrl, down, end, pasted, right, to_end }
+import ./driver {
+  Driver, after_keys, backspace, ctrl, down, end, escape, names, pasted, redo, right, to_end, undo,
+}
 import ./model
-import ./review { title_of }
-
-const names = ctrl('g')
-const escape = "\x1b"
-const undo = ctrl('z')
-
-fn after_keys(report: Str, keys: Str) -> Driver {
-  var driver = Driver.new(report)
-  driver.press(keys)
-  driver
-}
-
-fn Driver.listed(self) -> List<Text> {
-  :review(review) = @app.screen else panic("the list is open")
-  review.groups.value.map(group => title_of(group))
-}
-
-fn Driver.selected(self) -> Text? {
-  :review(review) = @app.screen else panic("the list is open")
-  title_of(try review.group())
-}
-
-fn Driver.save(edit self) {
-  @app.mark_saved()
-  @press("")
-}
 
 test "an ignored name isn't listed or counted, though the list is closed or suffixes are switched" {
   var driver = after_keys("ድህነት ሐረር ድኅነት የሀረር", names + "i")
@@ -112,7 +88,7 @@ test "an undo passes over i, and a redo over r" {
   expect driver.listed() == ["ፀሐይ / ጸሀይ"]
   driver.press(undo)
   expect driver.report() == "|{three_names}" and driver.listed() == ["ሐረር / ሀረር", "ፀሐይ / ጸሀይ"]
-  driver.press("r" + ctrl('y'))
+  driver.press("r" + redo)
   expect driver.report().replace("|", "") == "ሐረር ሐረር ድህነት ድኅነት ፀሐይ ጸሀይ"
 }
 
@@ -298,7 +274,7 @@ test "whichever words are then deleted, a name is listed if it has a new spellin
       driver.press(escape)
       driver.app.document.splice(0, driver.app.document.chars.size, rest)
       driver.press(names + "s")
-      :review(review) = driver.app.screen else panic("the list is open")
+      review = driver.review()
       for name in model.groups_in(rest, driver.app.affixes) {
         is_listed = review.groups.value.any(
           one => one.spellings.any(spelling => spelling.letters == name[0].name)

@@ -5,7 +5,7 @@ import server/scenarios {
   HostProcess, becomes_true, read_file, set_disk_fault, power_loss, run_command, start_command,
   write_file,
 }
-import ./driver { ctrl, end, f1, right }
+import ./driver { ctrl, end, escape, f1, names, right, undo }
 
 fn screen(app: HostProcess) -> Text {
   var pane = tui.Pane.new(80, 24, 0)
@@ -109,7 +109,7 @@ test "a failed save doesn't quit, and can be tried again" with scenarios {
     press(app, "be" + ctrl('q') + ctrl('s'), "Not saved")
     expect read_file("report.txt") == "ሐረር"
     set_disk_fault(:ok)
-    press(app, "\x1b" + ctrl('s'), "Saved.")
+    press(app, escape + ctrl('s'), "Saved.")
     expect read_file("report.txt") == "በሐረር" and app.exit_code() is none
   })
 }
@@ -132,14 +132,14 @@ test "a name is ignored until the program quits, and no file knows of it" with s
   on_machine(() => {
     report = "ድህነት ሐረር ድኅነት የሀረር"
     app = start_on(report)
-    press(app, ctrl('g') + "i", "ድህነት / ድኅነት is ignored.")
-    press(app, "\x1b" + ctrl('s'), "Saved. 1 name is spelled in more than one way.")
-    press(app, ctrl('g') + "i" + ctrl('s'), "Saved. Every other name is spelled in one way.")
+    press(app, names + "i", "ድህነት / ድኅነት is ignored.")
+    press(app, escape + ctrl('s'), "Saved. 1 name is spelled in more than one way.")
+    press(app, names + "i" + ctrl('s'), "Saved. Every other name is spelled in one way.")
     app.type_text(ctrl('q'))
     expect app.wait_for_exit(1s) == 0 and read_file("report.txt") == report
 
     again = start_command("report.txt", has_terminal: true)
-    press(again, ctrl('g'), "ድህነት / ድኅነት")
+    press(again, names, "ድህነት / ድኅነት")
     expect screen(again).contains("ሐረር / ሀረር")
   })
 }
@@ -149,7 +149,7 @@ test "a list of prefixes replaces the usual ones" with scenarios {
     write_file("report.txt", "ሐረር እነሀረር የሀረር")
     write_file("list.txt", "እነ\n")
     app = start_command("--prefixes list.txt report.txt", has_terminal: true)
-    press(app, ctrl('g'), "Prefixes: እነ")
+    press(app, names, "Prefixes: እነ")
     press(app, "\r" + ctrl('s'), "Saved.")
     expect read_file("report.txt") == "ሐረር እነሐረር የሀረር"
   })
@@ -170,7 +170,7 @@ test "a list of suffixes replaces the usual ones, and starts with them on" with 
     write_file("list.txt", "ጌ ስ")
     app = start_command("--suffixes list.txt report.txt", has_terminal: true)
     press(app, "", "2 names are spelled in more than one way")
-    press(app, ctrl('g'), "Suffixes (s): ጌ ስ")
+    press(app, names, "Suffixes (s): ጌ ስ")
     press(app, "\r" + right + "\r", "1 word keeps a listed suffix.")
     press(app, ctrl('s'), "Saved.")
     expect read_file("report.txt") == "ሐረር ሐረርጌ ሀረርን ዮሀንስ ዮሀንሥ"
@@ -183,7 +183,7 @@ test "both lists can be given, and the switch keeps the officer's own suffixes" 
     write_file("front.txt", "እነ")
     write_file("back.txt", "\u{feff}ጌ\r\n")
     app = start_command("--prefixes front.txt --suffixes back.txt report.txt", has_terminal: true)
-    press(app, ctrl('g') + "s", "Some names differ before a suffix.")
+    press(app, names + "s", "Some names differ before a suffix.")
     press(app, "s\r" + ctrl('s'), "Saved.")
     expect read_file("report.txt") == "ሐረር እነሐረርጌ የሀረርጌ"
   })
@@ -207,7 +207,7 @@ test "an empty list of suffixes groups as if they were off" with scenarios {
     write_file("report.txt", "ሐረር የሀረር ሀረርን")
     write_file("list.txt", "")
     app = start_command("--suffixes list.txt report.txt", has_terminal: true)
-    press(app, ctrl('g'), "Suffixes (s): none listed")
+    press(app, names, "Suffixes (s): none listed")
     press(app, "\r" + ctrl('s'), "Saved. Every name is spelled in one way.")
     expect read_file("report.txt") == "ሐረር የሐረር ሀረርን"
   })
@@ -218,11 +218,11 @@ test "a save tells of names that differ before a suffix, and counts them once su
   on_machine(() => {
     app = start_on("ሐረር ሀረርን ፀሐይ ጸሀይም")
     press(app, ctrl('s'), "Saved. Some names differ before a suffix. Press s in the list of names.")
-    press(app, ctrl('g') + "s", "ሐረር / ሀረር")
-    press(app, "\x1b" + ctrl('s'), "Saved. 2 names are spelled in more than one way.")
+    press(app, names + "s", "ሐረር / ሀረር")
+    press(app, escape + ctrl('s'), "Saved. 2 names are spelled in more than one way.")
     press(
       app,
-      ctrl('g') + "\r\r" + each("", "s") + ctrl('s'),
+      names + "\r\r" + each("", "s") + ctrl('s'),
       "Saved. Every name is spelled in one way.",
     )
     expect read_file("report.txt") == "ሐረር ሐረርን ፀሐይ ፀሐይም"
@@ -269,9 +269,9 @@ test "after an overwrite the next save doesn't ask, and both keep the mark and t
 test "undoing a pick that was saved is an unsaved change" with scenarios {
   on_machine(() => {
     app = start_on("ሐረር\r\nሀረር\n")
-    press(app, ctrl('g') + "\r" + ctrl('s'), "Saved.")
+    press(app, names + "\r" + ctrl('s'), "Saved.")
     expect read_file("report.txt") == "ሐረር\r\nሐረር\n"
-    press(app, ctrl('z') + ctrl('q'), "Quit?")
+    press(app, undo + ctrl('q'), "Quit?")
     app.type_text(ctrl('s'))
     expect app.wait_for_exit(1s) == 0 and read_file("report.txt") == "ሐረር\r\nሀረር\n"
   })
@@ -315,7 +315,7 @@ test "Ctrl-Z in the help, which lists it as undo, doesn't suspend the program" w
   on_machine(() => {
     app = start_on("ሐረር")
     press(app, "be" + f1, "Ctrl-Z  undo")
-    app.type_text(ctrl('z'))
+    app.type_text(undo)
     expect not has_left_the_screen(app)
   })
 }
@@ -323,7 +323,7 @@ test "Ctrl-Z in the help, which lists it as undo, doesn't suspend the program" w
 test "on every screen, no Ctrl key but an answer takes an unsaved report away" with scenarios {
   on_machine(() => {
     app = start_on("ሐረር ሀረር")
-    press(app, "be" + each("", f1, ctrl('e'), ctrl('g')), "not saved")
+    press(app, "be" + each("", f1, ctrl('e'), names), "not saved")
     key = each("abcdefghijklmnopqrstuvwxyz\\]^_".char_list())
     if each(false, true) and key is not 's' | 'd' { press(app, ctrl('q'), "Quit?") }
     app.type_text(ctrl(key))
@@ -363,7 +363,7 @@ test "save and quit quits once its overwrite succeeds, and takes no more keys" w
 test "Esc, keeping a copy or a failed overwrite calls off the quitting" with scenarios {
   on_machine(() => {
     app = start_with_refused_quit()
-    answer = each("\x1b", ctrl('k'), ctrl('o') + "\x1b")
+    answer = each(escape, ctrl('k'), ctrl('o') + escape)
     if answer.starts_with(ctrl('o')) { set_disk_fault(:full) }
     app.type_text(answer)
     expect app.wait_for_exit(1s) is none and read_file("report.txt") == "ደሴ"
@@ -443,7 +443,7 @@ test "whatever is asked and answered, it quits and saves just when the model doe
       if is_disk_full { set_disk_fault(:full) }
       app.type_text(match key {
         'x' => "x"
-        'e' => "\x1b"
+        'e' => escape
         else => ctrl(key)
       })
 

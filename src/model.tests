@@ -220,7 +220,7 @@ const fronts: List<Text> = [
 ]
 
 // These have each set of rows. Some differ by a vowel or a suffix, or begin like a prefix.
-const names: List<Text> = [
+const plain_names: List<Text> = [
   "ሐረር",
   "ሁረር",
   "ሐረርጌ",
@@ -269,7 +269,7 @@ pub const own_affixes = Affixes {
   uses_suffixes: true,
 }
 
-pub fn report(seed: u64) -> Text { report_of(seed, names, []) }
+pub fn report(seed: u64) -> Text { report_of(seed, plain_names, []) }
 
 pub fn report_with_suffixes(seed: u64) -> Text { report_of(seed, names_for_suffixes, backs) }
 

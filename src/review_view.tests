@@ -1,9 +1,8 @@
 import random
-import ./driver { Driver, ctrl, down, left, pasted, report_after, right, to_end, up }
+import ./driver { Driver, down, left, names, pasted, redo, report_after, right, to_end, undo, up }
 import ./model
 
 const report = "ሐረር የሀረር በሐረር። ሥላሴ ወደስላሴ"
-const names = ctrl('g')
 
 test "each name is listed with its spellings, and what picking one would do" {
   var driver = Driver.new(report)
@@ -26,17 +25,17 @@ test "Enter harmonizes one name after another" {
 test "ሀ and ሃ are spellings of one name, and a pick gives each use just the picked letters" {
   var driver = Driver.new("ሐዋሳ የሃዋሳ በሀዋሳ ሐዋሳ")
   driver.press(names)
-  expect driver.review().groups.value.size == 1 and driver.shows("ሐዋሳ ×2   ሃዋሳ ×1   ሀዋሳ ×1")
+  expect driver.listed().size == 1 and driver.shows("ሐዋሳ ×2   ሃዋሳ ×1   ሀዋሳ ×1")
   driver.press(right + "\r")
   expect driver.report() == "|ሃዋሳ የሃዋሳ በሃዋሳ ሃዋሳ"
-  driver.press(ctrl('z'))
+  driver.press(undo)
   expect driver.report() == "|ሐዋሳ የሃዋሳ በሀዋሳ ሐዋሳ"
 }
 
 test "አ matches ዓ after a prefix, and ሐ matches ሃ inside a name" {
   var driver = Driver.new("አለም የዓለም ፀሐይ ጸሃይ")
   driver.press(names)
-  expect driver.review().groups.value.size == 2
+  expect driver.listed().size == 2
   driver.press("\r\r")
   expect driver.report() == "|አለም የአለም ፀሐይ ፀሐይ"
 }
@@ -44,7 +43,7 @@ test "አ matches ዓ after a prefix, and ሐ matches ሃ inside a name" {
 test "other vowels, the row of ኸ and lone letters make no name" {
   var driver = Driver.new("ሰላም ሳላም ሀገር ሁገር ኻገር አለም እለም ሀ ሃ")
   driver.press(names)
-  expect driver.review().groups.value.is_empty()
+  expect driver.listed().is_empty()
 }
 
 test "a name can be passed over" {
@@ -58,12 +57,12 @@ test "a word that's left out stays as it is, however often Enter is pressed" {
 
 test "one undo takes back a whole name, which is then listed again" {
   var driver = Driver.new(report)
-  driver.press(names + right + "\r" + ctrl('z'))
+  driver.press(names + right + "\r" + undo)
   expect driver.report() == "|{report}" and driver.shows("ሐረር / ሀረር")
 }
 
 test "the list follows an undo that moves the words" {
-  keys = "ye " + names + ctrl('z') + ctrl('z') + "\r"
+  keys = "ye " + names + undo + undo + "\r"
   expect report_after("ሐረር ሀረር", keys) == "|ሐረር ሐረር"
 }
 
@@ -77,7 +76,6 @@ test "Space puts back a word that was left out" {
 
 test "an undo or a redo that moves the words doesn't leave out the one that takes another's place" {
   leave_out_second = names + "\t" + down + " "
-  (undo, redo) = (ctrl('z'), ctrl('y'))
   expect report_after("ሐረር ሀረር", pasted("ኀረር ") + leave_out_second + undo + "\r") == "|ሐረር ሐረር"
   expect report_after("ሐረር ሀረር", pasted("ኀረር ") + undo + leave_out_second + redo + "\r")
     == "ኀረር |ኀረር ኀረር"
@@ -85,12 +83,12 @@ test "an undo or a redo that moves the words doesn't leave out the one that take
 
 test "a word stays left out when a pick is undone, but not once the list is closed" {
   leave_out_second = names + "\t" + down + " "
-  expect report_after("ሐረር ሀረር ኀረር", leave_out_second + "\r" + ctrl('z') + "\r") == "|ሐረር ሀረር ሐረር"
+  expect report_after("ሐረር ሀረር ኀረር", leave_out_second + "\r" + undo + "\r") == "|ሐረር ሀረር ሐረር"
   expect report_after("ሐረር ሀረር ኀረር", leave_out_second + names + names + "\r") == "|ሐረር ሐረር ሐረር"
 }
 
 test "a word stays left out when typing on a later line is undone or redone" {
-  (keys, last_line) = each((ctrl('z'), "|"), (ctrl('z') + ctrl('y'), "ሰላም|"))
+  (keys, last_line) = each((undo, "|"), (undo + redo, "ሰላም|"))
   leave_out_second = names + "\t" + down + " "
   expect report_after("ሐረር ሀረር ኀረር\n", to_end + "selam" + leave_out_second + keys + "\r")
     == "ሐረር ሀረር ሐረር\n{last_line}"
@@ -101,29 +99,28 @@ test "undoing a typed word that's left out doesn't leave out the word that takes
   var driver = Driver.new("ሀረር ሐረር ሐረር")
   driver.press("Herer:")
   expect driver.report() == "ሐረር፡|ሀረር ሐረር ሐረር"
-  driver.press(names + "\t " + ctrl('z') + "\r")
+  driver.press(names + "\t " + undo + "\r")
   expect driver.report() == "|ሐረር ሐረር ሐረር"
 }
 
 test "the chosen spelling stays if there's nothing to undo or redo" {
-  expect report_after("ሐረር ሀረር\n", names + right + ctrl(each('y', 'z')) + "\r") == "|ሀረር ሀረር\n"
+  expect report_after("ሐረር ሀረር\n", names + right + each(redo, undo) + "\r") == "|ሀረር ሀረር\n"
 }
 
 test "the chosen spelling stays when typing is undone" {
-  keys = to_end + "selam" + names + right + ctrl('z') + "\r"
+  keys = to_end + "selam" + names + right + undo + "\r"
   expect report_after("ሐረር ሀረር\n", keys) == "ሀረር ሀረር\n|"
 }
 
 test "it stays though its place among the spellings changes, and goes if no word has it" {
-  keys = pasted("ኀረር ኀረር ") + names + right + right + ctrl('z')
+  keys = pasted("ኀረር ኀረር ") + names + right + right + undo
   expect report_after("ሐረር ሀረር", keys + "\r") == "|ሀረር ሀረር"
-  expect report_after("ሐረር ሀረር", keys + ctrl('y') + "\r") == "ሀረር ሀረር |ሀረር ሀረር"
-  expect report_after("ሐረር ሀረር", to_end + pasted(" ኀረር") + names + left + ctrl('z') + "\r")
-    == "ሐረር ሐረር|"
+  expect report_after("ሐረር ሀረር", keys + redo + "\r") == "ሀረር ሀረር |ሀረር ሀረር"
+  expect report_after("ሐረር ሀረር", to_end + pasted(" ኀረር") + names + left + undo + "\r") == "ሐረር ሐረር|"
 }
 
 test "a chosen spelling that an undo took away isn't chosen again after the redo" {
-  keys = to_end + pasted(" ኀረር") + names + left + ctrl('z') + ctrl('y')
+  keys = to_end + pasted(" ኀረር") + names + left + undo + redo
   expect report_after("ሐረር ሀረር", keys + "\r") == "ሐረር ሐረር ሐረር|"
 }
 
@@ -131,7 +128,7 @@ test "selecting another name drops the chosen spelling, and an undo doesn't brin
   var driver = Driver.new("ሐረር ሀረር ፀሐይ ጸሀይ\n")
   driver.press(to_end + "selam" + names + right + down + up)
   expect driver.shows("ሀረር → ሐረር")
-  driver.press(ctrl('z') + "\r")
+  driver.press(undo + "\r")
   expect driver.report() == "ሐረር ሐረር ፀሐይ ጸሀይ\n|"
 }
 
@@ -217,11 +214,6 @@ test "another Enter doesn't reverse a pick whose name is still listed" {
     == "|እንደርታ እንደርታ በዕንደርታ ዕንደርታ ሥላሴ ሥላሴ"
 }
 
-fn Driver.review(self) -> Review {
-  :review(review) = @app.screen else panic("the list is open")
-  review
-}
-
 test "whatever was left out and picked, Enter changes nothing on coming back to that name" (
   seed: u64,
 ) {
@@ -252,23 +244,23 @@ test "s turns suffixes on, and an undo leaves them on" {
   text = "ሐይቅ በሀይቅና ሃይቅንም የሐይቁ ሀይቅነት"
   var driver = Driver.new(text)
   driver.press(names)
-  expect driver.review().groups.value.is_empty() and driver.shows("Suffixes (s): off")
+  expect driver.listed().is_empty() and driver.shows("Suffixes (s): off")
   expect driver.shows("Some names differ before a suffix. Press s in the list of names.")
   driver.press("s")
-  expect driver.review().groups.value.size == 1 and driver.shows("ሐይቅ ×2   ሀይቅ ×1   ሃይቅ ×1")
+  expect driver.listed().size == 1 and driver.shows("ሐይቅ ×2   ሀይቅ ×1   ሃይቅ ×1")
   expect driver.shows("Suffixes (s): ን ና ም") and driver.shows("ኦችና ኦችም") and driver.shows("quit")
   (keys, picked) =
     each((right + "\r", "|ሀይቅ በሀይቅና ሀይቅንም የሀይቁ ሀይቅነት"), ("\r", "|ሐይቅ በሐይቅና ሐይቅንም የሐይቁ ሀይቅነት"))
   driver.press(keys)
   expect driver.report() == picked and not driver.shows("a listed")
-  driver.press(ctrl('z'))
+  driver.press(undo)
   expect driver.report() == "|{text}" and driver.shows("ሐይቅ / ሀይቅ / ሃይቅ")
 }
 
 test "a merged suffix keeps its vowel, and the preview shows the whole word" {
   var driver = Driver.new("ንጉሥ ንጉሱን የንጉሶች ንጉሳ")
   driver.press(names + "s")
-  expect driver.review().groups.value.size == 1 and driver.shows("ንጉስ ×2   ንጉሥ ×1")
+  expect driver.listed().size == 1 and driver.shows("ንጉስ ×2   ንጉሥ ×1")
   driver.press(right)
   expect driver.shows("ንጉሱን → ንጉሡን") and driver.shows("የንጉሶች → የንጉሦች")
   driver.press("\r")
@@ -286,7 +278,7 @@ test "a name that never stands alone is shown in the sixth form" {
 test "names that only end like a suffix are shown whole, with suffixes on or off" {
   var driver = Driver.new("ሆሳዕና በሆሣዕና ዓለም አለም አለ ደሴ ደሤን")
   driver.press(names + each("", "s"))
-  expect driver.review().groups.value.size == 2
+  expect driver.listed().size == 2
   expect driver.shows("ሆሳዕና / ሆሣዕና") and driver.shows("ዓለም / አለም")
   driver.press("\r\r")
   expect driver.report() == "|ሆሳዕና በሆሳዕና ዓለም ዓለም አለ ደሴ ደሤን"

@@ -2,15 +2,13 @@ import random
 import ./affixes { Affixes }
 import ./app { App }
 import ./driver {
-  Driver, backspace, ctrl, delete, down, end, f1, left, page_down, pasted, report_after, right, up,
+  Driver, backspace, ctrl, delete, down, end, escape, f1, left, names, page_down, pasted, redo,
+  report_after, right, undo, up,
 }
 import ./encoding { text_of }
 import ./model
 import ./review { Review }
 import ./sounds { sound_of }
-
-const undo = ctrl('z')
-const redo = ctrl('y')
 
 test "typing is undone a word at a time" {
   expect report_after("", "adis abeba" + undo) == "አዲስ|"
@@ -106,9 +104,8 @@ test "the chart closes if its letter is undone" {
 test "opening and saving say how many names are left" {
   var driver = Driver.new("ሐረር ሀረር ሥላሴ ስላሴ")
   expect driver.shows("2 names are spelled in more than one way")
-  driver.press(ctrl('g') + "\r")
-  driver.app.mark_saved()
-  driver.press("")
+  driver.press(names + "\r")
+  driver.save()
   expect driver.shows("Saved. 1 name is spelled in more than one way")
 }
 
@@ -118,14 +115,14 @@ test "F1 shows all of the help, and typing there doesn't change the report" {
   expect driver.shows("s` ሥ") and driver.shows("kWa ኳ") and driver.shows("Ctrl-Q  quit")
   expect driver.shows("hWa is ኋ") and driver.shows("s there turns suffixes on or off")
   expect driver.shows("i there ignores a name that's right, and r lists the ignored again")
-  driver.press("\x1b")
+  driver.press(escape)
   expect driver.report() == "|ሐረር" and driver.app.screen is :report
 }
 
 const not_pasted = "Nothing was pasted. Go back to the report first."
 
 test "a paste in the list, the chart or the help changes nothing, and warns" {
-  (keys, heading) = each((ctrl('g'), "ሐረር / ሀረር"), (ctrl('e'), "← → vowel"), (f1, "Commands"))
+  (keys, heading) = each((names, "ሐረር / ሀረር"), (ctrl('e'), "← → vowel"), (f1, "Commands"))
   var driver = Driver.new("ሐረር ሀረር")
   driver.press(end + keys + pasted("ጎንደር\r"))
   expect driver.report() == "ሐረር ሀረር|" and driver.shows(heading) and driver.shows(not_pasted)
@@ -194,7 +191,7 @@ fn Checker.follow_choice(edit self, before: App, key: Str) {
 }
 
 fn highlighted(app: App) -> List<Char>? {
-  :review(review) = app.screen else return none
+  review = try app.review()
   (try review.group()).spellings[review.highlighted()].letters
 }
 
@@ -301,7 +298,7 @@ const any_keys: List<Text> = [
   "r",
   "\r",
   "\t",
-  "\x1b",
+  escape,
   f1,
   up,
   down,
@@ -311,8 +308,8 @@ const any_keys: List<Text> = [
   page_down,
   backspace,
   delete,
-  ctrl('g'),
-  ctrl('g'),
+  names,
+  names,
   ctrl('e'),
   ctrl('t'),
   ctrl('q'),
@@ -390,8 +387,8 @@ const editing_keys: List<Text> = [
   delete,
   pasted("ሀረር "),
   ctrl('e'),
-  ctrl('g'),
-  ctrl('g'),
+  names,
+  names,
   undo,
   undo,
   redo,
@@ -415,7 +412,7 @@ test "in a busy session that switches suffixes, each pick, undo and redo is the 
 test "in a busy session that ignores names, the list, each pick, undo and redo are the model's" (
   seed: u64,
 ) {
-  check_session_with_suffixes(seed, review_keys + ["s", "s", "i", "i", "i", "r", ctrl('g')])
+  check_session_with_suffixes(seed, review_keys + ["s", "s", "i", "i", "i", "r", names])
 }
 
 fn check_session_with_suffixes(seed: u64, list_keys: [Text]) {
@@ -446,7 +443,7 @@ test "wherever the report was edited, undo and redo in the list keep the choices
     for _ in 0..=rng.below(2) { checker.press(edits[rng.below(edits.size)]) }
   }
 
-  for key in [ctrl('g'), "\t"] { checker.press(key) }
+  for key in [names, "\t"] { checker.press(key) }
   for _ in 0..6 {
     (arrow, step) = (if rng.below(3) > 0 { down } else { up }, [undo, redo][rng.below(2)])
     for key in [" ", arrow, right, step] { checker.press(key) }
