@@ -28,6 +28,8 @@ pub fn ctrl(key: Char) -> Text { "{Char(u8(Int(key) % 32))}" }
 
 pub fn pasted(text: Str) -> Text { "\x1b[200~{text}\x1b[201~" }
 
+pub const not_pasted = "Nothing was pasted. Go back to the report first."
+
 pub data Driver { app: App, session: ui.Session, frame: Frame }
 
 pub fn Driver.new(

@@ -31,6 +31,10 @@ pub fn is_gap(char: Char) -> Bool {
   not (is_letter(char) or is_invisible(char) or char == '\u{135f}')
 }
 
+pub fn word_count(chars: [Char]) -> Size {
+  chars.split_where(char => is_gap(char)).count(run => run.any(char => is_letter(char)))
+}
+
 // The second, seventh and sixth forms of each row that the tests merge a suffix with.
 const merging_rows: List<List<Char>> =
   "ሁሆህ ሑሖሕ ኁኆኅ ሱሶስ ሡሦሥ ኡኦእ ዑዖዕ ጹጾጽ ፁፆፅ ሩሮር ቁቆቅ ዩዮይ".words().map(row => row.char_list())
