@@ -43,9 +43,9 @@ test "the backtick visits each letter that sounds the same, and comes back" {
   }
 }
 
-test "Enter goes back to typing" { expect changed("u\rma") == "ሐሩማ|ር" }
+test "Enter in the chart goes back to typing" { expect changed("u\rma") == "ሐሩማ|ር" }
 
-test "the chart needs a letter" {
+test "the chart opens only if the cursor is after a letter" {
   var driver = Driver.new("ሐረር።")
   driver.press(each("", end) + ctrl('e'))
   expect driver.shows("Put the cursor just after") and driver.app.screen is :report

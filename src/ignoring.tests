@@ -26,7 +26,7 @@ test "a name stays ignored when an edit moves its words" {
   expect driver.report() == "ሐረር ሐረር |ድህነት ድኅነት"
 }
 
-test "a name stays ignored with more uses of its spellings, whichever is then the commonest" {
+test "a name stays ignored when its spellings gain words, whichever is then the commonest" {
   driver =
     after_keys("ድህነት ድኅነት", names + "i" + names + pasted("የድኅነት ድኅነቱ ") + names + each("", "s"))
   expect driver.listed().is_empty()
@@ -39,7 +39,7 @@ test "an ignored name is listed while it has a spelling that I haven't been show
   expect driver.listed().is_empty()
 }
 
-test "so it is if turning suffixes on finds that spelling" {
+test "an ignored name is listed if turning suffixes on finds a spelling that I haven't been shown" {
   expect after_keys("ድህነት ድኅነት ድሕነቱ", names + "is").listed() == ["ድህነት / ድኅነት / ድሕነት"]
 }
 
@@ -69,7 +69,7 @@ test "i goes on to the next name, or else to the last" {
 
 const three_names = "ሐረር ሀረር ድህነት ድኅነት ፀሐይ ጸሀይ"
 
-test "r lists the ignored names in the report's order, and neither key is a change" {
+test "r lists the ignored names in the report's order, and neither i nor r is a change" {
   var driver = after_keys(three_names, names + down + "i")
   expect driver.selected() == "ፀሐይ / ጸሀይ"
   driver.press("i")
@@ -129,7 +129,7 @@ test "once only ignored names are left, the list and a save say so" {
   expect driver.listed() == ["ድህነት / ድኅነት"]
 }
 
-test "the hint to press s comes if that would list a name" {
+test "once only ignored names are left, the list hints at s if that would list a name" {
   var driver = after_keys("ድህነት ድኅነት ሐረር ሀረርን", names + "i")
   expect driver.shows("Some names differ before a suffix. Press s in the list of names.")
   driver.press("s")
@@ -159,13 +159,13 @@ test "an ignored name that's now spelled in one way isn't mentioned, and is stil
   expect driver.report() == "ድህነት ድኅነት|" and driver.shows(every_other)
 }
 
-test "the list shows both keys at 80 by 24, with or without names, and hides no other" {
+test "the list shows the keys i and r at 80 by 24, with or without names, and hides no other" {
   driver = after_keys("ድህነት ድኅነት", names + each("", "\t", "i"))
   expect driver.shows("i ignore") and driver.shows("r list ignored")
   expect driver.shows("s suffixes") and driver.shows("save") and driver.shows("quit")
 }
 
-test "the notice is shown in full for a name with many spellings" {
+test "the notice that a name is ignored is shown in full, though it has many spellings" {
   report = "ኃይለሥላሴ ሀይለሥላሴ ሃይለሥላሴ ሐይለሥላሴ ኃይለስላሴ ሀይለስላሴ ሃይለስላሴ"
   driver = after_keys(report, names + "i")
   expect driver.frame.text()
@@ -190,14 +190,14 @@ test "an ignored name doesn't come back under another reading after an edit" {
   expect driver.listed() == [listed_again]
 }
 
-test "nor does it when suffixes are turned off" {
+test "an ignored name doesn't come back under another reading when suffixes are turned off" {
   var driver = after_keys("ድህነት ድኅነት ድህነቱ ድኅነቱ", names + "sis")
   expect driver.shows(every_other)
   driver.press("r")
   expect driver.listed() == ["ድህነት / ድኅነት", "ድህነቱ / ድኅነቱ"]
 }
 
-test "nor when they're turned on" {
+test "an ignored name doesn't come back under another reading when suffixes are turned on" {
   var driver = after_keys("ድህነቱ ድኅነቱ ድህነት", names + "i")
   expect driver.shows(every_other)
   driver.press("s")
@@ -206,7 +206,7 @@ test "nor when they're turned on" {
   expect driver.report() == "|ድህነቱ ድኅነቱ ድህነት"
 }
 
-test "another reading is listed if it has a spelling that no ignored word had" {
+test "another reading of ignored words is listed if it has a spelling that none of them had" {
   var driver = after_keys("ድህነቱ ድኅነቱ ድሕነት", names + "i")
   expect driver.shows("Some names differ before a suffix. Press s in the list of names.")
   driver.press("s")
@@ -220,7 +220,7 @@ test "of two listed names that are readings of the same words, i on either leave
   expect both.size == 2 and driver.listed() == [both[1 - ignored]]
 }
 
-test "the other name is listed under either switch until I deal with it, or if I undo that" {
+test "a name that was listed beside an ignored one is listed unless I've dealt with it" {
   var driver = after_keys("ድህነት ድኅነት ድህነቱ ድኅነቱ", names + down + "is")
   expect driver.listed() == ["ድህነት / ድኅነት"]
   driver.press("s\rs")
@@ -238,7 +238,7 @@ test "a name that suffixes make part of an ignored one is hidden only while they
   expect driver.listed() == ["ድህነቱ / ድኅነቱ"]
 }
 
-test "once both names are ignored, so is a reading that joins them" {
+test "once two names are ignored, so is a reading that joins them" {
   driver = after_keys("ድህነት ድኅነት ድህነቱ ድሕነቱ", names + each("", down) + "iis")
   expect driver.shows(every_other)
 }
@@ -251,7 +251,7 @@ test "a name that a new spelling brought back isn't kept in the list by ignoring
   expect driver.listed().is_empty()
 }
 
-test "whichever words are then deleted, a name is listed if it has a new spelling, and only then" (
+test "after i and any deletions, a name is listed if it has a new spelling, and only then" (
   seed: u64,
 ) {
   var rng = random.new(~seed)

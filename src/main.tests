@@ -46,7 +46,7 @@ test "a file that isn't UTF-8 is refused" with scenarios {
   })
 }
 
-test "it says so if there's no terminal" with scenarios {
+test "the program says so if there's no terminal" with scenarios {
   on_machine(() => {
     write_file("report.txt", "ሐረር\n")
     result = run_command("report.txt")
@@ -177,7 +177,8 @@ test "a list of suffixes replaces the usual ones, and starts with them on" with 
   })
 }
 
-test "both lists can be given, and the switch keeps the officer's own suffixes" with scenarios {
+test "prefixes and suffixes can both be given, and s keeps the officer's own suffixes"
+    with scenarios {
   on_machine(() => {
     write_file("report.txt", "ሐረር እነሀረርጌ የሀረርጌ")
     write_file("front.txt", "እነ")
@@ -425,7 +426,7 @@ table likely_keys(asked: Asked) -> Str {
   :about_failure => "xqsdokkeee"
 }
 
-test "whatever is asked and answered, it quits and saves just when the model does" (seed: u64)
+test "whatever is asked and answered, the program quits and saves as the model does" (seed: u64)
     with scenarios {
   on_machine(() => {
     app = start_on("")

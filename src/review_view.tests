@@ -22,7 +22,7 @@ test "Enter harmonizes one name after another" {
   expect driver.shows("Every name is spelled in one way.")
 }
 
-test "ሀ and ሃ are spellings of one name, and a pick gives each use just the picked letters" {
+test "ሀ and ሃ are spellings of one name, and a pick gives each word just the picked letters" {
   var driver = Driver.new("ሐዋሳ የሃዋሳ በሀዋሳ ሐዋሳ")
   driver.press(names)
   expect driver.listed().size == 1 and driver.shows("ሐዋሳ ×2   ሃዋሳ ×1   ሀዋሳ ×1")
@@ -46,7 +46,7 @@ test "other vowels, the row of ኸ and lone letters make no name" {
   expect driver.listed().is_empty()
 }
 
-test "a name can be passed over" {
+test "Down passes over a name, and Enter then picks only for the next" {
   expect report_after(report, names + down + "\r") == "|ሐረር የሀረር በሐረር። ሥላሴ ወደሥላሴ"
 }
 
@@ -112,7 +112,7 @@ test "the chosen spelling stays when typing is undone" {
   expect report_after("ሐረር ሀረር\n", keys) == "ሀረር ሀረር\n|"
 }
 
-test "it stays though its place among the spellings changes, and goes if no word has it" {
+test "the chosen spelling stays if an undo reorders the spellings, and goes if no word has it" {
   keys = pasted("ኀረር ኀረር ") + names + right + right + undo
   expect report_after("ሐረር ሀረር", keys + "\r") == "|ሀረር ሀረር"
   expect report_after("ሐረር ሀረር", keys + redo + "\r") == "ሀረር ሀረር |ሀረር ሀረር"
@@ -157,7 +157,7 @@ test "a prefix counts as part of a name that would otherwise have one letter" {
   expect driver.report() == "|በሀ እና በሀ"
 }
 
-test "Enter goes on to the next name, though a word that's left out keeps this one listed" {
+test "Enter goes on to the next name, though a word that's left out keeps the picked one listed" {
   expect report_after("ሐረር ሀረር ሥላሴ ስላሴ", names + "\t" + down + " \r\r") == "|ሐረር ሀረር ሥላሴ ሥላሴ"
 }
 
@@ -214,7 +214,7 @@ test "another Enter doesn't reverse a pick whose name is still listed" {
     == "|እንደርታ እንደርታ በዕንደርታ ዕንደርታ ሥላሴ ሥላሴ"
 }
 
-test "whatever was left out and picked, Enter changes nothing on coming back to that name" (
+test "whatever was left out, Enter changes nothing on coming back to a name that was picked" (
   seed: u64,
 ) {
   pick_each_name_twice(model.report(seed), names, seed)
@@ -289,13 +289,13 @@ test "a word stays left out when suffixes are switched, even if no name is liste
   expect report_after("ሐረር ሀረርም ኀረርን", names + "s\t" + down + " ss\r") == "|ሐረር ሀረርም ሐረርን"
 }
 
-test "Enter goes on to the next name, though it starts at the same letter as this one" {
+test "Enter goes on to the next name, though it starts at the same letter as the picked one" {
   var driver = Driver.new("ሐረሩን ሀረሩው ኀረር ፀሐይ ጸሐይ")
   driver.press(names + "s\r\r")
   expect driver.report() == "|ሐረሩን ሐረሩው ሐረር ፀሐይ ጸሐይ"
 }
 
-test "the notice tells of both a prefix and a suffix that were kept" {
+test "a pick's notice tells of both a prefix and a suffix that were kept" {
   var driver = Driver.new("ስለዮሐንስ ሥለዮሀንሥ", affixes: Affixes { suffixes: [['ስ']] })
   driver.press(names + "s" + right)
   expect driver.shows("ስለዮሐንስ → ስለዮሀንስ")

@@ -14,7 +14,7 @@ test alike {
   'x' => "x"
 }
 
-test "a letter has the sound of just those that are listed with it" {
+test "a letter has the sound of just those that the model lists with it" {
   block = List.filled_by(0x180, n => Char.of(u32(0x1200 + n)) else panic("it's in the block"))
   sounds = block.map(char => sound_of(char))
   for at, char in block {

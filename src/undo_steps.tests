@@ -12,7 +12,7 @@ test "a space is undone with the word after it, and punctuation with the word be
   expect report_after("", "selam new:Herer" + undo + undo) == "ሰላም|"
 }
 
-test "so it is if punctuation parts the words, and each mark stays with the word before it" {
+test "words that punctuation parts are undone one at a time, each with the mark after it" {
   var driver = Driver.new("")
   driver.press("selam:new:Herer:ketema")
   for left_over in ["ሰላም፡ነው፡ሐረር፡", "ሰላም፡ነው፡", "ሰላም፡", ""] {
