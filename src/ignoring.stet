@@ -14,7 +14,8 @@ import ./sounds { sound_of }
 import ./spellings { Spelling }
 
 // Each spelling that she has been shown, with its owner at each press of `i` that showed it.
-pub type Ignored { owners: Map<Letters, List<Owner>> = Map() }
+// They're Frozen, because the whole state is copied for each key.
+pub type Ignored { owners: Frozen<Map<Letters, List<Owner>>> = Frozen.of(Map()) }
 
 // A spelling of the ignored words belongs to another name if that was in the list with it.
 // `uses_suffixes` is the switch as it was for that list.
@@ -22,12 +23,12 @@ type Owner = ignored_name | other_name(uses_suffixes: Bool)
 
 pub fn Ignored.new() -> Ignored { Ignored {} }
 
-pub fn Ignored.is_empty(self) -> Bool { @owners.is_empty() }
+pub fn Ignored.is_empty(self) -> Bool { @owners.value.is_empty() }
 
-pub spec fn Ignored.was_shown(self, letters: Letters) -> Bool { @owners.has(letters) }
+pub spec fn Ignored.was_shown(self, letters: Letters) -> Bool { @owners.value.has(letters) }
 
 spec fn Ignored.has_owner(self, letters: Letters, owner: Owner) -> Bool {
-  @owners.get(letters) is some(owners) and owners.has(owner)
+  @owners.value.get(letters) is some(owners) and owners.has(owner)
 }
 
 // Whether the group is kept off the list. Each spelling needs an owner that she has dealt with.
@@ -44,7 +45,8 @@ pub fn Ignored.hides(self, chars: [Char], group: Group) -> Bool {
 }
 
 fn Ignored.is_settled(self, chars: [Char], group: Group, letters: Letters) -> Bool {
-  @owners.get(letters) is some(owners) and owners.any(owner => is_dealt_with(chars, group, owner))
+  @owners.value.get(letters) is some(owners)
+    and owners.any(owner => is_dealt_with(chars, group, owner))
 }
 
 // Another name is dealt with while the list that it was in would find it spelled in one way.
@@ -103,7 +105,9 @@ fn Ignored.record(edit self, spellings: Set<Letters>, owner: Owner) {
     }
   }
 
-  for letters in spellings { @owners.get_or_insert(letters, []).push_unique(owner) }
+  @owners.edit_value(owners => {
+    for letters in spellings { owners.get_or_insert(letters, []).push_unique(owner) }
+  })
 }
 
 // Each spelling of the group's words gains its owner, and nothing else is recorded or forgotten.
