@@ -38,6 +38,17 @@ test "a report is shown until Ctrl-Q" with scenarios {
   })
 }
 
+test "the example in README.md runs as shown" with scenarios {
+  on_machine(() => {
+    app = start_on("በሐረር ከተማ የሀረር ጤና ጣቢያ ወደሐረር\n")
+    press(app, names, "ሐረር / ሀረር")
+    press(app, right, "በሐረር → በሀረር")
+    app.type_text("\r" + ctrl('s') + ctrl('q'))
+    expect app.wait_for_exit(1s) == 0
+    expect read_file("report.txt") == "በሀረር ከተማ የሀረር ጤና ጣቢያ ወደሀረር\n"
+  })
+}
+
 test "a file that isn't UTF-8 is refused" with scenarios {
   on_machine(() => {
     write_file("report.txt", [0xff, 0xfe, 0x00, 0x12])
