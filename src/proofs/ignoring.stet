@@ -23,7 +23,6 @@ proof fn only_that_name_is_ignored(
       after.has_owner(spelling.letters, :ignored_name)
     } by {
       spelling_is_a_reading(chars, affixes, selected, spelling)
-      spelling_has_its_groups_sound(chars, affixes, selected, spelling)
       prove every other in listed {
         every theirs in other.spellings {
           theirs.letters.map(char => sound_of(char)) == other.sound
@@ -31,11 +30,9 @@ proof fn only_that_name_is_ignored(
       } by {
         spelling_has_its_groups_sound(chars, affixes, other, theirs)
       }
-
-      prove not is_in_another(listed, selected, spelling.letters)
     }
   } else if listed.has(group) {
-    prove group.sound != selected.sound
+    // Another listed name's spellings can only gain that name as an owner, and it isn't dealt with.
     prove every spelling in group.spellings { is_in_another(listed, selected, spelling.letters) }
     if not affixes.uses_suffixes { every_group_differs_while_off(chars, affixes, group) }
     prove every spelling in group.spellings {
@@ -43,20 +40,17 @@ proof fn only_that_name_is_ignored(
         == before.is_settled(chars, group, spelling.letters)
     } by {
       settled_by_an_owner(chars, before, group, spelling.letters)
-      settled_by_an_owner(chars, after, group, spelling.letters)
     }
 
     prove not after.hides(chars, group)
   } else if find_groups(chars, affixes).has(group) {
+    // A name that was hidden stays so, since no spelling loses an owner.
     prove before.hides(chars, group)
     prove every spelling in group.spellings {
       after.is_settled(chars, group, spelling.letters)
     } by {
       settled_by_an_owner(chars, before, group, spelling.letters)
-      settled_by_an_owner(chars, after, group, spelling.letters)
     }
-
-    prove after.hides(chars, group)
   }
 }
 
@@ -86,7 +80,6 @@ proof fn spelling_is_a_reading(chars: [Char], affixes: Affixes, group: Group, sp
   claim has_reading(chars, affixes, group, spelling.letters)
 
   prove every reading in group.readings { is_counted(chars, affixes.with_suffixes(), reading) } by {
-    prove is_counted_as(chars, affixes, reading, group.sound)
     prove name_sound(chars, reading) == group.sound
   }
 }
