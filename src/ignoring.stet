@@ -7,9 +7,7 @@ part proofs/ignoring
 import ./affixes { Affixes }
 import ./groups { Group, find_groups }
 import ./letters { Letters }
-import ./readings {
-  Reading, is_counted, is_counted_as, is_spelled, name_of, name_sound, readings_of,
-}
+import ./readings { Reading, is_counted, is_spelled, name_of, name_sound, readings_of }
 import ./sounds { sound_of }
 import ./spellings { Spelling }
 
